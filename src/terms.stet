@@ -1,0 +1,67 @@
+// Service terms, and the rule for when an offer meets a request.
+
+pub const max_history = 1000
+
+// A deadline or a lifespan. The longest, `forever`, stands for no limit.
+pub type Span = Duration where 1ms <= it <= forever
+pub type Depth = Int where 0 <= it <= max_history
+
+// In an offer these are promises, and in a request they're the least that will do.
+pub data Terms {
+  deadline: Span,  // the longest time from one sample to the next
+  lifespan: Span,  // how long a sample stays valid
+  history: Depth,  // how many of the latest samples are kept for newcomers
+}
+
+pub const default_offer: Terms = Terms { deadline: forever, lifespan: forever, history: 0 }
+pub const default_request: Terms = Terms { deadline: forever, lifespan: 1ms, history: 0 }
+
+pub type Mismatch =
+  | deadline(offered: Span, requested: Span)
+  | lifespan(offered: Span, requested: Span)
+  | history(offered: Depth, requested: Depth)
+
+// What claims mean by a match: the publisher sends as often as the subscriber needs, its samples
+// last as long, and it keeps as many.
+pub spec fn meets(offered: Terms, requested: Terms) -> Bool {
+  offered.deadline <= requested.deadline
+    and offered.lifespan >= requested.lifespan
+    and offered.history >= requested.history
+}
+
+// Returns each term in which the offer falls short.
+pub fn mismatches(offered: Terms, requested: Terms) -> List<Mismatch> {
+  claim result.is_empty() == meets(offered, requested)
+  claim result.has(:deadline(offered.deadline, requested.deadline))
+    == (offered.deadline > requested.deadline)
+  claim result.has(:lifespan(offered.lifespan, requested.lifespan))
+    == (offered.lifespan < requested.lifespan)
+  claim result.has(:history(offered.history, requested.history))
+    == (offered.history < requested.history)
+
+  var found = List<Mismatch>()
+  if offered.deadline > requested.deadline {
+    found.push(:deadline(offered.deadline, requested.deadline))
+  }
+
+  if offered.lifespan < requested.lifespan {
+    found.push(:lifespan(offered.lifespan, requested.lifespan))
+  }
+
+  if offered.history < requested.history {
+    found.push(:history(offered.history, requested.history))
+  }
+
+  found
+}
+
+// Nobody is turned away for getting just what they asked for, or for asking for nothing.
+claim every terms: Terms { meets(terms, terms) and meets(terms, default_request) }
+
+test "an offer may be better than the request, but not worse" {
+  strong = Terms { deadline: 100ms, lifespan: 2s, history: 5 }
+  weak = Terms { deadline: 101ms, lifespan: 1999ms, history: 4 }
+  expect mismatches(strong, weak).is_empty()
+  expect mismatches(weak, strong)
+    == [:deadline(101ms, 100ms), :lifespan(1999ms, 2s), :history(4, 5)]
+}
