@@ -1,0 +1,46 @@
+// One publisher's offer on one topic, paired with each of the topic's subscribers. Its methods
+// return the letters that a change causes, in the order that they have to arrive.
+import ./messages { Letter, Route }
+import ./names { Name, Topic }
+import ./pair { Pair }
+import ./terms { Terms }
+
+pub type Feed { topic: Topic, publisher: Name, offered: Terms, pairs: Map<Name, Pair> = Map() }
+  // No pair is ever judged by an offer that has been replaced.
+  claim every subscriber, pair in @pairs {
+    pair.offered == @offered and pair.route.subscriber == subscriber
+  }
+
+pub fn Feed.new(topic: Topic, publisher: Name, offered: Terms) -> Feed {
+  Feed { topic, publisher, offered }
+}
+
+pub fn Feed.set_offer(edit self, offered: Terms) -> List<Letter> {
+  claim @offered == offered
+
+  @offered = offered
+  var letters = List<Letter>()
+  for _, edit pair in @pairs { letters.append(pair.set_terms(offered, pair.requested)) }
+
+  letters
+}
+
+// Adds a subscriber, or changes what it needs.
+pub fn Feed.set_request(edit self, subscriber: Name, requested: Terms) -> List<Letter> {
+  claim @pairs.get(subscriber)?.requested == requested
+
+  if edit @pairs.get(subscriber) is some(pair) { return pair.set_terms(@offered, requested) }
+  route = Route { topic: @topic, publisher: @publisher, subscriber }
+  @pairs[subscriber] = Pair.new(route, @offered, requested)
+  @pairs[subscriber].announce()
+}
+
+pub fn Feed.remove_subscriber(edit self, subscriber: Name) -> List<Letter> {
+  claim not @pairs.has(subscriber)
+
+  pair = @pairs.swap_remove(subscriber) else panic("a feed is paired with every subscriber")
+  pair.farewell()
+}
+
+// What everyone is told when the offer ends.
+pub fn Feed.farewells(self) -> List<Letter> { @pairs.values().flat_map(pair => pair.farewell()) }
