@@ -1,23 +1,143 @@
 // The state that all connections share. A change runs on a draft, so if it fails or panics, the
 // state stays as it was and the other connections carry on.
-import shared_state { SharedState, Table, Visitor }
-import ./names { Name }
+import shared_state { SharedState, Table, Tx, Visitor }
+import tasks
+import ./commands { Command }
+import ./feed { Feed }
+import ./messages { Letter, Message, Refusal }
+import ./names { Name, Topic }
+import ./outbox { Outbox }
+import ./terms { Terms }
+
+const mail_added = tasks.Notify.new()
 
 pub shared port Shared = SharedState<Broker>
 
-pub type Broker { clients: Table<Name, Client> = Table() }
+// A change copies each row that it edits. So the rows that every sample edits, the feed and the
+// outboxes, are apart from those that only change with the terms.
+pub type Broker {
+  outboxes: Table<Name, Outbox> = Table(),
+  feeds: Table<FeedKey, Feed> = Table(),
+  rosters: Table<Topic, Roster> = Table(),
+  topics_used: Table<Name, Set<Topic>> = Table(),  // the rosters that each client is on
+}
 
-type Client {}
+type FeedKey = (Topic, Name)
 
-fn Broker.visit_tables(edit self, edit visitor: Visitor) { @clients.visit(edit visitor) }
+// Who is on a topic.
+type Roster { publishers: Set<Name> = Set(), requests: Map<Name, Terms> = Map() }
+
+fn Broker.visit_tables(edit self, edit visitor: Visitor) {
+  @outboxes.visit_with_rows(edit visitor, Outbox.visit_tables)
+  @feeds.visit(edit visitor)
+  @rosters.visit(edit visitor)
+  @topics_used.visit(edit visitor)
+}
 
 pub fn new() -> SharedState<Broker> { shared_state.new(Broker {}, Broker.visit_tables) }
 
 // Returns false if another client has the name.
 pub fn Broker.join(edit self, name: Name) -> Bool {
-  if @clients.has(name) { return false }
-  @clients.put(name, Client {})
+  if @outboxes.has(name) { return false }
+  @outboxes.put(name, Outbox.new())
+  @topics_used.put(name, Set())
   true
 }
 
-pub fn Broker.leave(edit self, name: Name) { @clients.remove(name) }
+pub fn Broker.leave(edit self, edit tx: Tx, name: Name) {
+  for topic in @topics_used.at(name).keys() {
+    if @is_offering(name, topic) { @withdraw(edit tx, name, topic) }
+    if @is_requesting(name, topic) { @unsubscribe(edit tx, name, topic) }
+  }
+
+  @outboxes.remove(name)
+  @topics_used.remove(name)
+}
+
+// The `ok` comes after all that the command causes, so it tells the client that nothing is left.
+pub fn Broker.run(edit self, edit tx: Tx, name: Name, command: Command) fails Refusal {
+  match command {
+    :offer(topic, offered) => @offer(edit tx, name, topic, offered)
+    :request(topic, requested) => @request(edit tx, name, topic, requested)
+    :withdraw(topic) => {
+      if not @is_offering(name, topic) { fail :not_offered }
+      @withdraw(edit tx, name, topic)
+    }
+    :unsubscribe(topic) => {
+      if not @is_requesting(name, topic) { fail :not_requested }
+      @unsubscribe(edit tx, name, topic)
+    }
+  }
+
+  @tell(edit tx, name, :ok)
+}
+
+fn Broker.is_offering(self, name: Name, topic: Topic) -> Bool { @feeds.has((topic, name)) }
+
+fn Broker.is_requesting(self, name: Name, topic: Topic) -> Bool {
+  @rosters.get(topic) is some(roster) and roster.requests.has(name)
+}
+
+fn Broker.offer(edit self, edit tx: Tx, name: Name, topic: Topic, offered: Terms) {
+  if @is_offering(name, topic) {
+    return @change_feed(edit tx, (topic, name), feed => feed.set_offer(offered))
+  }
+
+  @topics_used.at_to_edit(name).add(topic)
+  @rosters.get_or_insert(topic, Roster {}).publishers.add(name)
+  @feeds.put((topic, name), Feed.new(topic, name, offered))
+  for subscriber, requested in copy @rosters.at(topic).requests {
+    @change_feed(edit tx, (topic, name), feed => feed.set_request(subscriber, requested))
+  }
+}
+
+fn Broker.request(edit self, edit tx: Tx, name: Name, topic: Topic, requested: Terms) {
+  @topics_used.at_to_edit(name).add(topic)
+  @rosters.get_or_insert(topic, Roster {}).requests[name] = requested
+  for publisher in @rosters.at(topic).publishers.keys() {
+    @change_feed(edit tx, (topic, publisher), feed => feed.set_request(name, requested))
+  }
+}
+
+fn Broker.withdraw(edit self, edit tx: Tx, name: Name, topic: Topic) {
+  @change_feed(edit tx, (topic, name), feed => feed.farewells())
+  @feeds.remove((topic, name))
+  @rosters.at_to_edit(topic).publishers.swap_remove(name)
+  @forget_if_unused(name, topic)
+}
+
+fn Broker.unsubscribe(edit self, edit tx: Tx, name: Name, topic: Topic) {
+  for publisher in @rosters.at(topic).publishers.keys() {
+    @change_feed(edit tx, (topic, publisher), feed => feed.remove_subscriber(name))
+  }
+
+  @rosters.at_to_edit(topic).requests.swap_remove(name)
+  @forget_if_unused(name, topic)
+}
+
+fn Broker.forget_if_unused(edit self, name: Name, topic: Topic) {
+  if @is_offering(name, topic) or @is_requesting(name, topic) { return }
+  @topics_used.at_to_edit(name).swap_remove(topic)
+  roster = @rosters.at(topic)
+  if roster.publishers.is_empty() and roster.requests.is_empty() { @rosters.remove(topic) }
+}
+
+// Every change to a feed goes through here.
+fn Broker.change_feed(edit self, edit tx: Tx, key: FeedKey, change: fn(edit Feed) -> List<Letter>) {
+  letters = change(edit @feeds.at_to_edit(key))
+  for letter in take letters { @tell(edit tx, letter.to, letter.message) }
+}
+
+pub fn Broker.tell(edit self, edit tx: Tx, name: Name, take message: Message) {
+  @outboxes.at_to_edit(name).add(message)
+  tx.wake_all(mail_for(name))
+}
+
+// What a client's connection waits on.
+pub fn mail_for(name: Name) -> tasks.Notify { mail_added.derive_from_text(name) }
+
+pub fn Broker.backlog(self, name: Name) -> Size { @outboxes.at(name).backlog() }
+
+pub fn Broker.take_batch(edit self, name: Name) -> List<Message> {
+  @outboxes.at_to_edit(name).take_batch()
+}

@@ -6,9 +6,13 @@ import ./terms { Mismatch, Span }
 // The way from one publisher to one subscriber.
 pub data Route { topic: Topic, publisher: Name, subscriber: Name }
 
+// Why a well-formed command wasn't carried out.
+pub type Refusal = not_offered | not_requested
+
 pub type Message =
   | ok
   | bad_line(BadLine)
+  | refused(Refusal)
   | matched(Route)
   | mismatched(Route, List<Mismatch>)
   | parted(Route)
@@ -29,12 +33,15 @@ pub fn Route.tell_both(self, message: Message) -> List<Letter> {
 pub fn Message.line(self) -> Text {
   match self {
     :ok => "ok"
-    :bad_line(why) => "error {why.name.replace("_", "-")}"
+    :bad_line(why) => error_line(why.name)
+    :refused(why) => error_line(why.name)
     :matched(route) => "matched {route.words()}"
     :mismatched(route, reasons) => "mismatched {route.words()} {reasons.map(explain).join("; ")}"
     :parted(route) => "parted {route.words()}"
   }
 }
+
+fn error_line(case_name: Str) -> Text { "error {case_name.replace("_", "-")}" }
 
 fn Route.words(self) -> Text { "{@topic} {@publisher} {@subscriber}" }
 

@@ -1,40 +1,74 @@
-// Handles one connection.
+// Handles one connection: it runs the client's commands, and sends what's in its outbox.
 import net
 import shared_state
-import tasks
 import server/listener
 import ./broker { Shared }
 import ./commands { max_line_size }
+import ./messages { Message }
 import ./names { Name }
 
 pub const options: listener.Options = listener.Options {
   shutdown_timeout: 4s,
   read_timeout: 60s,
   files_per_connection: 0,
-  limits: tasks.Limits { cpu: :per_slice(10s), memory: 1 << 20 },
 }
 
 // However the connection ends, even in a panic, its Member is dropped, and that runs the cleanup.
 unique type Member { name: Name } cleanup leave(name)
 
 fn leave(name: Name) {
-  shared_state.change(Shared, (broker, _) => broker.leave(name))
+  shared_state.change(Shared, (state, tx) => state.leave(edit tx, name))
 }
 
 pub fn handle_connection(edit connection: listener.Connection) {
   connection.mark_idle()
   name = commands.parse_hello(connection.read_line(max_line_size))
     else return connection.send("bye expected-hello\n")
-  if not shared_state.change(Shared, (broker, _) => broker.join(name)) {
+  if not shared_state.change(Shared, (state, _) => state.join(name)) {
     return connection.send("bye name-taken\n")
   }
 
   member = Member { name }
   connection.send("welcome {member.name}\n")
   connection.idle_timeout = forever  // A member may only listen. TCP keepalive drops a dead one.
-  connection.mark_idle()
-  _ = connection.read_line(max_line_size)
-  connection.send("bye unknown-command\n")
+  loop {
+    send_backlog(edit connection, name)
+    connection.mark_idle()
+    line = connection.read_line_or(max_line_size, broker.mail_for(name), () => backlog(name) > 0)
+      else continue
+
+    // The client may be speaking some other protocol, so an unknown command ends the connection.
+    command = commands.parse(line) catch why {
+      if why is :unknown_command { return connection.send("bye unknown-command\n") }
+      reply(name, :bad_line(why))
+      continue
+    }
+
+    shared_state.change(Shared, (state, tx) => state.run(edit tx, name, command)) catch why {
+      reply(name, :refused(why))
+    }
+  }
+}
+
+// Replies go through the outbox too, so that they stay in order with everything else.
+fn reply(name: Name, message: Message) {
+  shared_state.change(Shared, (state, tx) => state.tell(edit tx, name, message))
+}
+
+fn backlog(name: Name) -> Size { shared_state.read(Shared, state => state.backlog(name)) }
+
+// Sends what's waiting now, but not all that arrives meanwhile, so that the next command gets a
+// turn.
+fn send_backlog(edit connection: listener.Connection, name: Name) {
+  var left: Int = backlog(name)
+  while left > 0 {
+    batch = shared_state.change(Shared, (state, _) => state.take_batch(name))
+    var text = ""
+    for message in batch { text.add("{message.line()}\n") }
+
+    connection.send(text)
+    left -= batch.size
+  }
 }
 
 // The listener calls this whenever a connection ends, unless handle_connection returned normally.
