@@ -55,10 +55,21 @@ pub fn Broker.leave(edit self, edit tx: Tx, name: Name) {
 }
 
 // The `ok` comes after all that the command causes, so it tells the client that nothing is left.
-pub fn Broker.run(edit self, edit tx: Tx, name: Name, command: Command) fails Refusal {
+pub fn Broker.run(
+  edit self,
+  edit tx: Tx,
+  name: Name,
+  command: Command,
+  now: MonotonicTime,
+  stamp: Moment,
+) fails Refusal {
   match command {
     :offer(topic, offered) => @offer(edit tx, name, topic, offered)
     :request(topic, requested) => @request(edit tx, name, topic, requested)
+    :publish(topic, payload) => {
+      if not @is_offering(name, topic) { fail :not_offered }
+      @change_feed(edit tx, (topic, name), feed => feed.publish(payload, now, stamp))
+    }
     :withdraw(topic) => {
       if not @is_offering(name, topic) { fail :not_offered }
       @withdraw(edit tx, name, topic)
@@ -138,6 +149,6 @@ pub fn mail_for(name: Name) -> tasks.Notify { mail_added.derive_from_text(name) 
 
 pub fn Broker.backlog(self, name: Name) -> Size { @outboxes.at(name).backlog() }
 
-pub fn Broker.take_batch(edit self, name: Name) -> List<Message> {
-  @outboxes.at_to_edit(name).take_batch()
+pub fn Broker.take_batch(edit self, name: Name, now: MonotonicTime) -> List<Message> {
+  @outboxes.at_to_edit(name).take_batch(now)
 }

@@ -1,18 +1,21 @@
 // Reads the lines that clients send.
 import ./names { Name, Topic }
+import ./sample { Payload, max_payload_size }
 import ./terms { Depth, Span, Terms, default_offer, default_request }
 
-pub const max_line_size = 256
+pub const max_line_size = max_payload_size + 256
 
 pub type Command =
   | offer(topic: Topic, offered: Terms)
   | request(topic: Topic, requested: Terms)
+  | publish(topic: Topic, payload: Payload)
   | withdraw(topic: Topic)
   | unsubscribe(topic: Topic)
 
 pub type BadLine =
   | unknown_command
   | bad_topic
+  | bad_payload
   | bad_deadline
   | bad_lifespan
   | bad_history
@@ -33,6 +36,7 @@ pub fn parse(line: [u8]) -> Command fails BadLine {
   match verb.utf8_lossy()[..] {
     "offer" => :offer(parse_topic(topic), parse_terms(rest, default_offer))
     "request" => :request(parse_topic(topic), parse_terms(rest, default_request))
+    "publish" => :publish(parse_topic(topic), parse_payload(rest) else fail :bad_payload)
     "withdraw" | "unsubscribe" if not rest.trim().is_empty() => fail :extra_words
     "withdraw" => :withdraw(parse_topic(topic))
     "unsubscribe" => :unsubscribe(parse_topic(topic))
@@ -43,6 +47,8 @@ pub fn parse(line: [u8]) -> Command fails BadLine {
 fn parse_topic(word: [u8]) -> Topic fails BadLine {
   Topic.of(word.utf8_lossy()) else fail :bad_topic
 }
+
+fn parse_payload(bytes: [u8]) -> Payload? { Payload.of(try bytes.utf8()) }
 
 // Reads words such as `deadline=100ms`, in any order.
 fn parse_terms(words: [u8], defaults: Terms) -> Terms fails BadLine {

@@ -3,9 +3,16 @@
 import ./messages { Letter, Route }
 import ./names { Name, Topic }
 import ./pair { Pair }
+import ./sample { Payload, Sample }
 import ./terms { Terms }
 
-pub type Feed { topic: Topic, publisher: Name, offered: Terms, pairs: Map<Name, Pair> = Map() }
+pub type Feed {
+  topic: Topic,
+  publisher: Name,
+  offered: Terms,
+  pairs: Map<Name, Pair> = Map(),
+  last_number: Int = 0,
+}
   // No pair is ever judged by an offer that has been replaced.
   claim every subscriber, pair in @pairs {
     pair.offered == @offered and pair.route.subscriber == subscriber
@@ -40,6 +47,26 @@ pub fn Feed.remove_subscriber(edit self, subscriber: Name) -> List<Letter> {
 
   pair = @pairs.swap_remove(subscriber) else panic("a feed is paired with every subscriber")
   pair.farewell()
+}
+
+pub fn Feed.publish(
+  edit self,
+  payload: Payload,
+  now: MonotonicTime,
+  stamp: Moment,
+) -> List<Letter> {
+  @last_number += 1
+  sample = Frozen.of(Sample {
+    topic: @topic,
+    publisher: @publisher,
+    number: @last_number,
+    published: now,
+    stamp,
+    lifespan: @offered.lifespan,
+    payload,
+  })
+
+  @pairs.filter_map((_, pair) => pair.forward(sample))
 }
 
 // What everyone is told when the offer ends.

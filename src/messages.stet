@@ -1,6 +1,7 @@
 // What the broker tells its clients, and how each message is written.
 import ./commands { BadLine }
 import ./names { Name, Topic }
+import ./sample { Sample }
 import ./terms { Mismatch, Span }
 
 // The way from one publisher to one subscriber.
@@ -16,6 +17,8 @@ pub type Message =
   | matched(Route)
   | mismatched(Route, List<Mismatch>)
   | parted(Route)
+  | sample(Frozen<Sample>)
+  | expired(Frozen<Sample>)  // takes the place of a sample that waited too long
 
 pub data Letter { to: Name, message: Message }
 
@@ -38,12 +41,19 @@ pub fn Message.line(self) -> Text {
     :matched(route) => "matched {route.words()}"
     :mismatched(route, reasons) => "mismatched {route.words()} {reasons.map(explain).join("; ")}"
     :parted(route) => "parted {route.words()}"
+    :sample(sample) => {
+      validity = "at={(sample.stamp - Moment.epoch()).ms()} lifespan={span_word(sample.lifespan)}"
+      "sample {identify(sample)} {validity} {sample.payload}"
+    }
+    :expired(sample) => "expired {identify(sample)}"
   }
 }
 
 fn error_line(case_name: Str) -> Text { "error {case_name.replace("_", "-")}" }
 
 fn Route.words(self) -> Text { "{@topic} {@publisher} {@subscriber}" }
+
+fn identify(sample: Sample) -> Text { "{sample.topic} {sample.publisher} {sample.number}" }
 
 fn explain(mismatch: Mismatch) -> Text {
   match mismatch {

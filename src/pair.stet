@@ -1,5 +1,6 @@
 // One publisher and one subscriber of a topic, whether or not their terms agree.
 import ./messages { Letter, Message, Route }
+import ./sample { Sample }
 import ./terms { Terms, meets, mismatches }
 
 pub type Pair {
@@ -45,6 +46,17 @@ pub fn Pair.set_terms(edit self, offered: Terms, requested: Terms) -> List<Lette
   @offered = offered
   @requested = requested
   if @verdict() == before { [] } else { @announce() }
+}
+
+// Every sample reaches its subscriber through here.
+pub fn Pair.forward(self, sample: Frozen<Sample>) -> Letter? {
+  claim (result is not none) == meets(@offered, @requested)
+  claim if result is some(letter) {
+    letter == Letter { to: @route.subscriber, message: :sample(sample) }
+  }
+
+  if not @is_matched() { return none }
+  Letter { to: @route.subscriber, message: :sample(sample) }
 }
 
 pub fn Pair.farewell(self) -> List<Letter> { @route.tell_both(:parted(@route)) }

@@ -3,8 +3,8 @@ import net
 import shared_state
 import server/listener
 import ./broker { Shared }
-import ./commands { max_line_size }
-import ./messages { Message }
+import ./commands { Command, max_line_size }
+import ./messages { Message, Refusal }
 import ./names { Name }
 
 pub const options: listener.Options = listener.Options {
@@ -44,10 +44,14 @@ pub fn handle_connection(edit connection: listener.Connection) {
       continue
     }
 
-    shared_state.change(Shared, (state, tx) => state.run(edit tx, name, command)) catch why {
-      reply(name, :refused(why))
-    }
+    run(name, command) catch why { reply(name, :refused(why)) }
   }
+}
+
+fn run(name: Name, command: Command) fails Refusal {
+  shared_state.change(Shared, (state, tx) => {
+    state.run(edit tx, name, command, Clock.monotonic(), Clock.now())
+  })
 }
 
 // Replies go through the outbox too, so that they stay in order with everything else.
@@ -62,11 +66,14 @@ fn backlog(name: Name) -> Size { shared_state.read(Shared, state => state.backlo
 fn send_backlog(edit connection: listener.Connection, name: Name) {
   var left: Int = backlog(name)
   while left > 0 {
-    batch = shared_state.change(Shared, (state, _) => state.take_batch(name))
+    batch = shared_state.change(Shared, (state, _) => state.take_batch(name, Clock.monotonic()))
     var text = ""
     for message in batch { text.add("{message.line()}\n") }
 
     connection.send(text)
+
+    // `send` may hold text back, which suits replies, but a sample could expire meanwhile.
+    if batch.any(message => message is :sample(_)) { connection.flush() }
     left -= batch.size
   }
 }

@@ -1,0 +1,21 @@
+// One published value.
+import ./names { Name, Topic }
+import ./terms { Span }
+
+pub const max_payload_size = 4096
+
+// A control character could make a payload pass for another line of the protocol.
+pub type Payload = Text
+  where it.size <= max_payload_size and not it.chars.any(char => char.is_unsafe_to_print())
+
+pub data Sample {
+  topic: Topic,
+  publisher: Name,
+  number: Int,               // counts from 1 for each offer
+  published: MonotonicTime,  // Expiry goes by this, so setting the date doesn't affect it.
+  stamp: Moment,             // the same time, for subscribers to read
+  lifespan: Span,            // as offered at that time
+  payload: Payload,
+}
+
+pub fn Sample.is_valid(self, now: MonotonicTime) -> Bool { now - @published < @lifespan }
