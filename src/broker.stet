@@ -29,7 +29,7 @@ type Roster { publishers: Set<Name> = Set(), requests: Map<Name, Terms> = Map() 
 
 fn Broker.visit_tables(edit self, edit visitor: Visitor) {
   @outboxes.visit_with_rows(edit visitor, Outbox.visit_tables)
-  @feeds.visit(edit visitor)
+  @feeds.visit_with_rows(edit visitor, Feed.visit_tables)
   @rosters.visit(edit visitor)
   @topics_used.visit(edit visitor)
 }
@@ -64,8 +64,8 @@ pub fn Broker.run(
   stamp: Moment,
 ) fails Refusal {
   match command {
-    :offer(topic, offered) => @offer(edit tx, name, topic, offered)
-    :request(topic, requested) => @request(edit tx, name, topic, requested)
+    :offer(topic, offered) => @offer(edit tx, name, topic, offered, now)
+    :request(topic, requested) => @request(edit tx, name, topic, requested, now)
     :publish(topic, payload) => {
       if not @is_offering(name, topic) { fail :not_offered }
       @change_feed(edit tx, (topic, name), feed => feed.publish(payload, now, stamp))
@@ -89,24 +89,38 @@ fn Broker.is_requesting(self, name: Name, topic: Topic) -> Bool {
   @rosters.get(topic) is some(roster) and roster.requests.has(name)
 }
 
-fn Broker.offer(edit self, edit tx: Tx, name: Name, topic: Topic, offered: Terms) {
+fn Broker.offer(
+  edit self,
+  edit tx: Tx,
+  name: Name,
+  topic: Topic,
+  offered: Terms,
+  now: MonotonicTime,
+) {
   if @is_offering(name, topic) {
-    return @change_feed(edit tx, (topic, name), feed => feed.set_offer(offered))
+    return @change_feed(edit tx, (topic, name), feed => feed.set_offer(offered, now))
   }
 
   @topics_used.at_to_edit(name).add(topic)
   @rosters.get_or_insert(topic, Roster {}).publishers.add(name)
   @feeds.put((topic, name), Feed.new(topic, name, offered))
   for subscriber, requested in copy @rosters.at(topic).requests {
-    @change_feed(edit tx, (topic, name), feed => feed.set_request(subscriber, requested))
+    @change_feed(edit tx, (topic, name), feed => feed.set_request(subscriber, requested, now))
   }
 }
 
-fn Broker.request(edit self, edit tx: Tx, name: Name, topic: Topic, requested: Terms) {
+fn Broker.request(
+  edit self,
+  edit tx: Tx,
+  name: Name,
+  topic: Topic,
+  requested: Terms,
+  now: MonotonicTime,
+) {
   @topics_used.at_to_edit(name).add(topic)
   @rosters.get_or_insert(topic, Roster {}).requests[name] = requested
   for publisher in @rosters.at(topic).publishers.keys() {
-    @change_feed(edit tx, (topic, publisher), feed => feed.set_request(name, requested))
+    @change_feed(edit tx, (topic, publisher), feed => feed.set_request(name, requested, now))
   }
 }
 

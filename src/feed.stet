@@ -1,5 +1,7 @@
 // One publisher's offer on one topic, paired with each of the topic's subscribers. Its methods
 // return the letters that a change causes, in the order that they have to arrive.
+import shared_state { Visitor }
+import ./history { History }
 import ./messages { Letter, Route }
 import ./names { Name, Topic }
 import ./pair { Pair }
@@ -12,6 +14,7 @@ pub type Feed {
   offered: Terms,
   pairs: Map<Name, Pair> = Map(),
   last_number: Int = 0,
+  history: History = History.new(),
 }
   // No pair is ever judged by an offer that has been replaced.
   claim every subscriber, pair in @pairs {
@@ -22,24 +25,37 @@ pub fn Feed.new(topic: Topic, publisher: Name, offered: Terms) -> Feed {
   Feed { topic, publisher, offered }
 }
 
-pub fn Feed.set_offer(edit self, offered: Terms) -> List<Letter> {
+pub fn Feed.visit_tables(edit self, edit visitor: Visitor) { @history.visit_tables(edit visitor) }
+
+pub fn Feed.set_offer(edit self, offered: Terms, now: MonotonicTime) -> List<Letter> {
   claim @offered == offered
 
   @offered = offered
+  @history.trim(offered.history)
   var letters = List<Letter>()
-  for _, edit pair in @pairs { letters.append(pair.set_terms(offered, pair.requested)) }
+  for _, edit pair in @pairs {
+    letters.append(pair.set_terms(offered, pair.requested, @history, now))
+  }
 
   letters
 }
 
 // Adds a subscriber, or changes what it needs.
-pub fn Feed.set_request(edit self, subscriber: Name, requested: Terms) -> List<Letter> {
+pub fn Feed.set_request(
+  edit self,
+  subscriber: Name,
+  requested: Terms,
+  now: MonotonicTime,
+) -> List<Letter> {
   claim @pairs.get(subscriber)?.requested == requested
 
-  if edit @pairs.get(subscriber) is some(pair) { return pair.set_terms(@offered, requested) }
+  if edit @pairs.get(subscriber) is some(pair) {
+    return pair.set_terms(@offered, requested, @history, now)
+  }
+
   route = Route { topic: @topic, publisher: @publisher, subscriber }
   @pairs[subscriber] = Pair.new(route, @offered, requested)
-  @pairs[subscriber].announce()
+  @pairs[subscriber].announce(@history, now)
 }
 
 pub fn Feed.remove_subscriber(edit self, subscriber: Name) -> List<Letter> {
@@ -66,7 +82,13 @@ pub fn Feed.publish(
     payload,
   })
 
-  @pairs.filter_map((_, pair) => pair.forward(sample))
+  @history.add(sample, @offered.history)
+  var letters = List<Letter>()
+  for _, edit pair in @pairs {
+    if pair.forward(sample, :live) is some(letter) { letters.push(letter) }
+  }
+
+  letters
 }
 
 // What everyone is told when the offer ends.

@@ -10,6 +10,8 @@ pub data Route { topic: Topic, publisher: Name, subscriber: Name }
 // Why a well-formed command wasn't carried out.
 pub type Refusal = not_offered | not_requested
 
+pub type Origin = history | live
+
 pub type Message =
   | ok
   | bad_line(BadLine)
@@ -17,7 +19,7 @@ pub type Message =
   | matched(Route)
   | mismatched(Route, List<Mismatch>)
   | parted(Route)
-  | sample(Frozen<Sample>)
+  | sample(Frozen<Sample>, Origin)
   | expired(Frozen<Sample>)  // takes the place of a sample that waited too long
 
 pub data Letter { to: Name, message: Message }
@@ -41,9 +43,9 @@ pub fn Message.line(self) -> Text {
     :matched(route) => "matched {route.words()}"
     :mismatched(route, reasons) => "mismatched {route.words()} {reasons.map(explain).join("; ")}"
     :parted(route) => "parted {route.words()}"
-    :sample(sample) => {
+    :sample(sample, origin) => {
       validity = "at={(sample.stamp - Moment.epoch()).ms()} lifespan={span_word(sample.lifespan)}"
-      "sample {identify(sample)} {validity} {sample.payload}"
+      "sample {identify(sample)} {origin.name} {validity} {sample.payload}"
     }
     :expired(sample) => "expired {identify(sample)}"
   }

@@ -20,13 +20,13 @@ pub fn Outbox.add(edit self, take message: Message) { @waiting.push_back(message
 pub fn Outbox.take_batch(edit self, now: MonotonicTime) -> List<Message> {
   // No expired sample is sent.
   claim every message in result {
-    if message is :sample(sample) { now - sample.published < sample.lifespan }
+    if message is :sample(sample, _) { now - sample.published < sample.lifespan }
   }
 
   var batch = List<Message>(), payload_size = 0
   while batch.size < max_batch_count and payload_size < full_batch_payload_size {
     message = @waiting.pop_front() else break
-    if message is :sample(sample) { payload_size += sample.payload.size }
+    if message is :sample(sample, _) { payload_size += sample.payload.size }
     batch.push(unless_expired(message, now))
   }
 
@@ -34,5 +34,9 @@ pub fn Outbox.take_batch(edit self, now: MonotonicTime) -> List<Message> {
 }
 
 fn unless_expired(take message: Message, now: MonotonicTime) -> Message {
-  if message is :sample(sample) and not sample.is_valid(now) { :expired(sample) } else { message }
+  if message is :sample(sample, _) and not sample.is_valid(now) {
+    :expired(sample)
+  } else {
+    message
+  }
 }

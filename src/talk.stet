@@ -73,7 +73,7 @@ fn send_backlog(edit connection: listener.Connection, name: Name) {
     connection.send(text)
 
     // `send` may hold text back, which suits replies, but a sample could expire meanwhile.
-    if batch.any(message => message is :sample(_)) { connection.flush() }
+    if batch.any(message => message is :sample(_, _)) { connection.flush() }
     left -= batch.size
   }
 }
