@@ -1,0 +1,74 @@
+// Counts the deadlines that a publisher misses. One falls a period after its latest sample, and
+// then another after each further period of silence. A sample that's exactly on time meets it.
+import ./terms { Span }
+
+pub type Watch {
+  pub readonly period: Span,
+  pub readonly due: MonotonicTime,  // the first deadline that's neither met nor counted
+  began: MonotonicTime,             // the offer, sample or missed deadline before that
+}
+
+pub fn Watch.new(period: Span, now: MonotonicTime) -> Watch {
+  claim result.period == period and result.due == now + period
+
+  Watch { period, due: now + period, began: now }
+}
+
+// Returns how many deadlines have passed since the last call.
+pub fn Watch.count_missed(edit self, now: MonotonicTime) -> Size {
+  // Each deadline that it counts has passed, it moves on by just those, and none is left behind.
+  claim if result > 0 { old @due + @period * (result - 1) < now }
+  claim @due == old @due + @period * result
+  claim now <= @due
+  claim @period == old @period
+
+  if now <= @due { return 0 }
+  count = (now - @due).micros().ceil_div(@period.micros())
+  @began = @due + @period * (count - 1)
+  @due += @period * count
+  count
+}
+
+// How often the broker looks makes no difference to the count.
+pub proof fn an_extra_look_changes_nothing(
+  watch: Watch,
+  early: MonotonicTime,
+  late: MonotonicTime,
+) {
+  require early <= late
+  claim missed_by(watch, early) + missed_by(after_look(watch, early), late)
+    == missed_by(watch, late)
+  claim after_look(after_look(watch, early), late).due == after_look(watch, late).due
+}
+
+pub spec fn missed_by(watch: Watch, now: MonotonicTime) -> Int {
+  var looked = watch
+  looked.count_missed(now)
+}
+
+pub spec fn after_look(watch: Watch, now: MonotonicTime) -> Watch {
+  var looked = watch
+  _ = looked.count_missed(now)
+  looked
+}
+
+// Records a sample. It can't make up for a deadline that has passed, so count those first.
+pub fn Watch.restart(edit self, now: MonotonicTime) {
+  require now <= @due
+  claim @period == old @period and @due == now + @period
+
+  self = Watch.new(@period, now)
+}
+
+// The new period counts from where the running one began, so stating terms is no substitute for a
+// sample. If that would put the deadline in the past, the publisher keeps the time that it had
+// left, up to one new period.
+pub fn Watch.set_period(edit self, period: Span, now: MonotonicTime) {
+  require now <= @due
+  claim @period == period and @began == old @began
+  claim now <= @due  // The change itself never causes a miss.
+  claim @due <= max(old @due, @began + period)
+
+  @period = period
+  @due = if now <= @began + period { @began + period } else { min(@due, now + period) }
+}
