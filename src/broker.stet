@@ -2,14 +2,17 @@
 // state stays as it was and the other connections carry on.
 import shared_state { SharedState, Table, Tx, Visitor }
 import tasks
+import ./alarms { Alarms }
 import ./commands { Command }
-import ./feed { Feed }
+import ./feed { Feed, FeedKey }
 import ./messages { Letter, Message, Refusal }
 import ./names { Name, Topic }
 import ./outbox { Outbox }
 import ./terms { Terms }
 
+const max_alarms_per_change = 64  // so that connections get their turns
 const mail_added = tasks.Notify.new()
+pub const alarm_set = tasks.Notify.new()
 
 pub shared port Shared = SharedState<Broker>
 
@@ -20,9 +23,8 @@ pub type Broker {
   feeds: Table<FeedKey, Feed> = Table(),
   rosters: Table<Topic, Roster> = Table(),
   topics_used: Table<Name, Set<Topic>> = Table(),  // the rosters that each client is on
+  alarms: Alarms = Alarms.new(),
 }
-
-type FeedKey = (Topic, Name)
 
 // Who is on a topic.
 type Roster { publishers: Set<Name> = Set(), requests: Map<Name, Terms> = Map() }
@@ -32,6 +34,7 @@ fn Broker.visit_tables(edit self, edit visitor: Visitor) {
   @feeds.visit_with_rows(edit visitor, Feed.visit_tables)
   @rosters.visit(edit visitor)
   @topics_used.visit(edit visitor)
+  @alarms.visit_tables(edit visitor)
 }
 
 pub fn new() -> SharedState<Broker> { shared_state.new(Broker {}, Broker.visit_tables) }
@@ -44,10 +47,10 @@ pub fn Broker.join(edit self, name: Name) -> Bool {
   true
 }
 
-pub fn Broker.leave(edit self, edit tx: Tx, name: Name) {
+pub fn Broker.leave(edit self, edit tx: Tx, name: Name, now: MonotonicTime) {
   for topic in @topics_used.at(name).keys() {
-    if @is_offering(name, topic) { @withdraw(edit tx, name, topic) }
-    if @is_requesting(name, topic) { @unsubscribe(edit tx, name, topic) }
+    if @is_offering(name, topic) { @withdraw(edit tx, name, topic, now) }
+    if @is_requesting(name, topic) { @unsubscribe(edit tx, name, topic, now) }
   }
 
   @outboxes.remove(name)
@@ -68,15 +71,15 @@ pub fn Broker.run(
     :request(topic, requested) => @request(edit tx, name, topic, requested, now)
     :publish(topic, payload) => {
       if not @is_offering(name, topic) { fail :not_offered }
-      @change_feed(edit tx, (topic, name), feed => feed.publish(payload, now, stamp))
+      @change_feed(edit tx, (topic, name), now, feed => feed.publish(payload, now, stamp))
     }
     :withdraw(topic) => {
       if not @is_offering(name, topic) { fail :not_offered }
-      @withdraw(edit tx, name, topic)
+      @withdraw(edit tx, name, topic, now)
     }
     :unsubscribe(topic) => {
       if not @is_requesting(name, topic) { fail :not_requested }
-      @unsubscribe(edit tx, name, topic)
+      @unsubscribe(edit tx, name, topic, now)
     }
   }
 
@@ -98,14 +101,15 @@ fn Broker.offer(
   now: MonotonicTime,
 ) {
   if @is_offering(name, topic) {
-    return @change_feed(edit tx, (topic, name), feed => feed.set_offer(offered, now))
+    return @change_feed(edit tx, (topic, name), now, feed => feed.set_offer(offered, now))
   }
 
   @topics_used.at_to_edit(name).add(topic)
   @rosters.get_or_insert(topic, Roster {}).publishers.add(name)
-  @feeds.put((topic, name), Feed.new(topic, name, offered))
+  @feeds.put((topic, name), Feed.new(topic, name, offered, now))
+  @set_alarm(edit tx, (topic, name), now)
   for subscriber, requested in copy @rosters.at(topic).requests {
-    @change_feed(edit tx, (topic, name), feed => feed.set_request(subscriber, requested, now))
+    @change_feed(edit tx, (topic, name), now, feed => feed.set_request(subscriber, requested, now))
   }
 }
 
@@ -120,20 +124,20 @@ fn Broker.request(
   @topics_used.at_to_edit(name).add(topic)
   @rosters.get_or_insert(topic, Roster {}).requests[name] = requested
   for publisher in @rosters.at(topic).publishers.keys() {
-    @change_feed(edit tx, (topic, publisher), feed => feed.set_request(name, requested, now))
+    @change_feed(edit tx, (topic, publisher), now, feed => feed.set_request(name, requested, now))
   }
 }
 
-fn Broker.withdraw(edit self, edit tx: Tx, name: Name, topic: Topic) {
-  @change_feed(edit tx, (topic, name), feed => feed.farewells())
+fn Broker.withdraw(edit self, edit tx: Tx, name: Name, topic: Topic, now: MonotonicTime) {
+  @change_feed(edit tx, (topic, name), now, feed => feed.farewells())
   @feeds.remove((topic, name))
   @rosters.at_to_edit(topic).publishers.swap_remove(name)
   @forget_if_unused(name, topic)
 }
 
-fn Broker.unsubscribe(edit self, edit tx: Tx, name: Name, topic: Topic) {
+fn Broker.unsubscribe(edit self, edit tx: Tx, name: Name, topic: Topic, now: MonotonicTime) {
   for publisher in @rosters.at(topic).publishers.keys() {
-    @change_feed(edit tx, (topic, publisher), feed => feed.remove_subscriber(name))
+    @change_feed(edit tx, (topic, publisher), now, feed => feed.remove_subscriber(name))
   }
 
   @rosters.at_to_edit(topic).requests.swap_remove(name)
@@ -147,10 +151,36 @@ fn Broker.forget_if_unused(edit self, name: Name, topic: Topic) {
   if roster.publishers.is_empty() and roster.requests.is_empty() { @rosters.remove(topic) }
 }
 
-// Every change to a feed goes through here.
-fn Broker.change_feed(edit self, edit tx: Tx, key: FeedKey, change: fn(edit Feed) -> List<Letter>) {
-  letters = change(edit @feeds.at_to_edit(key))
+// Every change to a feed goes through here. It doesn't rely on the alarms being on time: a deadline
+// that has passed is counted first, under the terms and for the subscribers that it applied to.
+fn Broker.change_feed(
+  edit self,
+  edit tx: Tx,
+  key: FeedKey,
+  now: MonotonicTime,
+  change: fn(edit Feed) -> List<Letter>,
+) {
+  edit changing = @feeds.at_to_edit(key)
+  var letters = changing.check_deadline(now)
+  letters.append(change(edit changing))
   for letter in take letters { @tell(edit tx, letter.to, letter.message) }
+
+  @set_alarm(edit tx, key, now)
+}
+
+fn Broker.set_alarm(edit self, edit tx: Tx, key: FeedKey, now: MonotonicTime) {
+  due = @feeds.at(key).next_deadline() else return
+  if @alarms.set(key, due, now) { tx.wake_all(alarm_set) }
+}
+
+pub fn Broker.next_alarm(self) -> MonotonicTime? { @alarms.next_time() }
+
+// Reports the deadlines that have passed. If there are very many, it leaves some for the next call.
+pub fn Broker.ring_alarms(edit self, edit tx: Tx, now: MonotonicTime) {
+  for _ in 0..max_alarms_per_change {
+    key = @alarms.take_passed(now) else return
+    if @feeds.has(key) { @change_feed(edit tx, key, now, _ => []) }
+  }
 }
 
 pub fn Broker.tell(edit self, edit tx: Tx, name: Name, take message: Message) {

@@ -1,17 +1,22 @@
 // One publisher's offer on one topic, paired with each of the topic's subscribers. Its methods
-// return the letters that a change causes, in the order that they have to arrive.
+// return the letters that a change causes, in the order that they have to arrive. Call
+// `check_deadline` before any change, so that a miss counts for those who were matched at the time.
 import shared_state { Visitor }
+import ./deadline { Watch, missed_by }
 import ./history { History }
 import ./messages { Letter, Route }
 import ./names { Name, Topic }
 import ./pair { Pair }
 import ./sample { Payload, Sample }
-import ./terms { Terms }
+import ./terms { Terms, meets }
+
+pub type FeedKey = (Topic, Name)
 
 pub type Feed {
   topic: Topic,
   publisher: Name,
   offered: Terms,
+  watch: Watch,
   pairs: Map<Name, Pair> = Map(),
   last_number: Int = 0,
   history: History = History.new(),
@@ -21,8 +26,10 @@ pub type Feed {
     pair.offered == @offered and pair.route.subscriber == subscriber
   }
 
-pub fn Feed.new(topic: Topic, publisher: Name, offered: Terms) -> Feed {
-  Feed { topic, publisher, offered }
+  claim @watch.period == @offered.deadline
+
+pub fn Feed.new(topic: Topic, publisher: Name, offered: Terms, now: MonotonicTime) -> Feed {
+  Feed { topic, publisher, offered, watch: Watch.new(offered.deadline, now) }
 }
 
 pub fn Feed.visit_tables(edit self, edit visitor: Visitor) { @history.visit_tables(edit visitor) }
@@ -31,6 +38,7 @@ pub fn Feed.set_offer(edit self, offered: Terms, now: MonotonicTime) -> List<Let
   claim @offered == offered
 
   @offered = offered
+  @watch.set_period(offered.deadline, now)
   @history.trim(offered.history)
   var letters = List<Letter>()
   for _, edit pair in @pairs {
@@ -71,6 +79,7 @@ pub fn Feed.publish(
   now: MonotonicTime,
   stamp: Moment,
 ) -> List<Letter> {
+  @watch.restart(now)
   @last_number += 1
   sample = Frozen.of(Sample {
     topic: @topic,
@@ -86,6 +95,31 @@ pub fn Feed.publish(
   var letters = List<Letter>()
   for _, edit pair in @pairs {
     if pair.forward(sample, :live) is some(letter) { letters.push(letter) }
+  }
+
+  letters
+}
+
+pub fn Feed.next_deadline(self) -> MonotonicTime? {
+  if @offered.deadline == forever { none } else { @watch.due }
+}
+
+// Counts and reports the deadlines that have passed since the last call.
+pub fn Feed.check_deadline(edit self, now: MonotonicTime) -> List<Letter> {
+  // Each miss is counted once for each matched subscriber, and for no other.
+  claim every subscriber, before in old @pairs {
+    @pairs.get(subscriber)?.missed
+      == before.missed
+        + if meets(@offered, before.requested) { missed_by(old @watch, now) } else { 0 }
+  }
+
+  claim now <= @watch.due
+
+  count = @watch.count_missed(now)
+  if count == 0 { return [] }
+  var letters: List<Letter> = [Letter { to: @publisher, message: :overdue(@topic, count) }]
+  for _, edit pair in @pairs {
+    if pair.record_missed(count) is some(letter) { letters.push(letter) }
   }
 
   letters

@@ -20,7 +20,9 @@ pub type Message =
   | mismatched(Route, List<Mismatch>)
   | parted(Route)
   | sample(Frozen<Sample>, Origin)
-  | expired(Frozen<Sample>)  // takes the place of a sample that waited too long
+  | expired(Frozen<Sample>)                 // takes the place of a sample that waited too long
+  | missed(Route, count: Size, total: Int)  // to a subscriber, with its total for this publisher
+  | overdue(Topic, count: Size)             // the same news, to the publisher
 
 pub data Letter { to: Name, message: Message }
 
@@ -48,6 +50,9 @@ pub fn Message.line(self) -> Text {
       "sample {identify(sample)} {origin.name} {validity} {sample.payload}"
     }
     :expired(sample) => "expired {identify(sample)}"
+    :missed(route, count, total) =>
+      "missed {route.topic} {route.publisher} count={count} total={total}"
+    :overdue(topic, count) => "overdue {topic} count={count}"
   }
 }
 

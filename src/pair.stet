@@ -9,6 +9,7 @@ pub type Pair {
   pub readonly offered: Terms,
   pub readonly requested: Terms,
   pub readonly last_sent: Int = 0,  // It outlasts a mismatch, so that a rematch repeats nothing.
+  pub readonly missed: Int = 0,  // the deadlines that were missed while the two were matched
   sent: ProofOnly<List<Int>> = proof_only([]),  // the number of each sample that was forwarded
 }
   // No sample is sent twice or out of order.
@@ -88,6 +89,19 @@ fn Pair.replay(edit self, history: History, now: MonotonicTime) -> List<Letter> 
   }
 
   letters
+}
+
+// Counts the publisher's missed deadlines for this subscriber, if they affect it.
+pub fn Pair.record_missed(edit self, count: Size) -> Letter? {
+  claim @missed == old @missed + if meets(@offered, @requested) { count } else { 0 }
+  claim (result is not none) == meets(@offered, @requested)
+  claim if result is some(letter) {
+    letter == Letter { to: @route.subscriber, message: :missed(@route, count, @missed) }
+  }
+
+  if not @is_matched() { return none }
+  @missed += count
+  Letter { to: @route.subscriber, message: :missed(@route, count, @missed) }
 }
 
 pub fn Pair.farewell(self) -> List<Letter> { @route.tell_both(:parted(@route)) }

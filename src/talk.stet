@@ -17,7 +17,7 @@ pub const options: listener.Options = listener.Options {
 unique type Member { name: Name } cleanup leave(name)
 
 fn leave(name: Name) {
-  shared_state.change(Shared, (state, tx) => state.leave(edit tx, name))
+  shared_state.change(Shared, (state, tx) => state.leave(edit tx, name, Clock.monotonic()))
 }
 
 pub fn handle_connection(edit connection: listener.Connection) {

@@ -1,0 +1,31 @@
+// The background task that reports a missed deadline when no command happens to.
+import shared_state
+import tasks
+import ./broker { Shared, alarm_set }
+
+pub fn watch_deadlines() {
+  var pause = 0s
+  while tasks.sleep(pause) is :woke {
+    wait_for_alarm()
+
+    // A change that's stopped, as when memory is short, is dropped. A later one counts its misses.
+    pause = 0s
+    tasks.isolated(ring_alarms) catch why {
+      Log.line("couldn't check the deadlines: {why}")
+      pause = 1s
+    }
+  }
+}
+
+// Returns once the next alarm's time has passed, or an earlier alarm has been set.
+fn wait_for_alarm() {
+  next = next_alarm()
+  timeout = if next is some(time) { time + 1us - Clock.monotonic() } else { forever }
+  _ = alarm_set.wait_until(timeout, () => next_alarm() != next)
+}
+
+fn next_alarm() -> MonotonicTime? { shared_state.read(Shared, state => state.next_alarm()) }
+
+fn ring_alarms() {
+  shared_state.change(Shared, (state, tx) => state.ring_alarms(edit tx, Clock.monotonic()))
+}
