@@ -1,0 +1,271 @@
+// Compares the broker with a slow, plain model that shares none of its code. The model's clock
+// moves a millisecond at a time, while the broker's alarms may ring late or not at all.
+import random
+import ./commands
+
+const clients: List<Text> = ["a", "b", "c"]
+const topics: List<Text> = ["rpm", "oil"]
+const no_limit = 1_000_000
+
+data Wish { deadline: Int, lifespan: Int, history: Int }  // Times are in milliseconds.
+data Value { number: Int, at: Int, lifespan: Int }
+data Offer { wish: Wish, began: Int, due: Int, count: Int = 0, kept: List<Value> = [] }
+data Link { verdict: Text = "", had: List<Int> = [], missed: Int = 0 }
+
+// The order of lines is only fixed within a stream, which is one pair's or one client's replies.
+data Line { stream: Text, text: Text, expires: Int = no_limit, instead: Text = "" }
+
+data Model {
+  now: Int = 0,
+  offers: Map<(Text, Text), Offer> = Map(),
+  requests: Map<(Text, Text), Wish> = Map(),
+  links: Map<(Text, Text, Text), Link> = Map(),
+  unread: Map<Text, List<Line>> = Map(),
+  heard: Map<(Text, Text), List<Text>> = Map(),
+}
+
+fn span(ms: Int) -> Text {
+  if ms == no_limit { "forever" } else { "{ms}ms" }
+}
+
+fn Wish.words(self) -> Text {
+  "deadline={span(@deadline)} lifespan={span(@lifespan)} history={@history}"
+}
+
+fn complaints(offer: Wish, need: Wish) -> Text {
+  [
+    (offer.deadline > need.deadline, "deadline", span(offer.deadline), span(need.deadline)),
+    (offer.lifespan < need.lifespan, "lifespan", span(offer.lifespan), span(need.lifespan)),
+    (offer.history < need.history, "history", "{offer.history}", "{need.history}"),
+  ]
+    .filter(term => term.0)
+    .map(term => "{term.1} offered={term.2} requested={term.3}")
+    .join("; ")
+}
+
+fn Model.say(edit self, to: Str, stream: Str, text: Str) {
+  @unread.get_or_insert(to, []).push(Line { stream, text })
+}
+
+fn Model.say_sample(edit self, pair: (Text, Text, Text), value: Value, origin: Str) {
+  (topic, from, to) = pair
+  @links[pair].had.push(value.number)
+  id = "{topic} {from} {value.number}"
+  @unread.get_or_insert(to, []).push(Line {
+    stream: "{topic} {from} {to}",
+    text: "sample {id} {origin} at={value.at} lifespan={span(value.lifespan)} x",
+    expires: value.at + value.lifespan,
+    instead: "expired {id}",
+  })
+}
+
+fn Model.matched_with(self, topic: Str, from: Str) -> List<(Text, Text, Text)> {
+  @links.keys().filter(pair => {
+    pair.0 == topic and pair.1 == from and @links[pair].verdict.starts_with("matched")
+  })
+}
+
+// Works out every pair's verdict afresh, and says those that have changed.
+fn Model.rematch(edit self) {
+  for topic in topics {
+    for from in clients {
+      for to in clients { @rematch_pair(topic, from, to) }
+    }
+  }
+}
+
+fn Model.rematch_pair(edit self, topic: Text, from: Text, to: Text) {
+  pair = (topic, from, to)
+  route = "{topic} {from} {to}"
+  (some(offer), some(need)) = (@offers.get((topic, from)), @requests.get((topic, to))) else {
+    if @links.swap_remove(pair) is none { return }
+    for name in Set.of([from, to]) { @say(name, route, "parted {route}") }
+
+    return
+  }
+
+  reasons = complaints(offer.wish, need)
+  verdict = if reasons == "" { "matched {route}" } else { "mismatched {route} {reasons}" }
+  if @links.get_or_insert(pair, Link {}).verdict == verdict { return }
+  @links[pair].verdict = verdict
+  for name in Set.of([from, to]) { @say(name, route, verdict) }
+
+  if reasons != "" { return }
+  valid = offer.kept.filter(value => @now < value.at + value.lifespan)
+  for value in valid.last_items(need.history) {
+    if not @links[pair].had.any(number => number >= value.number) {
+      @say_sample(pair, value, "history")
+    }
+  }
+}
+
+fn Model.tick(edit self) {
+  for (topic, from) in @offers.keys() {
+    edit offer = @offers[(topic, from)]
+    if offer.due != @now { continue }
+    offer.began = @now
+    offer.due = @now + offer.wish.deadline
+    @say(from, topic, "overdue {topic}")
+    for pair in @matched_with(topic, from) {
+      @links[pair].missed += 1
+      @say(pair.2, "{topic} {from} {pair.2}", "missed {topic} {from} {@links[pair].missed}")
+    }
+  }
+
+  @now += 1
+}
+
+// Returns the reply.
+fn Model.run(edit self, name: Text, verb: Str, topic: Text, wish: Wish) -> Str {
+  key = (topic, name)
+  now = @now
+  match verb {
+    "offer" => {
+      edit offer = @offers.get_or_insert(key, Offer { wish, began: now, due: now + wish.deadline })
+      offer.wish = wish
+      offer.kept = copy offer.kept.last_items(wish.history)
+      is_past = offer.began + wish.deadline < now
+      offer.due = if is_past {
+        min(offer.due, now + wish.deadline)
+      } else {
+        offer.began + wish.deadline
+      }
+    }
+    "publish" => {
+      edit offer = @offers.get(key) else return "error not-offered"
+      offer.count += 1
+      offer.began = now
+      offer.due = now + offer.wish.deadline
+      value = Value { number: offer.count, at: now, lifespan: offer.wish.lifespan }
+      offer.kept = copy (offer.kept + [value]).last_items(offer.wish.history)
+      for pair in @matched_with(topic, name) { @say_sample(pair, value, "live") }
+    }
+    "request" => @requests[key] = wish
+    "withdraw" => if @offers.swap_remove(key) is none { return "error not-offered" }
+    else => if @requests.swap_remove(key) is none { return "error not-requested" }
+  }
+
+  @rematch()
+  "ok"
+}
+
+fn Model.read(edit self, name: Text) {
+  for line in @unread.swap_remove(name) else [] {
+    text = if @now >= line.expires { line.instead } else { line.text }
+    @heard.get_or_insert((name, line.stream), []).push(text)
+  }
+}
+
+// The real broker beside the model, and what its clients have read.
+type Bench {
+  model: Model = Model {},
+  broker: Broker = Broker {},
+  tx: Tx = Tx.for_test(),
+  heard: Map<(Text, Text), List<Text>> = Map(),
+}
+
+fn Bench.now(self) -> MonotonicTime { MonotonicTime.distant_past() + @model.now * 1ms }
+
+fn Bench.run(edit self, name: Text, verb: Str, topic: Text, wish: Wish) {
+  reply = copy @model.run(name, verb, topic, wish)
+  @model.say(name, "", reply)
+  rest = match verb {
+    "offer" | "request" => wish.words()
+    "publish" => "x"
+    else => ""
+  }
+
+  command = commands.parse("{verb} {topic} {rest}") catch _ { panic("the test wrote a bad line") }
+  @broker.run(edit @tx, name, command, @now(), Moment.from_ms(@model.now)) catch why {
+    @broker.tell(edit @tx, name, :refused(why))
+  }
+}
+
+// One line may report several misses, so each is recorded by itself.
+fn Bench.read(edit self, name: Text) {
+  @model.read(name)
+  while @broker.backlog(name) > 0 {
+    for message in @broker.take_batch(name, @now()) {
+      line = message.line()
+      words = line.words().list()
+      (stream, texts): (Text, List<Text>) = match message {
+        :overdue(topic, count) => (topic, List.filled(count, "overdue {topic}"))
+        :missed(_, count, total) => (
+          "{words[1]} {words[2]} {name}",
+          List.filled_by(count, i => "missed {words[1]} {words[2]} {total - count + i + 1}"),
+        )
+        :sample(_, _) | :expired(_) => ("{words[1]} {words[2]} {name}", [line])
+        :matched(_) | :mismatched(_, _) | :parted(_) => (words[1..4].join(" "), [line])
+        else => ("", [line])
+      }
+
+      @heard.get_or_insert((name, stream), []).append(texts)
+    }
+  }
+}
+
+fn Bench.compare(edit self) {
+  @broker.ring_alarms(edit @tx, @now())
+  for name in clients { @read(name) }
+
+  for key in @heard.keys() + @model.heard.keys() { expect @heard.get(key) == @model.heard.get(key) }
+
+  @heard.clear()
+  @model.heard.clear()
+}
+
+fn Bench.reconnect(edit self, name: Text) {
+  @compare()
+  @model.offers.retain((key, _) => key.1 != name)
+  @model.requests.retain((key, _) => key.1 != name)
+  @model.rematch()
+  @model.unread.swap_remove(name)
+  @broker.leave(edit @tx, name, @now())
+  expect @broker.join(name)
+}
+
+fn pick<T: Copy + Owned>(edit rng: random.Rng, choices: [T]) -> T {
+  choices[rng.below(choices.size)]
+}
+
+// Offers lean toward strong terms and requests toward weak ones, so that about half of the pairs
+// match.
+fn random_wish(edit rng: random.Rng, is_offer: Bool) -> Wish {
+  deadline = pick(edit rng, if is_offer { [2, 2, 5, no_limit] } else { [2, 5, no_limit, no_limit] })
+  lifespan = pick(edit rng, if is_offer { [2, 9, 9, no_limit] } else { [1, 1, 2, 9] })
+  Wish {
+    deadline,
+    lifespan,
+    history: pick(edit rng, if is_offer { [0, 2, 3, 3] } else { [0, 1, 2, 3] }),
+  }
+}
+
+test "the broker agrees with a plain model" (seed: u32) {
+  var bench = Bench {}, rng = random.new(seed)
+  for name in clients { expect bench.broker.join(name) }
+
+  for _ in 0..200 {
+    name = pick(edit rng, clients)
+    topic = if rng.below(4) == 0 { topics[1] } else { topics[0] }
+    match rng.below(40) {
+      0..=5 => bench.run(name, "offer", topic, random_wish(edit rng, true))
+      6..=11 => bench.run(name, "request", topic, random_wish(edit rng, false))
+      12..=23 => bench.run(name, "publish", topic, random_wish(edit rng, true))
+      24 => bench.run(name, "withdraw", topic, random_wish(edit rng, true))
+      25 => bench.run(name, "unsubscribe", topic, random_wish(edit rng, false))
+      26 => bench.reconnect(name)
+      27..=30 => bench.read(name)
+      31..=32 => bench.compare()
+      else => for _ in 0..=rng.below(5) { bench.model.tick() }
+    }
+  }
+
+  // Once everyone has gone, nothing of theirs stays in memory.
+  bench.compare()
+  for name in clients { bench.broker.leave(edit bench.tx, name, bench.now()) }
+
+  bench.broker.ring_alarms(edit bench.tx, bench.now() + 2s)
+  Broker { outboxes, feeds, rosters, topics_used, alarms } = bench.broker
+  expect outboxes.is_empty() and feeds.is_empty() and rosters.is_empty() and topics_used.is_empty()
+  expect alarms.next_time() is none
+}
