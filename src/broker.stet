@@ -7,12 +7,19 @@ import ./commands { Command }
 import ./feed { Feed, FeedKey }
 import ./messages { Letter, Message, Refusal }
 import ./names { Name, Topic }
-import ./outbox { Outbox }
-import ./terms { Terms }
+import ./outbox { Outbox, max_backlog }
+import ./terms { Terms, max_history }
+
+const max_topics_per_client = 1024
+const max_publishers_per_topic = 32
+const max_subscribers_per_topic = 256
 
 const max_alarms_per_change = 64  // so that connections get their turns
 const mail_added = tasks.Notify.new()
 pub const alarm_set = tasks.Notify.new()
+
+// The largest replay, with each publisher's verdict, takes under half of an outbox.
+claim max_publishers_per_topic * (max_history + 1) < max_backlog / 2
 
 pub shared port Shared = SharedState<Broker>
 
@@ -66,6 +73,7 @@ pub fn Broker.run(
   now: MonotonicTime,
   stamp: Moment,
 ) fails Refusal {
+  if @outboxes.at(name).is_closed { return }  // It would never get the reply.
   match command {
     :offer(topic, offered) => @offer(edit tx, name, topic, offered, now)
     :request(topic, requested) => @request(edit tx, name, topic, requested, now)
@@ -104,7 +112,11 @@ fn Broker.offer(
     return @change_feed(edit tx, (topic, name), now, feed => feed.set_offer(offered, now))
   }
 
-  @topics_used.at_to_edit(name).add(topic)
+  if @rosters.get(topic)?.publishers.size == max_publishers_per_topic {
+    fail Refusal.too_many_publishers
+  }
+
+  @use_topic(name, topic)
   @rosters.get_or_insert(topic, Roster {}).publishers.add(name)
   @feeds.put((topic, name), Feed.new(topic, name, offered, now))
   @set_alarm(edit tx, (topic, name), now)
@@ -121,7 +133,9 @@ fn Broker.request(
   requested: Terms,
   now: MonotonicTime,
 ) {
-  @topics_used.at_to_edit(name).add(topic)
+  is_full = @rosters.get(topic)?.requests.size == max_subscribers_per_topic
+  if is_full and not @is_requesting(name, topic) { fail Refusal.too_many_subscribers }
+  @use_topic(name, topic)
   @rosters.get_or_insert(topic, Roster {}).requests[name] = requested
   for publisher in @rosters.at(topic).publishers.keys() {
     @change_feed(edit tx, (topic, publisher), now, feed => feed.set_request(name, requested, now))
@@ -142,6 +156,12 @@ fn Broker.unsubscribe(edit self, edit tx: Tx, name: Name, topic: Topic, now: Mon
 
   @rosters.at_to_edit(topic).requests.swap_remove(name)
   @forget_if_unused(name, topic)
+}
+
+fn Broker.use_topic(edit self, name: Name, topic: Topic) {
+  edit used = @topics_used.at_to_edit(name)
+  if used.size == max_topics_per_client and not used.has(topic) { fail Refusal.too_many_topics }
+  used.add(topic)
 }
 
 fn Broker.forget_if_unused(edit self, name: Name, topic: Topic) {

@@ -269,3 +269,36 @@ test "the broker agrees with a plain model" (seed: u32) {
   expect outboxes.is_empty() and feeds.is_empty() and rosters.is_empty() and topics_used.is_empty()
   expect alarms.next_time() is none
 }
+
+// Returns the reason if the command is refused.
+fn Bench.refusal(edit self, name: Name, line: Str) -> Refusal? {
+  _ = @broker.join(name)
+  command = commands.parse(line) catch _ { panic("the test wrote a bad line") }
+  @broker.run(edit @tx, name, command, @now(), Moment.epoch()) catch why { return why }
+  none
+}
+
+test "a full topic refuses newcomers until someone goes, but its members may change their terms" {
+  (verb, opposite, limit, refusal) = each(
+    ("offer", "withdraw", 32, Refusal.too_many_publishers),
+    ("request", "unsubscribe", 256, Refusal.too_many_subscribers),
+  )
+
+  var bench = Bench {}
+  for i in 0..limit { expect bench.refusal("tool-{i}", "{verb} rpm") is none }
+
+  expect bench.refusal("extra", "{verb} rpm") == refusal
+  expect bench.refusal("tool-0", "{verb} rpm history=1") is none
+  expect bench.refusal("tool-0", "{opposite} rpm") is none
+  expect bench.refusal("extra", "{verb} rpm") is none
+}
+
+test "a client may use 1,024 topics at a time" {
+  var bench = Bench {}
+  for i in 0..1024 { expect bench.refusal("log", "request channel-{i}") is none }
+
+  expect bench.refusal("log", "{each("offer", "request")} extra") == :too_many_topics
+  expect bench.refusal("log", "offer channel-0") is none
+  expect bench.refusal("log", "unsubscribe channel-1") is none
+  expect bench.refusal("log", "offer extra") is none
+}

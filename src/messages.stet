@@ -8,7 +8,13 @@ import ./terms { Mismatch, Span }
 pub data Route { topic: Topic, publisher: Name, subscriber: Name }
 
 // Why a well-formed command wasn't carried out.
-pub type Refusal = not_offered | not_requested
+pub type Refusal =
+  | not_offered
+  | not_requested
+  | too_many_topics
+  | too_many_publishers
+  | too_many_subscribers
+  | out_of_memory
 
 pub type Origin = history | live
 
@@ -20,9 +26,10 @@ pub type Message =
   | mismatched(Route, List<Mismatch>)
   | parted(Route)
   | sample(Frozen<Sample>, Origin)
-  | expired(Frozen<Sample>)                 // takes the place of a sample that waited too long
+  | expired(Frozen<Sample>)  // takes the place of a sample that waited too long
   | missed(Route, count: Size, total: Int)  // to a subscriber, with its total for this publisher
-  | overdue(Topic, count: Size)             // the same news, to the publisher
+  | overdue(Topic, count: Size)  // the same news, to the publisher
+  | too_slow  // the last message to a client that has fallen too far behind
 
 pub data Letter { to: Name, message: Message }
 
@@ -53,6 +60,7 @@ pub fn Message.line(self) -> Text {
     :missed(route, count, total) =>
       "missed {route.topic} {route.publisher} count={count} total={total}"
     :overdue(topic, count) => "overdue {topic} count={count}"
+    :too_slow => "bye too-slow"
   }
 }
 

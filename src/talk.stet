@@ -1,6 +1,7 @@
 // Handles one connection: it runs the client's commands, and sends what's in its outbox.
 import net
 import shared_state
+import server/config
 import server/listener
 import ./broker { Shared }
 import ./commands { Command, max_line_size }
@@ -11,6 +12,7 @@ pub const options: listener.Options = listener.Options {
   shutdown_timeout: 4s,
   read_timeout: 60s,
   files_per_connection: 0,
+  memory_per_connection: 128 << 10,
 }
 
 // However the connection ends, even in a panic, its Member is dropped, and that runs the cleanup.
@@ -32,7 +34,7 @@ pub fn handle_connection(edit connection: listener.Connection) {
   connection.send("welcome {member.name}\n")
   connection.idle_timeout = forever  // A member may only listen. TCP keepalive drops a dead one.
   loop {
-    send_backlog(edit connection, name)
+    if send_backlog(edit connection, name) is :cut_off { return }
     connection.mark_idle()
     line = connection.read_line_or(max_line_size, broker.mail_for(name), () => backlog(name) > 0)
       else continue
@@ -49,6 +51,8 @@ pub fn handle_connection(edit connection: listener.Connection) {
 }
 
 fn run(name: Name, command: Command) fails Refusal {
+  frees_memory = command is :withdraw(_) | :unsubscribe(_)
+  if not frees_memory and not config.has_memory_for_growth() { fail :out_of_memory }
   shared_state.change(Shared, (state, tx) => {
     state.run(edit tx, name, command, Clock.monotonic(), Clock.now())
   })
@@ -61,9 +65,11 @@ fn reply(name: Name, message: Message) {
 
 fn backlog(name: Name) -> Size { shared_state.read(Shared, state => state.backlog(name)) }
 
+type Standing = connected | cut_off
+
 // Sends what's waiting now, but not all that arrives meanwhile, so that the next command gets a
 // turn.
-fn send_backlog(edit connection: listener.Connection, name: Name) {
+fn send_backlog(edit connection: listener.Connection, name: Name) -> Standing {
   var left: Int = backlog(name)
   while left > 0 {
     batch = shared_state.change(Shared, (state, _) => state.take_batch(name, Clock.monotonic()))
@@ -74,8 +80,11 @@ fn send_backlog(edit connection: listener.Connection, name: Name) {
 
     // `send` may hold text back, which suits replies, but a sample could expire meanwhile.
     if batch.any(message => message is :sample(_, _)) { connection.flush() }
+    if batch.last() is :too_slow { return :cut_off }
     left -= batch.size
   }
+
+  :connected
 }
 
 // The listener calls this whenever a connection ends, unless handle_connection returned normally.
