@@ -79,6 +79,11 @@ pub fn Feed.publish(
   now: MonotonicTime,
   stamp: Moment,
 ) -> List<Letter> {
+  // It goes to no subscriber with a need that the current offer doesn't meet.
+  claim every letter in result {
+    @pairs.get(letter.to) is some(pair) and meets(@offered, pair.requested)
+  }
+
   @watch.restart(now)
   @last_number += 1
   sample = Frozen.of(Sample {

@@ -41,6 +41,12 @@ pub fn Outbox.take_batch(edit self, now: MonotonicTime) -> List<Message> {
 }
 
 fn unless_expired(take message: Message, now: MonotonicTime) -> Message {
+  // Nothing else is held back, so dropping every sample wouldn't do.
+  claim result == message
+    or (message is :sample(sample, _)
+      and now - sample.published >= sample.lifespan
+      and result == :expired(sample))
+
   if message is :sample(sample, _) and not sample.is_valid(now) {
     :expired(sample)
   } else {

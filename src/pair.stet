@@ -15,6 +15,7 @@ pub type Pair {
   // No sample is sent twice or out of order.
   claim every i in 1..@sent.size { @sent[i - 1] < @sent[i] }
   claim @last_sent == (@sent.last() else 0)
+  claim every method { @last_sent >= old @last_sent }
 
 pub fn Pair.new(route: Route, offered: Terms, requested: Terms) -> Pair {
   Pair { route, offered, requested }
@@ -38,6 +39,8 @@ pub fn Pair.announce(edit self, history: History, now: MonotonicTime) -> List<Le
 
 fn Pair.verdict(self) -> Message {
   claim (result is :matched(_)) == meets(@offered, @requested)
+  claim result == :matched(@route)
+    or result == :mismatched(@route, mismatches(@offered, @requested))
 
   if @is_matched() {
     :matched(@route)
