@@ -16,3 +16,21 @@
 4. I never get a sample twice or out of order, whether it comes from history, live or after a rematch.
 5. Each deadline that a publisher misses while we're matched is counted for me exactly once, and no other is.
 6. A tool that stops reading doesn't hold up the others.
+
+## Other rules
+
+- The first deadline runs from the offer, and each later one from the latest sample or missed deadline. A sample that's exactly on time meets it.
+- A new deadline counts from the same point as the running one, so offering again buys no time. If that would put it in the past, the publisher keeps the time that it had left, up to one new period.
+- A subscriber that's matched partway through a period is affected if that deadline is missed.
+- Times are those at which the broker reads a command, on a clock that setting the date doesn't move. So a delay in the network or in the broker counts against the publisher.
+- A sample expires when its age reaches the lifespan that was offered when it was published. Later terms don't change that.
+- A replay is the latest of the valid samples that are kept, as many as were requested, less any that aren't newer than what the pair has already sent. Asking for more history while matched replays nothing.
+- Offering less history drops the oldest samples for good.
+- A pair's place in the samples and its total of misses outlast a mismatch. They start afresh once it has parted, so a subscriber that comes back is a newcomer.
+- Samples are numbered from 1, and start again when a publisher withdraws and offers anew. Order is kept for each publisher, but not among them.
+- What was queued for a subscriber before a mismatch or a parting is still sent, ahead of that notice.
+- A client may subscribe to its own topic, and then gets each notice about that pair once.
+- A payload may be empty. A blank line is an unknown command.
+- A client is disconnected if it stalls for 60 s before its hello, in the middle of a line, or while the broker is writing to it. Otherwise it may stay silent.
+- A client that's too slow is still sent what was queued for it, and then the goodbye. Its further commands are ignored.
+- `forever` is a billion seconds, and a longer span is refused.
