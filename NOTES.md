@@ -33,4 +33,5 @@
 - A payload may be empty. A blank line is an unknown command.
 - A client is disconnected if it stalls for 60 s before its hello, in the middle of a line, or while the broker is writing to it. Otherwise it may stay silent.
 - A client that's too slow is still sent what was queued for it, and then the goodbye. Its further commands are ignored.
+- Memory is shared. While it's short, every client's `offer`, `request` and `publish` is refused, even if a stalled subscriber's queue is the cause.
 - `forever` is a billion seconds, and a longer span is refused.

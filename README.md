@@ -5,7 +5,7 @@ A TCP broker for the tools on an engine test bench. Publishers offer service ter
     stet build
     tmp/main --listen 127.0.0.1:7400
 
-It keeps everything in memory. There's no sign-in, so listen only where every caller is trusted.
+It keeps everything in memory, up to a limit that you can set as in `STET_MEMORY=2G`. Allow for the history, and for up to 450 MB more for each subscriber that stops reading samples of the largest size. There's no sign-in, so listen only where every caller is trusted.
 
 ## Try it
 
@@ -86,6 +86,6 @@ Only tested:
 
 - Against a plain model, on random sessions: finding a topic's pairs, choosing the history, sending all samples through their pairs and all messages to the right client, and when deadlines are checked.
 - By examples and on a simulated network: parsing, wording, quotas, timeouts, shutdown, and clients that act at once.
-- On the built program: the largest replay, the widest rematch, a subscriber that stops reading, and misses on the real clock.
+- On the built program: the largest replay, the widest rematch, a subscriber that stops reading, misses on the real clock, and lack of memory.
 
-The refusals for a full broker and for lack of memory aren't tested.
+The goodbye for a full broker isn't tested.

@@ -1,5 +1,6 @@
 // Runs the built broker, for what a simulation can't show: real sockets, speed and memory.
 // The program's path is in PROGRAM, and a free port in PORT.
+import error
 import exec
 import net
 import settings
@@ -142,20 +143,51 @@ fn check_missed_deadlines(port: net.Port) {
   }
 }
 
-fn main() {
+// A broker that's short of memory says so, and recovers once a publisher withdraws.
+fn check_lack_of_memory(port: net.Port) {
+  var hoarder = join(port, "hoarder")
+  for topic in 0..32 { hoarder.run("offer heap-{topic} history=1000") }
+
+  var reply = "ok", count = 0
+  while reply == "ok" and count < 32_000 {
+    hoarder.send("publish heap-{count / 1000} {"x".repeat(4096)}")
+    reply = hoarder.next_line()
+    count += 1
+  }
+
+  if reply != "error out-of-memory" { panic("sample {count} got `{reply}`") }
+  for topic in 0..4 { hoarder.run("withdraw heap-{topic}") }
+
+  hoarder.run("publish heap-31 again")
+}
+
+fn with_broker(memory: Setting, checks: fn(net.Port) fails error.Error) {
   program = Env.get("PROGRAM") else panic("PROGRAM isn't set")
   port = settings.port("PORT") else panic("PORT isn't set")
   command = exec.any_program(program, ["--listen", "127.0.0.1:{port}"])
-  :started(broker) = exec.start(command, exec.Start { output: :pipe, error: :inherit })
-    else panic("the broker didn't start")
+  limit = exec.EnvVar { name: "STET_MEMORY", value: memory }
+  :started(broker) = exec.start(command, exec.Start {
+    output: :pipe,
+    error: :inherit,
+    settings: [limit],
+  }) else panic("the broker didn't start")
+
   if Exec.stream(broker, :output)?.next() is none { panic("the broker didn't start") }
 
-  check_largest_replay(port)
-  check_widest_rematch(port)
-  check_slow_subscriber(port)
-  check_missed_deadlines(port)
+  checks(port)
 
   var client = join(port, "last")
   if exec.stop(broker, :term, 10s) is not :exited(0) { panic("the broker didn't stop cleanly") }
   client.expect_line("bye shutting-down")
+}
+
+fn main() {
+  with_broker("1G", port => {
+    check_largest_replay(port)
+    check_widest_rematch(port)
+    check_slow_subscriber(port)
+    check_missed_deadlines(port)
+  })
+
+  with_broker("64M", check_lack_of_memory)
 }
