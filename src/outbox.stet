@@ -1,5 +1,6 @@
 // What one client has yet to be sent. Only its own connection waits for it to read.
-import shared_state { Queue, Visitor }
+import shared_state { Visitor }
+import ./fifo { Fifo }
 import ./messages { Message }
 
 pub const max_backlog = 100_000
@@ -8,16 +9,38 @@ pub const max_backlog = 100_000
 const max_batch_count = 128
 const full_batch_payload_size = 16 << 10
 
-pub type Outbox { waiting: Queue<Message> = Queue(), pub readonly is_closed: Bool = false }
+pub type Outbox { waiting: Fifo<Message> = Fifo.new(), pub readonly is_closed: Bool = false }
 
-pub fn Outbox.new() -> Outbox { Outbox {} }
+// The messages that are waiting, oldest first.
+pub spec fn Outbox.queued(self) -> [Message] { @waiting.items }
 
-pub fn Outbox.visit_tables(edit self, edit visitor: Visitor) { @waiting.visit(edit visitor) }
+pub fn Outbox.new() -> Outbox {
+  claim result.queued().is_empty() and not result.is_closed
 
-pub fn Outbox.backlog(self) -> Size { @waiting.size() }
+  Outbox {}
+}
+
+pub fn Outbox.visit_tables(edit self, edit visitor: Visitor) {
+  claim @queued() == (old self).queued() and @is_closed == old @is_closed
+
+  @waiting.visit(edit visitor)
+}
+
+pub fn Outbox.backlog(self) -> Size {
+  claim result == @queued().size
+
+  @waiting.size()
+}
 
 // A client that falls too far behind is cut off, so that it never carries on with a silent gap.
 pub fn Outbox.add(edit self, take message: Message) {
+  spec before = (old self).queued()
+  claim @is_closed == (old @is_closed or before.size >= 100_000)
+  claim if not @is_closed { @queued() == before + [message] }
+  claim if @is_closed {
+    @queued() == if old @is_closed { before } else { before + [:too_slow] }
+  }
+
   if @is_closed { return }
   @is_closed = @waiting.size() >= max_backlog
   @waiting.push_back(if @is_closed { :too_slow } else { message })
@@ -25,6 +48,13 @@ pub fn Outbox.add(edit self, take message: Message) {
 
 // Removes the oldest messages, for one write that begins now. It's the only way out of an outbox.
 pub fn Outbox.take_batch(edit self, now: MonotonicTime) -> List<Message> {
+  spec before = (old self).queued()
+
+  // No message is dropped, repeated or moved, and one that's waiting does come out.
+  claim is_batch_of(result, before, now) and @queued() == before[result.size..]
+  claim result.is_empty() == before.is_empty()
+  claim @is_closed == old @is_closed
+
   // No expired sample is sent.
   claim every message in result {
     if message is :sample(sample, _) { now - sample.published < sample.lifespan }
@@ -32,12 +62,26 @@ pub fn Outbox.take_batch(edit self, now: MonotonicTime) -> List<Message> {
 
   var batch = List<Message>(), payload_size = 0
   while batch.size < max_batch_count and payload_size < full_batch_payload_size {
+    invariant is_batch_of(batch, before, now) and @queued() == before[batch.size..]
+    invariant if batch.is_empty() { payload_size == 0 }
+
     message = @waiting.pop_front() else break
     if message is :sample(sample, _) { payload_size += sample.payload.size }
     batch.push(unless_expired(message, now))
   }
 
   batch
+}
+
+// The batch is the start of what was queued, with a notice in the place of each expired sample.
+pub spec fn is_batch_of(batch: [Message], queued: [Message], now: MonotonicTime) -> Bool {
+  batch.size <= queued.size and every i, message in batch {
+    if queued[i] is :sample(sample, _) and now - sample.published >= sample.lifespan {
+      message == :expired(sample)
+    } else {
+      message == queued[i]
+    }
+  }
 }
 
 fn unless_expired(take message: Message, now: MonotonicTime) -> Message {
