@@ -48,3 +48,19 @@ pub fn Fifo.pop_front(edit self) -> ignorable T? {
   @items = proof_only(@items[1..])
   first
 }
+
+// Returns the items that pass the test, from the front to the back.
+pub fn Fifo.filter(self, keep: fn(T) -> Bool) -> List<T> {
+  claim identical(result, @items.filter(keep))
+
+  var kept = List<T>()
+  spec var seen = 0
+  @queue.each(item => {
+    invariant 0 <= seen <= @items.size and identical(kept, @items[..seen].filter(keep))
+
+    if keep(item) { kept.push(item) }
+    spec seen += 1
+  })
+
+  kept
+}

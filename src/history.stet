@@ -1,27 +1,56 @@
 // A publisher's latest samples, kept for newcomers.
-import shared_state { Queue, Visitor }
+import shared_state { Visitor }
+import ./fifo { Fifo }
 import ./sample { Sample }
 import ./terms { Depth }
 
-pub type History { samples: Queue<Frozen<Sample>> = Queue() }
+pub type History { samples: Fifo<Frozen<Sample>> = Fifo.new() }
 
-pub fn History.new() -> History { History {} }
+// The samples that it holds, oldest first.
+pub spec fn History.kept(self) -> [Frozen<Sample>] { @samples.items }
 
-pub fn History.visit_tables(edit self, edit visitor: Visitor) { @samples.visit(edit visitor) }
+pub spec fn latest(samples: [Frozen<Sample>], count: Int) -> [Frozen<Sample>] {
+  samples[samples.size - count.clamp(0, samples.size)..]
+}
+
+pub spec fn unexpired(samples: [Frozen<Sample>], now: MonotonicTime) -> [Frozen<Sample>] {
+  samples.filter(sample => now - sample.published < sample.lifespan)
+}
+
+pub fn History.new() -> History {
+  claim result.kept().is_empty()
+
+  History {}
+}
+
+pub fn History.visit_tables(edit self, edit visitor: Visitor) {
+  claim @kept() == (old self).kept()
+
+  @samples.visit(edit visitor)
+}
 
 pub fn History.add(edit self, sample: Frozen<Sample>, depth: Depth) {
+  claim @kept() == latest((old self).kept() + [sample], depth)
+
   @samples.push_back(sample)
   @trim(depth)
 }
 
 pub fn History.trim(edit self, depth: Depth) {
-  while @samples.size() > depth { @samples.pop_front() }
+  spec before = (old self).kept()
+  claim @kept() == latest(before, depth)
+
+  while @samples.size() > depth {
+    invariant @kept().size >= min(depth, before.size) and @kept() == latest(before, @kept().size)
+
+    @samples.pop_front()
+  }
 }
 
 // Returns the latest `count` of the samples that are still valid, oldest first. Lifespans can
 // change, so an expired sample may lie between valid ones.
 pub fn History.latest_valid(self, count: Depth, now: MonotonicTime) -> List<Frozen<Sample>> {
-  var valid = List<Frozen<Sample>>()
-  @samples.each(sample => if sample.is_valid(now) { valid.push(sample) })
-  copy valid.last_items(count)
+  claim result == latest(unexpired(@kept(), now), count)
+
+  copy @samples.filter(sample => sample.is_valid(now)).last_items(count)
 }
