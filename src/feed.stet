@@ -27,6 +27,7 @@ pub type Feed {
   }
 
   claim @watch.period == @offered.deadline
+  claim every sample in @history.kept() { sample.number <= @last_number }
 
 pub fn Feed.new(topic: Topic, publisher: Name, offered: Terms, now: MonotonicTime) -> Feed {
   Feed { topic, publisher, offered, watch: Watch.new(offered.deadline, now) }

@@ -1,10 +1,11 @@
 // A publisher's latest samples, kept for newcomers.
 import shared_state { Visitor }
 import ./fifo { Fifo }
-import ./sample { Sample }
+import ./sample { Sample, are_in_order }
 import ./terms { Depth }
 
 pub type History { samples: Fifo<Frozen<Sample>> = Fifo.new() }
+  claim are_in_order(@samples.items)
 
 // The samples that it holds, oldest first.
 pub spec fn History.kept(self) -> [Frozen<Sample>] { @samples.items }
@@ -30,6 +31,7 @@ pub fn History.visit_tables(edit self, edit visitor: Visitor) {
 }
 
 pub fn History.add(edit self, sample: Frozen<Sample>, depth: Depth) {
+  proved require every earlier in @kept() { earlier.number < sample.number }
   claim @kept() == latest((old self).kept() + [sample], depth)
 
   @samples.push_back(sample)
@@ -51,6 +53,7 @@ pub fn History.trim(edit self, depth: Depth) {
 // change, so an expired sample may lie between valid ones.
 pub fn History.latest_valid(self, count: Depth, now: MonotonicTime) -> List<Frozen<Sample>> {
   claim result == latest(unexpired(@kept(), now), count)
+  claim are_in_order(result)
 
   copy @samples.filter(sample => sample.is_valid(now)).last_items(count)
 }

@@ -7,6 +7,8 @@ import ./terms { Mismatch, Span }
 // The way from one publisher to one subscriber.
 pub data Route { topic: Topic, publisher: Name, subscriber: Name }
 
+pub spec fn Route.has_end(self, name: Name) -> Bool { name == @publisher or name == @subscriber }
+
 // Why a well-formed command wasn't carried out.
 pub type Refusal =
   | not_offered
@@ -33,10 +35,19 @@ pub type Message =
 
 pub data Letter { to: Name, message: Message }
 
+// The samples that some letters bring to one client, in the order that they arrive.
+pub spec fn samples_to(name: Name, letters: [Letter]) -> [Frozen<Sample>] {
+  letters.flat_map(letter => {
+    if letter.to == name and letter.message is :sample(sample, _) { [sample] } else { [] }
+  })
+}
+
 // Addresses a message to both ends of a route. A client that's at both ends gets it once.
 pub fn Route.tell_both(self, message: Message) -> List<Letter> {
   claim result.has(Letter { to: @subscriber, message })
   claim result.has(Letter { to: @publisher, message })
+  claim result.size == if @publisher == @subscriber { 1 } else { 2 }
+  claim every letter in result { letter.message == message and @has_end(letter.to) }
 
   var letters: List<Letter> = [Letter { to: @subscriber, message }]
   if @publisher != @subscriber { letters.push(Letter { to: @publisher, message }) }

@@ -1,8 +1,9 @@
 // One publisher and one subscriber of a topic, whether or not their terms agree.
-import ./history { History }
-import ./messages { Letter, Message, Origin, Route }
-import ./sample { Sample }
+import ./history { History, latest, unexpired }
+import ./messages { Letter, Message, Origin, Route, samples_to }
+import ./sample { Sample, are_in_order }
 import ./terms { Terms, meets, mismatches }
+import ./names { Name }
 
 pub type Pair {
   pub readonly route: Route,
@@ -10,11 +11,11 @@ pub type Pair {
   pub readonly requested: Terms,
   pub readonly last_sent: Int = 0,  // It outlasts a mismatch, so that a rematch repeats nothing.
   pub readonly missed: Int = 0,  // the deadlines that were missed while the two were matched
-  sent: ProofOnly<List<Int>> = proof_only([]),  // the number of each sample that was forwarded
+  pub readonly sent: ProofOnly<List<Frozen<Sample>>> = proof_only([]),  // all that was forwarded
 }
   // No sample is sent twice or out of order.
-  claim every i in 1..@sent.size { @sent[i - 1] < @sent[i] }
-  claim @last_sent == (@sent.last() else 0)
+  claim are_in_order(@sent)
+  claim @last_sent == (@sent.last()?.number else 0)
   claim every method { @last_sent >= old @last_sent }
 
 pub fn Pair.new(route: Route, offered: Terms, requested: Terms) -> Pair {
@@ -27,17 +28,55 @@ pub fn Pair.is_matched(self) -> Bool {
   mismatches(@offered, @requested).is_empty()
 }
 
+// What a match has to begin with: the latest of the kept samples that are still valid, as many as
+// are requested, less any that aren't newer than what the pair has already sent.
+pub spec fn replay_for(
+  requested: Terms,
+  last_sent: Int,
+  history: History,
+  now: MonotonicTime,
+) -> [Frozen<Sample>] {
+  latest(unexpired(history.kept(), now), requested.history)
+    .filter(sample => sample.number > last_sent)
+}
+
+// The letters bring these samples to the subscriber, and bring no sample to anyone else.
+pub spec fn Pair.gets_only(self, samples: [Frozen<Sample>], letters: [Letter]) -> Bool {
+  every name: Name {
+    samples_to(name, letters) == if name == @route.subscriber { samples } else { [] }
+  }
+}
+
+// A letter about a change of terms is the pair's verdict as it now stands, or a part of its replay.
+pub spec fn Pair.may_announce(self, letter: Letter) -> Bool {
+  (letter.message == @verdict() and @route.has_end(letter.to))
+    or (letter.message is :sample(_, :history) and letter.to == @route.subscriber)
+}
+
+pub spec fn Pair.is_announced_in(self, letters: [Letter]) -> Bool {
+  letters.has(Letter { to: @route.subscriber, message: @verdict() })
+    and letters.has(Letter { to: @route.publisher, message: @verdict() })
+}
+
 // Tells both sides whether they match, and if they don't, why not. A match begins with the history.
 pub fn Pair.announce(edit self, history: History, now: MonotonicTime) -> List<Letter> {
-  claim result.has(Letter { to: @route.subscriber, message: @verdict() })
-  claim result.has(Letter { to: @route.publisher, message: @verdict() })
+  claim @is_announced_in(result)
+  claim every letter in result { @may_announce(letter) }
+
+  spec replayed = if meets(old @offered, old @requested) {
+    replay_for(old @requested, old @last_sent, history, now)
+  } else {
+    []
+  }
+
+  claim @gets_only(replayed, result) and @sent == old @sent + replayed
 
   var letters = @route.tell_both(@verdict())
   if @is_matched() { letters.append(@replay(history, now)) }
   letters
 }
 
-fn Pair.verdict(self) -> Message {
+pub fn Pair.verdict(self) -> Message {
   claim (result is :matched(_)) == meets(@offered, @requested)
   claim result == :matched(@route)
     or result == :mismatched(@route, mismatches(@offered, @requested))
@@ -58,10 +97,22 @@ pub fn Pair.set_terms(
   now: MonotonicTime,
 ) -> List<Letter> {
   claim @offered == offered and @requested == requested
-  claim if @verdict() != (old self).verdict() {
-    result.has(Letter { to: @route.subscriber, message: @verdict() })
-      and result.has(Letter { to: @route.publisher, message: @verdict() })
+  claim if @verdict() == (old self).verdict() {
+    result.is_empty()
+  } else {
+    @is_announced_in(result)
   }
+
+  claim every letter in result { @may_announce(letter) }
+
+  // There's a replay just when a mismatch turns into a match.
+  spec replayed = if meets(offered, requested) and not meets(old @offered, old @requested) {
+    replay_for(requested, old @last_sent, history, now)
+  } else {
+    []
+  }
+
+  claim @gets_only(replayed, result) and @sent == old @sent + replayed
 
   before = @verdict()
   @offered = offered
@@ -76,18 +127,32 @@ pub fn Pair.forward(edit self, sample: Frozen<Sample>, origin: Origin) -> Letter
     letter == Letter { to: @route.subscriber, message: :sample(sample, origin) }
   }
 
-  claim @sent == if result is none { old @sent } else { old @sent + [sample.number] }
+  claim @sent == if result is none { old @sent } else { old @sent + [sample] }
 
   if not @is_matched() or sample.number <= @last_sent { return none }
   @last_sent = sample.number
-  @sent = proof_only(@sent + [sample.number])
+  @sent = proof_only(@sent + [sample])
   Letter { to: @route.subscriber, message: :sample(sample, origin) }
 }
 
 // Sends what the subscriber asked for of the history, apart from what it has already had.
 fn Pair.replay(edit self, history: History, now: MonotonicTime) -> List<Letter> {
+  proved require meets(@offered, @requested)
+  spec replayed = replay_for(old @requested, old @last_sent, history, now)
+  claim @gets_only(replayed, result) and @sent == old @sent + replayed
+  claim every letter in result {
+    letter.message is :sample(_, :history) and letter.to == @route.subscriber
+  }
+
   var letters = List<Letter>()
-  for sample in history.latest_valid(@requested.history, now) {
+  samples = history.latest_valid(@requested.history, now)
+  for at, sample in samples {
+    spec done = samples[..at].filter(each => each.number > old @last_sent)
+
+    invariant @gets_only(done, letters) and @sent == old @sent + done
+    invariant @last_sent
+      == if at == 0 { old @last_sent } else { max(old @last_sent, samples[at - 1].number) }
+
     if @forward(sample, :history) is some(letter) { letters.push(letter) }
   }
 

@@ -18,4 +18,11 @@ pub data Sample {
   payload: Payload,
 }
 
+// Each sample is newer than all those before it, so none is there twice.
+pub spec fn are_in_order(samples: [Frozen<Sample>]) -> Bool {
+  every later in 0..samples.size {
+    every earlier in 0..later { samples[earlier].number < samples[later].number }
+  }
+}
+
 pub fn Sample.is_valid(self, now: MonotonicTime) -> Bool { now - @published < @lifespan }
