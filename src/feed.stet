@@ -3,10 +3,10 @@
 // `check_deadline` before any change, so that a miss counts for those who were matched at the time.
 import shared_state { Visitor }
 import ./deadline { Watch, missed_by }
-import ./history { History }
-import ./messages { Letter, Route }
+import ./history { History, latest }
+import ./messages { Letter, Route, samples_to }
 import ./names { Name, Topic }
-import ./pair { Pair }
+import ./pair { Pair, replay_for }
 import ./sample { Payload, Sample }
 import ./terms { Terms, meets }
 
@@ -23,11 +23,37 @@ pub type Feed {
 }
   // No pair is ever judged by an offer that has been replaced.
   claim every subscriber, pair in @pairs {
-    pair.offered == @offered and pair.route.subscriber == subscriber
+    pair.offered == @offered
+      and pair.route == Route { topic: @topic, publisher: @publisher, subscriber }
   }
 
   claim @watch.period == @offered.deadline
-  claim every sample in @history.kept() { sample.number <= @last_number }
+
+  // The next sample is new to every subscriber, so none is passed over as a repeat.
+  claim @last_number >= 0 and every _, pair in @pairs { pair.last_sent <= @last_number }
+
+  // The history is this publisher's, and is no longer than it offers.
+  claim @history.kept().size <= @offered.history
+  claim every sample in @history.kept() {
+    sample.topic == @topic and sample.publisher == @publisher and sample.number <= @last_number
+  }
+
+// What a client asks of this feed, if it's a subscriber.
+pub spec fn Feed.request_of(self, name: Name) -> Terms? { @pairs.get(name)?.requested }
+
+pub spec fn Feed.is_matched_with(self, name: Name) -> Bool {
+  @request_of(name) is some(requested) and meets(@offered, requested)
+}
+
+// All the samples that a subscriber has been sent since it came. Pair keeps them in order.
+spec fn Feed.sent_to(self, name: Name) -> [Frozen<Sample>] { @pairs.get(name)?.sent else [] }
+
+// Each sample in the letters went through its subscriber's pair, and each that did is in them.
+spec fn Feed.accounts_for(self, letters: [Letter], before: Feed) -> Bool {
+  every name: Name {
+    @sent_to(name) == before.sent_to(name) + samples_to(name, letters)
+  }
+}
 
 pub fn Feed.new(topic: Topic, publisher: Name, offered: Terms, now: MonotonicTime) -> Feed {
   Feed { topic, publisher, offered, watch: Watch.new(offered.deadline, now) }
@@ -80,30 +106,60 @@ pub fn Feed.publish(
   now: MonotonicTime,
   stamp: Moment,
 ) -> List<Letter> {
-  // It goes to no subscriber with a need that the current offer doesn't meet.
-  claim every letter in result {
-    @pairs.get(letter.to) is some(pair) and meets(@offered, pair.requested)
+  spec published = (old self).next_sample(payload, now, stamp)
+
+  // Each matched subscriber gets it once, and nobody else does.
+  claim every name: Name {
+    samples_to(name, result) == if @is_matched_with(name) { [published] } else { [] }
   }
 
+  // It goes to no subscriber with a need that the current offer doesn't meet.
+  claim every letter in result {
+    @is_matched_with(letter.to) and letter.message == :sample(published, :live)
+  }
+
+  claim @accounts_for(result, old self)
+  claim @last_number == published.number
+  claim @history.kept() == latest((old @history).kept() + [published], @offered.history)
+  claim @offered == old @offered
+    and every name: Name { @request_of(name) == (old self).request_of(name) }
+
   @watch.restart(now)
-  @last_number += 1
-  sample = Frozen.of(Sample {
+  sample = @next_sample(payload, now, stamp)
+  @last_number = sample.number
+  @history.add(sample, @offered.history)
+  var letters = List<Letter>()
+  for _, edit pair in @pairs {
+    invariant every name: Name {
+      samples_to(name, letters)
+        == if (old self).is_matched_with(name) and not _rest.has(name) { [sample] } else { [] }
+    }
+
+    if pair.forward(sample, :live) is some(letter) { letters.push(letter) }
+  }
+
+  letters
+}
+
+pub fn Feed.next_sample(
+  self,
+  payload: Payload,
+  now: MonotonicTime,
+  stamp: Moment,
+) -> Frozen<Sample> {
+  claim result.number == @last_number + 1 and result.payload == payload
+  claim result.topic == @topic and result.publisher == @publisher
+  claim result.published == now and result.stamp == stamp and result.lifespan == @offered.lifespan
+
+  Frozen.of(Sample {
     topic: @topic,
     publisher: @publisher,
-    number: @last_number,
+    number: @last_number + 1,
     published: now,
     stamp,
     lifespan: @offered.lifespan,
     payload,
   })
-
-  @history.add(sample, @offered.history)
-  var letters = List<Letter>()
-  for _, edit pair in @pairs {
-    if pair.forward(sample, :live) is some(letter) { letters.push(letter) }
-  }
-
-  letters
 }
 
 pub fn Feed.next_deadline(self) -> MonotonicTime? {
