@@ -41,6 +41,10 @@ pub type Feed {
 // What a client asks of this feed, if it's a subscriber.
 pub spec fn Feed.request_of(self, name: Name) -> Terms? { @pairs.get(name)?.requested }
 
+pub spec fn Feed.has_same_requests(self, other: Feed) -> Bool {
+  every name: Name { @request_of(name) == other.request_of(name) }
+}
+
 pub spec fn Feed.is_matched_with(self, name: Name) -> Bool {
   @request_of(name) is some(requested) and meets(@offered, requested)
 }
@@ -55,6 +59,38 @@ spec fn Feed.accounts_for(self, letters: [Letter], before: Feed) -> Bool {
   }
 }
 
+spec fn Feed.keeps_pairs_except(self, subscriber: Name, before: Feed) -> Bool {
+  every name: Name {
+    name == subscriber or identical(@pairs.get(name), before.pairs.get(name))
+  }
+}
+
+// What a change of terms has to send a client: a replay if it's newly matched, or else no sample.
+spec fn Feed.replay_to(self, name: Name, before: Feed, now: MonotonicTime) -> [Frozen<Sample>] {
+  requested = @request_of(name) else return []
+  if before.is_matched_with(name) or not meets(@offered, requested) { return [] }
+  replay_for(requested, before.sent_to(name).last()?.number else 0, @history, now)
+}
+
+// The letters tell both sides of each verdict that's new, and say nothing that's untrue.
+spec fn Feed.announces_news(self, letters: [Letter], before: Feed) -> Bool {
+  (every subscriber, pair in @pairs {
+    before.pairs.get(subscriber)?.verdict() == pair.verdict() or pair.is_announced_in(letters)
+  }) and every letter in letters { @may_announce(letter) }
+}
+
+spec fn Feed.may_announce(self, letter: Letter) -> Bool {
+  @pairs.get(subscriber_in(letter)) is some(pair) and pair.may_announce(letter)
+}
+
+spec fn subscriber_in(letter: Letter) -> Name {
+  if letter.message is :matched(route) | :mismatched(route, _) {
+    route.subscriber
+  } else {
+    letter.to
+  }
+}
+
 pub fn Feed.new(topic: Topic, publisher: Name, offered: Terms, now: MonotonicTime) -> Feed {
   Feed { topic, publisher, offered, watch: Watch.new(offered.deadline, now) }
 }
@@ -62,13 +98,37 @@ pub fn Feed.new(topic: Topic, publisher: Name, offered: Terms, now: MonotonicTim
 pub fn Feed.visit_tables(edit self, edit visitor: Visitor) { @history.visit_tables(edit visitor) }
 
 pub fn Feed.set_offer(edit self, offered: Terms, now: MonotonicTime) -> List<Letter> {
-  claim @offered == offered
+  claim @offered == offered and @has_same_requests(old self)
+  claim @history.kept() == latest((old @history).kept(), offered.history)
+  claim @announces_news(result, old self)
+  claim every name: Name { samples_to(name, result) == @replay_to(name, old self, now) }
+  claim @accounts_for(result, old self)
 
   @offered = offered
   @watch.set_period(offered.deadline, now)
   @history.trim(offered.history)
   var letters = List<Letter>()
   for _, edit pair in @pairs {
+    invariant every letter in letters {
+      not _rest.has(subscriber_in(letter))
+        and @pairs.get(subscriber_in(letter)) is some(done)
+        and done.may_announce(letter)
+    }
+
+    invariant every name: Name {
+      samples_to(name, letters)
+        == if (old @pairs).get(name) is some(before) and not _rest.has(name) {
+          before.replay_on(offered, before.requested, @history, now)
+        } else {
+          []
+        }
+    }
+
+    invariant every _, each in @pairs { each.last_sent <= @last_number }
+    invariant every name, before in old @pairs {
+      @pairs.get(name)?.sent == before.sent + samples_to(name, letters)
+    }
+
     letters.append(pair.set_terms(offered, pair.requested, @history, now))
   }
 
@@ -82,7 +142,11 @@ pub fn Feed.set_request(
   requested: Terms,
   now: MonotonicTime,
 ) -> List<Letter> {
-  claim @pairs.get(subscriber)?.requested == requested
+  claim @offered == old @offered and @request_of(subscriber) == requested
+  claim @keeps_pairs_except(subscriber, old self)
+  claim @announces_news(result, old self)
+  claim every name: Name { samples_to(name, result) == @replay_to(name, old self, now) }
+  claim @accounts_for(result, old self)
 
   if edit @pairs.get(subscriber) is some(pair) {
     return pair.set_terms(@offered, requested, @history, now)
@@ -94,7 +158,9 @@ pub fn Feed.set_request(
 }
 
 pub fn Feed.remove_subscriber(edit self, subscriber: Name) -> List<Letter> {
-  claim not @pairs.has(subscriber)
+  spec route = Route { topic: old @topic, publisher: old @publisher, subscriber }
+  claim not @pairs.has(subscriber) and @keeps_pairs_except(subscriber, old self)
+  claim result == route.tell_both(:parted(route))
 
   pair = @pairs.swap_remove(subscriber) else panic("a feed is paired with every subscriber")
   pair.farewell()
@@ -121,8 +187,7 @@ pub fn Feed.publish(
   claim @accounts_for(result, old self)
   claim @last_number == published.number
   claim @history.kept() == latest((old @history).kept() + [published], @offered.history)
-  claim @offered == old @offered
-    and every name: Name { @request_of(name) == (old self).request_of(name) }
+  claim @offered == old @offered and @has_same_requests(old self)
 
   @watch.restart(now)
   sample = @next_sample(payload, now, stamp)
@@ -188,4 +253,15 @@ pub fn Feed.check_deadline(edit self, now: MonotonicTime) -> List<Letter> {
 }
 
 // What everyone is told when the offer ends.
-pub fn Feed.farewells(self) -> List<Letter> { @pairs.values().flat_map(pair => pair.farewell()) }
+pub fn Feed.farewells(self) -> List<Letter> {
+  claim every subscriber, pair in @pairs {
+    result.has(Letter { to: subscriber, message: :parted(pair.route) })
+      and result.has(Letter { to: @publisher, message: :parted(pair.route) })
+  }
+
+  claim every letter in result {
+    letter.message is :parted(route) and route.has_end(letter.to)
+  }
+
+  @pairs.values().flat_map(pair => pair.farewell())
+}

@@ -40,6 +40,18 @@ pub spec fn replay_for(
     .filter(sample => sample.number > last_sent)
 }
 
+// A change of terms has a replay just when it turns a mismatch into a match.
+pub spec fn Pair.replay_on(
+  self,
+  offered: Terms,
+  requested: Terms,
+  history: History,
+  now: MonotonicTime,
+) -> [Frozen<Sample>] {
+  if meets(@offered, @requested) or not meets(offered, requested) { return [] }
+  replay_for(requested, @last_sent, history, now)
+}
+
 // The letters bring these samples to the subscriber, and bring no sample to anyone else.
 pub spec fn Pair.gets_only(self, samples: [Frozen<Sample>], letters: [Letter]) -> Bool {
   every name: Name {
@@ -105,14 +117,9 @@ pub fn Pair.set_terms(
 
   claim every letter in result { @may_announce(letter) }
 
-  // There's a replay just when a mismatch turns into a match.
-  spec replayed = if meets(offered, requested) and not meets(old @offered, old @requested) {
-    replay_for(requested, old @last_sent, history, now)
-  } else {
-    []
-  }
-
+  spec replayed = (old self).replay_on(offered, requested, history, now)
   claim @gets_only(replayed, result) and @sent == old @sent + replayed
+  claim @last_sent == old @last_sent or history.kept().any(sample => sample.number == @last_sent)
 
   before = @verdict()
   @offered = offered
