@@ -5,13 +5,17 @@ import ./terms { Span }
 pub type Watch {
   pub readonly period: Span,
   pub readonly due: MonotonicTime,  // the first deadline that's neither met nor counted
-  began: MonotonicTime,             // the offer, sample or missed deadline before that
+  pub readonly began: MonotonicTime,  // the offer, sample or missed deadline before that
+  pub readonly heard: ProofOnly<MonotonicTime>,  // the latest sample, or else the offer
 }
+  // However the terms have changed, a publisher has a whole period after its latest sample.
+  claim @heard <= @began and @began + @period <= @due
 
 pub fn Watch.new(period: Span, now: MonotonicTime) -> Watch {
   claim result.period == period and result.due == now + period
+  claim result.began == now and result.heard == now
 
-  Watch { period, due: now + period, began: now }
+  Watch { period, due: now + period, began: now, heard: proof_only(now) }
 }
 
 // Returns how many deadlines have passed since the last call.
@@ -20,7 +24,11 @@ pub fn Watch.count_missed(edit self, now: MonotonicTime) -> Size {
   claim if result > 0 { old @due + @period * (result - 1) < now }
   claim @due == old @due + @period * result
   claim now <= @due
-  claim @period == old @period
+  claim @period == old @period and @heard == old @heard
+  claim @began == if result == 0 { old @began } else { old @due + @period * (result - 1) }
+
+  // A publisher that's on time is never reported.
+  claim if now <= @heard + @period { result == 0 }
 
   if now <= @due { return 0 }
   count = (now - @due).micros().ceil_div(@period.micros())
@@ -56,6 +64,7 @@ pub spec fn after_look(watch: Watch, now: MonotonicTime) -> Watch {
 pub fn Watch.restart(edit self, now: MonotonicTime) {
   require now <= @due
   claim @period == old @period and @due == now + @period
+  claim @began == now and @heard == now
 
   self = Watch.new(@period, now)
 }
@@ -65,10 +74,20 @@ pub fn Watch.restart(edit self, now: MonotonicTime) {
 // left, up to one new period.
 pub fn Watch.set_period(edit self, period: Span, now: MonotonicTime) {
   require now <= @due
-  claim @period == period and @began == old @began
+  claim @period == period and @began == old @began and @heard == old @heard
+  claim if now <= @began + period { @due == @began + period }
+  claim if now > @began + period { @due == min(old @due, now + period) }
   claim now <= @due  // The change itself never causes a miss.
   claim @due <= max(old @due, @began + period)
 
   @period = period
   @due = if now <= @began + period { @began + period } else { min(@due, now + period) }
+}
+
+pub spec fn with_period(watch: Watch, period: Span, now: MonotonicTime) -> Watch {
+  require now <= watch.due
+
+  var changed = watch
+  changed.set_period(period, now)
+  changed
 }

@@ -2,7 +2,7 @@
 // return the letters that a change causes, in the order that they have to arrive. Call
 // `check_deadline` before any change, so that a miss counts for those who were matched at the time.
 import shared_state { Visitor }
-import ./deadline { Watch, missed_by }
+import ./deadline { Watch, after_look, missed_by, with_period }
 import ./history { History, latest }
 import ./messages { Letter, Route, samples_to }
 import ./names { Name, Topic }
@@ -37,6 +37,9 @@ pub type Feed {
   claim every sample in @history.kept() {
     sample.topic == @topic and sample.publisher == @publisher and sample.number <= @last_number
   }
+
+  // Nothing else moves a deadline, so a subscriber can't cause a miss or hide one.
+  claim every method except [set_offer, publish, check_deadline] { @watch == old @watch }
 
 // What a client asks of this feed, if it's a subscriber.
 pub spec fn Feed.request_of(self, name: Name) -> Terms? { @pairs.get(name)?.requested }
@@ -92,13 +95,19 @@ spec fn subscriber_in(letter: Letter) -> Name {
 }
 
 pub fn Feed.new(topic: Topic, publisher: Name, offered: Terms, now: MonotonicTime) -> Feed {
+  claim result.topic == topic and result.publisher == publisher and result.offered == offered
+  claim result.pairs.is_empty() and result.last_number == 0 and result.history.kept().is_empty()
+  claim result.watch == Watch.new(offered.deadline, now)
+
   Feed { topic, publisher, offered, watch: Watch.new(offered.deadline, now) }
 }
 
 pub fn Feed.visit_tables(edit self, edit visitor: Visitor) { @history.visit_tables(edit visitor) }
 
 pub fn Feed.set_offer(edit self, offered: Terms, now: MonotonicTime) -> List<Letter> {
+  require now <= @watch.due
   claim @offered == offered and @has_same_requests(old self)
+  claim @watch == with_period(old @watch, offered.deadline, now)
   claim @history.kept() == latest((old @history).kept(), offered.history)
   claim @announces_news(result, old self)
   claim every name: Name { samples_to(name, result) == @replay_to(name, old self, now) }
@@ -185,7 +194,7 @@ pub fn Feed.publish(
   }
 
   claim @accounts_for(result, old self)
-  claim @last_number == published.number
+  claim @last_number == published.number and @watch == Watch.new(@offered.deadline, now)
   claim @history.kept() == latest((old @history).kept() + [published], @offered.history)
   claim @offered == old @offered and @has_same_requests(old self)
 
@@ -240,7 +249,10 @@ pub fn Feed.check_deadline(edit self, now: MonotonicTime) -> List<Letter> {
         + if meets(@offered, before.requested) { missed_by(old @watch, now) } else { 0 }
   }
 
-  claim now <= @watch.due
+  claim now <= @watch.due and @watch == after_look(old @watch, now)
+
+  // Nobody hears of a publisher whose latest sample is within the deadline that it offers.
+  claim if now <= @watch.heard + @offered.deadline { result.is_empty() }
 
   count = @watch.count_missed(now)
   if count == 0 { return [] }
