@@ -49,7 +49,7 @@ pub proof fn an_extra_look_changes_nothing(
   claim after_look(after_look(watch, early), late).due == after_look(watch, late).due
 }
 
-pub spec fn missed_by(watch: Watch, now: MonotonicTime) -> Int {
+pub spec fn missed_by(watch: Watch, now: MonotonicTime) -> Size {
   var looked = watch
   looked.count_missed(now)
 }

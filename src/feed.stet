@@ -4,7 +4,7 @@
 import shared_state { Visitor }
 import ./deadline { Watch, after_look, missed_by, with_period }
 import ./history { History, latest }
-import ./messages { Letter, Route, samples_to }
+import ./messages { Letter, Message, Route, mail_to, samples_to }
 import ./names { Name, Topic }
 import ./pair { Pair, replay_for }
 import ./sample { Payload, Sample }
@@ -40,6 +40,11 @@ pub type Feed {
 
   // Nothing else moves a deadline, so a subscriber can't cause a miss or hide one.
   claim every method except [set_offer, publish, check_deadline] { @watch == old @watch }
+
+  // Nothing else changes a total, which lasts through a mismatch and starts at 0 for a newcomer.
+  claim every method except [check_deadline] {
+    every name, pair in @pairs { pair.missed == ((old @pairs).get(name)?.missed else 0) }
+  }
 
 // What a client asks of this feed, if it's a subscriber.
 pub spec fn Feed.request_of(self, name: Name) -> Terms? { @pairs.get(name)?.requested }
@@ -240,6 +245,17 @@ pub fn Feed.next_deadline(self) -> MonotonicTime? {
   if @offered.deadline == forever { none } else { @watch.due }
 }
 
+// What a client has to be told when `count` more deadlines have passed.
+pub spec fn Feed.reports_to(self, name: Name, count: Size) -> [Message] {
+  if count == 0 { return [] }
+  as_publisher: [Message] = if name == @publisher { [:overdue(@topic, count)] } else { [] }
+  if @pairs.get(name) is some(pair) and meets(@offered, pair.requested) {
+    as_publisher + [:missed(pair.route, count, pair.missed + count)]
+  } else {
+    as_publisher
+  }
+}
+
 // Counts and reports the deadlines that have passed since the last call.
 pub fn Feed.check_deadline(edit self, now: MonotonicTime) -> List<Letter> {
   // Each miss is counted once for each matched subscriber, and for no other.
@@ -249,6 +265,13 @@ pub fn Feed.check_deadline(edit self, now: MonotonicTime) -> List<Letter> {
         + if meets(@offered, before.requested) { missed_by(old @watch, now) } else { 0 }
   }
 
+  // The publisher and each matched subscriber are told once, and nobody is told anything else.
+  claim every name: Name {
+    mail_to(name, result) == (old self).reports_to(name, missed_by(old @watch, now))
+  }
+
+  claim @offered == old @offered and @has_same_requests(old self)
+  claim @accounts_for(result, old self)
   claim now <= @watch.due and @watch == after_look(old @watch, now)
 
   // Nobody hears of a publisher whose latest sample is within the deadline that it offers.
@@ -258,6 +281,17 @@ pub fn Feed.check_deadline(edit self, now: MonotonicTime) -> List<Letter> {
   if count == 0 { return [] }
   var letters: List<Letter> = [Letter { to: @publisher, message: :overdue(@topic, count) }]
   for _, edit pair in @pairs {
+    invariant every name: Name {
+      mail_to(name, letters)
+        == if not _rest.has(name) {
+          (old self).reports_to(name, count)
+        } else if name == @publisher {
+          [:overdue(@topic, count)]
+        } else {
+          []
+        }
+    }
+
     if pair.record_missed(count) is some(letter) { letters.push(letter) }
   }
 

@@ -35,6 +35,11 @@ pub type Message =
 
 pub data Letter { to: Name, message: Message }
 
+// The messages that some letters bring to one client, in the order that they arrive.
+pub spec fn mail_to(name: Name, letters: [Letter]) -> [Message] {
+  letters.flat_map(letter => if letter.to == name { [letter.message] } else { [] })
+}
+
 // The samples that some letters bring to one client, in the order that they arrive.
 pub spec fn samples_to(name: Name, letters: [Letter]) -> [Frozen<Sample>] {
   letters.flat_map(letter => {
