@@ -32,6 +32,22 @@ pub type Broker {
   topics_used: Table<Name, Set<Topic>> = Table(),  // the rosters that each client is on
   alarms: Alarms = Alarms.new(),
 }
+  // A change that fails is dropped, so what's true of a new broker stays true.
+  claim every method except [visit_tables] {
+    if succeeds and (old self).watches_every_deadline() { @watches_every_deadline() }
+  }
+
+claim Broker {}.watches_every_deadline()
+
+// Each feed that has a deadline has an alarm, which is set for no later than that.
+spec fn Broker.watches_every_deadline(self) -> Bool {
+  every key: FeedKey { @watches(key) }
+}
+
+spec fn Broker.watches(self, key: FeedKey) -> Bool {
+  due = @feeds.get(key)?.next_deadline() else return true
+  @alarms.time_for(key) is some(alarm) and alarm <= due
+}
 
 // Who is on a topic.
 type Roster { publishers: Set<Name> = Set(), requests: Map<Name, Terms> = Map() }
@@ -180,15 +196,30 @@ fn Broker.change_feed(
   now: MonotonicTime,
   change: fn(edit Feed) -> List<Letter>,
 ) {
+  claim @watches(key)
+  claim every other: FeedKey {
+    other == key
+      or (identical(@feeds.get(other), (old @feeds).get(other))
+        and @alarms.time_for(other) == (old @alarms).time_for(other))
+  }
+
   edit changing = @feeds.at_to_edit(key)
   var letters = changing.check_deadline(now)
   letters.append(change(edit changing))
-  for letter in take letters { @tell(edit tx, letter.to, letter.message) }
-
+  @post(edit tx, letters)
   @set_alarm(edit tx, key, now)
 }
 
+fn Broker.post(edit self, edit tx: Tx, take letters: List<Letter>) {
+  for letter in take letters { @tell(edit tx, letter.to, letter.message) }
+}
+
 fn Broker.set_alarm(edit self, edit tx: Tx, key: FeedKey, now: MonotonicTime) {
+  claim @watches(key)
+  claim every other: FeedKey {
+    other == key or @alarms.time_for(other) == (old @alarms).time_for(other)
+  }
+
   due = @feeds.at(key).next_deadline() else return
   if @alarms.set(key, due, now) { tx.wake_all(alarm_set) }
 }

@@ -242,6 +242,8 @@ pub fn Feed.next_sample(
 }
 
 pub fn Feed.next_deadline(self) -> MonotonicTime? {
+  claim if @offered.deadline < forever { result == @watch.due }
+
   if @offered.deadline == forever { none } else { @watch.due }
 }
 
