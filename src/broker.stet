@@ -5,9 +5,9 @@ import tasks
 import ./alarms { Alarms }
 import ./commands { Command }
 import ./feed { Feed, FeedKey }
-import ./messages { Letter, Message, Refusal }
+import ./messages { Letter, Message, Refusal, mail_to }
 import ./names { Name, Topic }
-import ./outbox { Outbox, max_backlog }
+import ./outbox { Outbox, is_batch_of, max_backlog }
 import ./terms { Terms, max_history }
 
 const max_topics_per_client = 1024
@@ -47,6 +47,12 @@ spec fn Broker.watches_every_deadline(self) -> Bool {
 spec fn Broker.watches(self, key: FeedKey) -> Bool {
   due = @feeds.get(key)?.next_deadline() else return true
   @alarms.time_for(key) is some(alarm) and alarm <= due
+}
+
+// The client's outbox has gained just this mail.
+spec fn Broker.has_queued(self, name: Name, mail: [Message], before: Broker) -> Bool {
+  earlier = before.outboxes.get(name) else return not @outboxes.has(name)
+  @outboxes.get(name) is some(later) and later.has_gained(mail, earlier)
 }
 
 // Who is on a topic.
@@ -203,15 +209,37 @@ fn Broker.change_feed(
         and @alarms.time_for(other) == (old @alarms).time_for(other))
   }
 
+  // Each client is queued the reports that are addressed to it, and then the change's letters.
+  claim any Feed.check_deadline returned reports {
+    any apply returned letters {
+      every name: Name {
+        @has_queued(name, mail_to(name, reports) + mail_to(name, letters), old self)
+      }
+    }
+  }
+
   edit changing = @feeds.at_to_edit(key)
   var letters = changing.check_deadline(now)
-  letters.append(change(edit changing))
+  letters.append(apply(edit changing, change))
   @post(edit tx, letters)
   @set_alarm(edit tx, key, now)
 }
 
+// A claim can ask what this returned, which it can't ask of a closure.
+fn apply(edit changing: Feed, change: fn(edit Feed) -> List<Letter>) -> List<Letter> {
+  change(edit changing)
+}
+
 fn Broker.post(edit self, edit tx: Tx, take letters: List<Letter>) {
-  for letter in take letters { @tell(edit tx, letter.to, letter.message) }
+  claim every name: Name { @has_queued(name, mail_to(name, letters), old self) }
+
+  for at, letter in take letters {
+    invariant every name: Name {
+      @has_queued(name, mail_to(name, (old letters)[..at]), old self)
+    }
+
+    @tell(edit tx, letter.to, letter.message)
+  }
 }
 
 fn Broker.set_alarm(edit self, edit tx: Tx, key: FeedKey, now: MonotonicTime) {
@@ -235,6 +263,10 @@ pub fn Broker.ring_alarms(edit self, edit tx: Tx, now: MonotonicTime) {
 }
 
 pub fn Broker.tell(edit self, edit tx: Tx, name: Name, take message: Message) {
+  claim every client: Name {
+    @has_queued(client, if client == name { [message] } else { [] }, old self)
+  }
+
   @outboxes.at_to_edit(name).add(message)
   tx.wake_all(mail_for(name))
 }
@@ -245,5 +277,10 @@ pub fn mail_for(name: Name) -> tasks.Notify { mail_added.derive_from_text(name) 
 pub fn Broker.backlog(self, name: Name) -> Size { @outboxes.at(name).backlog() }
 
 pub fn Broker.take_batch(edit self, name: Name, now: MonotonicTime) -> List<Message> {
+  spec before = (old @outboxes).at(name).queued()
+  claim is_batch_of(result, before, now) and result.is_empty() == before.is_empty()
+  claim @outboxes.at(name).queued() == before[result.size..]
+  claim every other: Name { other == name or @has_queued(other, [], old self) }
+
   @outboxes.at_to_edit(name).take_batch(now)
 }

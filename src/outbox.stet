@@ -14,6 +14,15 @@ pub type Outbox { waiting: Fifo<Message> = Fifo.new(), pub readonly is_closed: B
 // The messages that are waiting, oldest first.
 pub spec fn Outbox.queued(self) -> [Message] { @waiting.items }
 
+// It has gained just this mail, at its end, unless the client is too far behind to be given it.
+pub spec fn Outbox.has_gained(self, mail: [Message], before: Outbox) -> Bool {
+  if @is_closed {
+    before.is_closed or before.queued().size + mail.size > max_backlog
+  } else {
+    not before.is_closed and @queued() == before.queued() + mail
+  }
+}
+
 pub fn Outbox.new() -> Outbox {
   claim result.queued().is_empty() and not result.is_closed
 
