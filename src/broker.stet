@@ -4,7 +4,7 @@ import shared_state { SharedState, Table, Tx, Visitor }
 import tasks
 import ./alarms { Alarms }
 import ./commands { Command }
-import ./feed { Feed, FeedKey }
+import ./feed { Change, Feed, FeedKey }
 import ./messages { Letter, Message, Refusal, mail_to }
 import ./names { Name, Topic }
 import ./outbox { Outbox, is_batch_of, max_backlog }
@@ -101,7 +101,7 @@ pub fn Broker.run(
     :request(topic, requested) => @request(edit tx, name, topic, requested, now)
     :publish(topic, payload) => {
       if not @is_offering(name, topic) { fail :not_offered }
-      @change_feed(edit tx, (topic, name), now, feed => feed.publish(payload, now, stamp))
+      @change_feed(edit tx, (topic, name), :publish(payload, stamp), now)
     }
     :withdraw(topic) => {
       if not @is_offering(name, topic) { fail :not_offered }
@@ -131,7 +131,7 @@ fn Broker.offer(
   now: MonotonicTime,
 ) {
   if @is_offering(name, topic) {
-    return @change_feed(edit tx, (topic, name), now, feed => feed.set_offer(offered, now))
+    return @change_feed(edit tx, (topic, name), :offer(offered), now)
   }
 
   if @rosters.get(topic)?.publishers.size == max_publishers_per_topic {
@@ -143,7 +143,7 @@ fn Broker.offer(
   @feeds.put((topic, name), Feed.new(topic, name, offered, now))
   @set_alarm(edit tx, (topic, name), now)
   for subscriber, requested in copy @rosters.at(topic).requests {
-    @change_feed(edit tx, (topic, name), now, feed => feed.set_request(subscriber, requested, now))
+    @change_feed(edit tx, (topic, name), :request(subscriber, requested), now)
   }
 }
 
@@ -160,12 +160,12 @@ fn Broker.request(
   @use_topic(name, topic)
   @rosters.get_or_insert(topic, Roster {}).requests[name] = requested
   for publisher in @rosters.at(topic).publishers.keys() {
-    @change_feed(edit tx, (topic, publisher), now, feed => feed.set_request(name, requested, now))
+    @change_feed(edit tx, (topic, publisher), :request(name, requested), now)
   }
 }
 
 fn Broker.withdraw(edit self, edit tx: Tx, name: Name, topic: Topic, now: MonotonicTime) {
-  @change_feed(edit tx, (topic, name), now, feed => feed.farewells())
+  @change_feed(edit tx, (topic, name), :withdraw, now)
   @feeds.remove((topic, name))
   @rosters.at_to_edit(topic).publishers.swap_remove(name)
   @forget_if_unused(name, topic)
@@ -173,7 +173,7 @@ fn Broker.withdraw(edit self, edit tx: Tx, name: Name, topic: Topic, now: Monoto
 
 fn Broker.unsubscribe(edit self, edit tx: Tx, name: Name, topic: Topic, now: MonotonicTime) {
   for publisher in @rosters.at(topic).publishers.keys() {
-    @change_feed(edit tx, (topic, publisher), now, feed => feed.remove_subscriber(name))
+    @change_feed(edit tx, (topic, publisher), :unsubscribe(name), now)
   }
 
   @rosters.at_to_edit(topic).requests.swap_remove(name)
@@ -193,15 +193,11 @@ fn Broker.forget_if_unused(edit self, name: Name, topic: Topic) {
   if roster.publishers.is_empty() and roster.requests.is_empty() { @rosters.remove(topic) }
 }
 
-// Every change to a feed goes through here. It doesn't rely on the alarms being on time: a deadline
-// that has passed is counted first, under the terms and for the subscribers that it applied to.
-fn Broker.change_feed(
-  edit self,
-  edit tx: Tx,
-  key: FeedKey,
-  now: MonotonicTime,
-  change: fn(edit Feed) -> List<Letter>,
-) {
+// Every change to a feed goes through here.
+fn Broker.change_feed(edit self, edit tx: Tx, key: FeedKey, change: Change, now: MonotonicTime) {
+  claim @feeds.get(key) is some(after)
+    and (old @feeds).get(key) is some(before)
+    and after.has_terms_after(change, before)
   claim @watches(key)
   claim every other: FeedKey {
     other == key
@@ -209,25 +205,14 @@ fn Broker.change_feed(
         and @alarms.time_for(other) == (old @alarms).time_for(other))
   }
 
-  // Each client is queued the reports that are addressed to it, and then the change's letters.
-  claim any Feed.check_deadline returned reports {
-    any apply returned letters {
-      every name: Name {
-        @has_queued(name, mail_to(name, reports) + mail_to(name, letters), old self)
-      }
-    }
+  // Each client is queued just the letters that are addressed to it.
+  claim Feed.apply.calls.size == 1
+  claim every Feed.apply returned letters {
+    every name: Name { @has_queued(name, mail_to(name, letters), old self) }
   }
 
-  edit changing = @feeds.at_to_edit(key)
-  var letters = changing.check_deadline(now)
-  letters.append(apply(edit changing, change))
-  @post(edit tx, letters)
+  @post(edit tx, @feeds.at_to_edit(key).apply(change, now))
   @set_alarm(edit tx, key, now)
-}
-
-// A claim can ask what this returned, which it can't ask of a closure.
-fn apply(edit changing: Feed, change: fn(edit Feed) -> List<Letter>) -> List<Letter> {
-  change(edit changing)
 }
 
 fn Broker.post(edit self, edit tx: Tx, take letters: List<Letter>) {
@@ -258,7 +243,7 @@ pub fn Broker.next_alarm(self) -> MonotonicTime? { @alarms.next_time() }
 pub fn Broker.ring_alarms(edit self, edit tx: Tx, now: MonotonicTime) {
   for _ in 0..max_alarms_per_change {
     key = @alarms.take_passed(now) else return
-    if @feeds.has(key) { @change_feed(edit tx, key, now, _ => []) }
+    if @feeds.has(key) { @change_feed(edit tx, key, :time_passed, now) }
   }
 }
 

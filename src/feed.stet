@@ -1,6 +1,5 @@
 // One publisher's offer on one topic, paired with each of the topic's subscribers. Its methods
-// return the letters that a change causes, in the order that they have to arrive. Call
-// `check_deadline` before any change, so that a miss counts for those who were matched at the time.
+// return the letters that a change causes, in the order that they have to arrive.
 import shared_state { Visitor }
 import ./deadline { Watch, after_look, missed_by, with_period }
 import ./history { History, latest }
@@ -12,10 +11,18 @@ import ./terms { Terms, meets }
 
 pub type FeedKey = (Topic, Name)
 
+pub type Change =
+  | offer(offered: Terms)
+  | request(subscriber: Name, requested: Terms)
+  | publish(payload: Payload, stamp: Moment)
+  | unsubscribe(subscriber: Name)
+  | withdraw
+  | time_passed
+
 pub type Feed {
-  topic: Topic,
-  publisher: Name,
-  offered: Terms,
+  pub readonly topic: Topic,
+  pub readonly publisher: Name,
+  pub readonly offered: Terms,
   watch: Watch,
   pairs: Map<Name, Pair> = Map(),
   last_number: Int = 0,
@@ -39,10 +46,10 @@ pub type Feed {
   }
 
   // Nothing else moves a deadline, so a subscriber can't cause a miss or hide one.
-  claim every method except [set_offer, publish, check_deadline] { @watch == old @watch }
+  claim every method except [apply, set_offer, publish, check_deadline] { @watch == old @watch }
 
   // Nothing else changes a total, which lasts through a mismatch and starts at 0 for a newcomer.
-  claim every method except [check_deadline] {
+  claim every method except [apply, check_deadline] {
     every name, pair in @pairs { pair.missed == ((old @pairs).get(name)?.missed else 0) }
   }
 
@@ -80,11 +87,11 @@ spec fn Feed.replay_to(self, name: Name, before: Feed, now: MonotonicTime) -> [F
   replay_for(requested, before.sent_to(name).last()?.number else 0, @history, now)
 }
 
-// The letters tell both sides of each verdict that's new, and say nothing that's untrue.
+// The letters tell both sides of each verdict that's new.
 spec fn Feed.announces_news(self, letters: [Letter], before: Feed) -> Bool {
-  (every subscriber, pair in @pairs {
+  every subscriber, pair in @pairs {
     before.pairs.get(subscriber)?.verdict() == pair.verdict() or pair.is_announced_in(letters)
-  }) and every letter in letters { @may_announce(letter) }
+  }
 }
 
 spec fn Feed.may_announce(self, letter: Letter) -> Bool {
@@ -109,12 +116,106 @@ pub fn Feed.new(topic: Topic, publisher: Name, offered: Terms, now: MonotonicTim
 
 pub fn Feed.visit_tables(edit self, edit visitor: Visitor) { @history.visit_tables(edit visitor) }
 
-pub fn Feed.set_offer(edit self, offered: Terms, now: MonotonicTime) -> List<Letter> {
-  require now <= @watch.due
+// Every change goes through here. It doesn't rely on the alarms being on time: a deadline that has
+// passed is counted first, under the terms and for the subscribers that it applied to.
+pub fn Feed.apply(edit self, change: Change, now: MonotonicTime) -> List<Letter> {
+  spec before = old self
+  spec misses = missed_by(old @watch, now)
+  claim @has_terms_after(change, before)
+  claim @announces_news(result, before)
+  claim change is :unsubscribe(_) or @accounts_for(result, before)
+  claim if change is :publish(payload, stamp) {
+    every name: Name {
+      mail_to(name, result) == before.mail_on_publish(name, payload, now, stamp)
+    }
+  } else {
+    every name: Name { samples_to(name, result) == @replay_to(name, before, now) }
+  }
+
+  // A miss is for those who were matched before the change, and they hear of it first.
+  claim every name: Name {
+    before.reports_to(name, misses).is_prefix_of(mail_to(name, result))
+  }
+
+  claim every name: Name {
+    mail_to(name, result).filter(is_report) == before.reports_to(name, misses)
+  }
+
+  claim every name, pair in @pairs {
+    pair.missed
+      == (before.pairs.get(name)?.missed else 0)
+        + if before.is_matched_with(name) { misses } else { 0 }
+  }
+
+  // Only a sample or an offer moves the deadline, or changes the history.
+  spec checked = after_look(old @watch, now)
+  claim @watch == match change {
+    :offer(offered) => with_period(checked, offered.deadline, now)
+    :publish(_, _) => Watch.new(@offered.deadline, now)
+    else => checked
+  }
+
+  claim @history.kept() == match change {
+    :offer(offered) => latest(before.history.kept(), offered.history)
+    :publish(payload, stamp) =>
+      latest(before.history.kept() + [before.next_sample(payload, now, stamp)], @offered.history)
+    else => before.history.kept()
+  }
+
+  var letters = @check_deadline(now)
+  news: List<Letter> = match change {
+    :offer(offered) => @set_offer(offered, now)
+    :request(subscriber, requested) => @set_request(subscriber, requested, now)
+    :publish(payload, stamp) => @publish(payload, now, stamp)
+    :unsubscribe(subscriber) => @remove_subscriber(subscriber)
+    :withdraw => @farewells()
+    :time_passed => []
+  }
+
+  prove every name: Name { mail_to(name, news).filter(is_report).is_empty() } by {
+    no_reports_in(news, name)
+  }
+
+  letters.append(news)
+  letters
+}
+
+// The terms are those that the change states, and otherwise as they were.
+pub spec fn Feed.has_terms_after(self, change: Change, before: Feed) -> Bool {
+  @topic == before.topic
+    and @publisher == before.publisher
+    and @offered == (if change is :offer(offered) { offered } else { before.offered })
+    and every name: Name {
+      @request_of(name) == match change {
+        :request(subscriber, requested) if subscriber == name => requested
+        :unsubscribe(subscriber) if subscriber == name => none
+        else => before.request_of(name)
+      }
+    }
+}
+
+// All that a client is sent when a sample is published: any misses, and then the sample.
+pub spec fn Feed.mail_on_publish(
+  self,
+  name: Name,
+  payload: Payload,
+  now: MonotonicTime,
+  stamp: Moment,
+) -> [Message] {
+  reports = @reports_to(name, missed_by(@watch, now))
+  if @is_matched_with(name) {
+    reports + [:sample(@next_sample(payload, now, stamp), :live)]
+  } else {
+    reports
+  }
+}
+
+fn Feed.set_offer(edit self, offered: Terms, now: MonotonicTime) -> List<Letter> {
+  proved require now <= @watch.due
   claim @offered == offered and @has_same_requests(old self)
   claim @watch == with_period(old @watch, offered.deadline, now)
   claim @history.kept() == latest((old @history).kept(), offered.history)
-  claim @announces_news(result, old self)
+  claim @announces_news(result, old self) and every letter in result { @may_announce(letter) }
   claim every name: Name { samples_to(name, result) == @replay_to(name, old self, now) }
   claim @accounts_for(result, old self)
 
@@ -150,7 +251,7 @@ pub fn Feed.set_offer(edit self, offered: Terms, now: MonotonicTime) -> List<Let
 }
 
 // Adds a subscriber, or changes what it needs.
-pub fn Feed.set_request(
+fn Feed.set_request(
   edit self,
   subscriber: Name,
   requested: Terms,
@@ -158,7 +259,7 @@ pub fn Feed.set_request(
 ) -> List<Letter> {
   claim @offered == old @offered and @request_of(subscriber) == requested
   claim @keeps_pairs_except(subscriber, old self)
-  claim @announces_news(result, old self)
+  claim @announces_news(result, old self) and every letter in result { @may_announce(letter) }
   claim every name: Name { samples_to(name, result) == @replay_to(name, old self, now) }
   claim @accounts_for(result, old self)
 
@@ -171,26 +272,23 @@ pub fn Feed.set_request(
   @pairs[subscriber].announce(@history, now)
 }
 
-pub fn Feed.remove_subscriber(edit self, subscriber: Name) -> List<Letter> {
+fn Feed.remove_subscriber(edit self, subscriber: Name) -> List<Letter> {
   spec route = Route { topic: old @topic, publisher: old @publisher, subscriber }
-  claim not @pairs.has(subscriber) and @keeps_pairs_except(subscriber, old self)
+  claim @request_of(subscriber) is none and @keeps_pairs_except(subscriber, old self)
   claim result == route.tell_both(:parted(route))
+  claim every name: Name { samples_to(name, result).is_empty() }
 
   pair = @pairs.swap_remove(subscriber) else panic("a feed is paired with every subscriber")
   pair.farewell()
 }
 
-pub fn Feed.publish(
-  edit self,
-  payload: Payload,
-  now: MonotonicTime,
-  stamp: Moment,
-) -> List<Letter> {
+fn Feed.publish(edit self, payload: Payload, now: MonotonicTime, stamp: Moment) -> List<Letter> {
+  proved require now <= @watch.due
   spec published = (old self).next_sample(payload, now, stamp)
 
   // Each matched subscriber gets it once, and nobody else does.
   claim every name: Name {
-    samples_to(name, result) == if @is_matched_with(name) { [published] } else { [] }
+    mail_to(name, result) == if @is_matched_with(name) { [:sample(published, :live)] } else { [] }
   }
 
   // It goes to no subscriber with a need that the current offer doesn't meet.
@@ -214,18 +312,22 @@ pub fn Feed.publish(
         == if (old self).is_matched_with(name) and not _rest.has(name) { [sample] } else { [] }
     }
 
+    invariant every name: Name {
+      mail_to(name, letters)
+        == if (old self).is_matched_with(name) and not _rest.has(name) {
+          [:sample(sample, :live)]
+        } else {
+          []
+        }
+    }
+
     if pair.forward(sample, :live) is some(letter) { letters.push(letter) }
   }
 
   letters
 }
 
-pub fn Feed.next_sample(
-  self,
-  payload: Payload,
-  now: MonotonicTime,
-  stamp: Moment,
-) -> Frozen<Sample> {
+fn Feed.next_sample(self, payload: Payload, now: MonotonicTime, stamp: Moment) -> Frozen<Sample> {
   claim result.number == @last_number + 1 and result.payload == payload
   claim result.topic == @topic and result.publisher == @publisher
   claim result.published == now and result.stamp == stamp and result.lifespan == @offered.lifespan
@@ -259,7 +361,7 @@ pub spec fn Feed.reports_to(self, name: Name, count: Size) -> [Message] {
 }
 
 // Counts and reports the deadlines that have passed since the last call.
-pub fn Feed.check_deadline(edit self, now: MonotonicTime) -> List<Letter> {
+fn Feed.check_deadline(edit self, now: MonotonicTime) -> List<Letter> {
   // Each miss is counted once for each matched subscriber, and for no other.
   claim every subscriber, before in old @pairs {
     @pairs.get(subscriber)?.missed
@@ -273,7 +375,7 @@ pub fn Feed.check_deadline(edit self, now: MonotonicTime) -> List<Letter> {
   }
 
   claim @offered == old @offered and @has_same_requests(old self)
-  claim @accounts_for(result, old self)
+  claim @accounts_for(result, old self) and every name: Name { samples_to(name, result).is_empty() }
   claim now <= @watch.due and @watch == after_look(old @watch, now)
 
   // Nobody hears of a publisher whose latest sample is within the deadline that it offers.
@@ -301,7 +403,7 @@ pub fn Feed.check_deadline(edit self, now: MonotonicTime) -> List<Letter> {
 }
 
 // What everyone is told when the offer ends.
-pub fn Feed.farewells(self) -> List<Letter> {
+fn Feed.farewells(self) -> List<Letter> {
   claim every subscriber, pair in @pairs {
     result.has(Letter { to: subscriber, message: :parted(pair.route) })
       and result.has(Letter { to: @publisher, message: :parted(pair.route) })
@@ -312,4 +414,11 @@ pub fn Feed.farewells(self) -> List<Letter> {
   }
 
   @pairs.values().flat_map(pair => pair.farewell())
+}
+
+spec fn is_report(message: Message) -> Bool { message is :missed(_, _, _) | :overdue(_, _) }
+
+proof fn no_reports_in(letters: [Letter], name: Name) {
+  require every letter in letters { not is_report(letter.message) }
+  claim mail_to(name, letters).filter(is_report).is_empty()
 }
