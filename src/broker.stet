@@ -37,7 +37,43 @@ pub type Broker {
     if succeeds and (old self).watches_every_deadline() { @watches_every_deadline() }
   }
 
-claim Broker {}.watches_every_deadline()
+  claim every method except [visit_tables, change_feed] {
+    if succeeds and (old self).pairs_everyone() { @pairs_everyone() }
+  }
+
+claim Broker {}.watches_every_deadline() and Broker {}.pairs_everyone()
+
+// What a client asks of a topic, if it's a subscriber.
+spec fn Broker.request_of(self, topic: Topic, name: Name) -> Terms? {
+  @rosters.get(topic)?.requests.get(name)
+}
+
+// Each feed is paired with just its topic's subscribers, on the terms that they last requested.
+spec fn Broker.pairs_everyone(self) -> Bool {
+  every key: FeedKey {
+    @is_listed(key) and every name: Name { @is_paired(key, name) }
+  }
+}
+
+// The same, except that some of a topic's feeds have yet to hear from one client.
+spec fn Broker.pairs_all_but(self, topic: Topic, publishers: [Name], client: Name) -> Bool {
+  every key: FeedKey {
+    @is_listed(key) and every name: Name {
+      @is_paired(key, name) or (key.0 == topic and publishers.has(key.1) and name == client)
+    }
+  }
+}
+
+spec fn Broker.is_listed(self, key: FeedKey) -> Bool {
+  feed = @feeds.get(key) else return true
+  roster = @rosters.get(key.0) else return false
+  feed.topic == key.0 and feed.publisher == key.1 and roster.publishers.has(key.1)
+}
+
+spec fn Broker.is_paired(self, key: FeedKey, name: Name) -> Bool {
+  feed = @feeds.get(key) else return true
+  feed.request_of(name) == @request_of(key.0, name)
+}
 
 // Each feed that has a deadline has an alarm, which is set for no later than that.
 spec fn Broker.watches_every_deadline(self) -> Bool {
@@ -142,7 +178,16 @@ fn Broker.offer(
   @rosters.get_or_insert(topic, Roster {}).publishers.add(name)
   @feeds.put((topic, name), Feed.new(topic, name, offered, now))
   @set_alarm(edit tx, (topic, name), now)
-  for subscriber, requested in copy @rosters.at(topic).requests {
+  requests = copy @rosters.at(topic).requests
+  for subscriber, requested in requests {
+    invariant if (old self).pairs_everyone() {
+      every key: FeedKey {
+        @is_listed(key) and every client: Name {
+          @is_paired(key, client) or (key == (topic, name) and _rest.has(client))
+        }
+      }
+    }
+
     @change_feed(edit tx, (topic, name), :request(subscriber, requested), now)
   }
 }
@@ -159,7 +204,10 @@ fn Broker.request(
   if is_full and not @is_requesting(name, topic) { fail Refusal.too_many_subscribers }
   @use_topic(name, topic)
   @rosters.get_or_insert(topic, Roster {}).requests[name] = requested
-  for publisher in @rosters.at(topic).publishers.keys() {
+  publishers = @rosters.at(topic).publishers.keys()
+  for at, publisher in publishers {
+    invariant if (old self).pairs_everyone() { @pairs_all_but(topic, publishers[at..], name) }
+
     @change_feed(edit tx, (topic, publisher), :request(name, requested), now)
   }
 }
@@ -172,11 +220,14 @@ fn Broker.withdraw(edit self, edit tx: Tx, name: Name, topic: Topic, now: Monoto
 }
 
 fn Broker.unsubscribe(edit self, edit tx: Tx, name: Name, topic: Topic, now: MonotonicTime) {
-  for publisher in @rosters.at(topic).publishers.keys() {
+  @rosters.at_to_edit(topic).requests.swap_remove(name)
+  publishers = @rosters.at(topic).publishers.keys()
+  for at, publisher in publishers {
+    invariant if (old self).pairs_everyone() { @pairs_all_but(topic, publishers[at..], name) }
+
     @change_feed(edit tx, (topic, publisher), :unsubscribe(name), now)
   }
 
-  @rosters.at_to_edit(topic).requests.swap_remove(name)
   @forget_if_unused(name, topic)
 }
 
@@ -242,6 +293,8 @@ pub fn Broker.next_alarm(self) -> MonotonicTime? { @alarms.next_time() }
 // Reports the deadlines that have passed. If there are very many, it leaves some for the next call.
 pub fn Broker.ring_alarms(edit self, edit tx: Tx, now: MonotonicTime) {
   for _ in 0..max_alarms_per_change {
+    invariant if (old self).pairs_everyone() { @pairs_everyone() }
+
     key = @alarms.take_passed(now) else return
     if @feeds.has(key) { @change_feed(edit tx, key, :time_passed, now) }
   }
