@@ -48,6 +48,33 @@ spec fn Broker.request_of(self, topic: Topic, name: Name) -> Terms? {
   @rosters.get(topic)?.requests.get(name)
 }
 
+// What a client promises on a topic, if it's a publisher.
+spec fn Broker.offer_of(self, topic: Topic, name: Name) -> Terms? {
+  @feeds.get((topic, name))?.offered
+}
+
+// The client's offer is now this one, and all other terms are as they were.
+spec fn Broker.sets_offer(self, topic: Topic, name: Name, offered: Terms?, before: Broker) -> Bool {
+  @offer_of(topic, name) == offered and every key: FeedKey {
+    @request_of(key.0, key.1) == before.request_of(key.0, key.1)
+      and (key == (topic, name) or @offer_of(key.0, key.1) == before.offer_of(key.0, key.1))
+  }
+}
+
+// The same, for its request.
+spec fn Broker.sets_request(
+  self,
+  topic: Topic,
+  name: Name,
+  requested: Terms?,
+  before: Broker,
+) -> Bool {
+  @request_of(topic, name) == requested and every key: FeedKey {
+    @offer_of(key.0, key.1) == before.offer_of(key.0, key.1)
+      and (key == (topic, name) or @request_of(key.0, key.1) == before.request_of(key.0, key.1))
+  }
+}
+
 // Each feed is paired with just its topic's subscribers, on the terms that they last requested.
 spec fn Broker.pairs_everyone(self) -> Bool {
   every key: FeedKey {
@@ -131,6 +158,36 @@ pub fn Broker.run(
   now: MonotonicTime,
   stamp: Moment,
 ) fails Refusal {
+  spec before = old self
+  spec is_heard = before.outboxes.get(name)?.is_closed == false
+
+  // A client's terms are those that it last stated, and nobody else can change them.
+  claim if succeeds and is_heard {
+    match command {
+      :offer(topic, offered) => @sets_offer(topic, name, offered, before)
+      :request(topic, requested) => @sets_request(topic, name, requested, before)
+      :publish(topic, _) => @sets_offer(topic, name, before.offer_of(topic, name), before)
+      :withdraw(topic) => @sets_offer(topic, name, none, before)
+      :unsubscribe(topic) => @sets_request(topic, name, none, before)
+    }
+  }
+
+  // A publisher's sample is always accepted, and is queued for just the matched subscribers.
+  claim if is_heard and command is :publish(topic, payload) {
+    if before.feeds.get((topic, name)) is some(publishing) {
+      succeeds and every client: Name {
+        @has_queued(
+          client,
+          publishing.mail_on_publish(client, payload, now, stamp)
+            + if client == name { [:ok] } else { [] },
+          before,
+        )
+      }
+    } else {
+      fails :not_offered
+    }
+  }
+
   if @outboxes.at(name).is_closed { return }  // It would never get the reply.
   match command {
     :offer(topic, offered) => @offer(edit tx, name, topic, offered, now)
@@ -166,6 +223,8 @@ fn Broker.offer(
   offered: Terms,
   now: MonotonicTime,
 ) {
+  claim if succeeds { @sets_offer(topic, name, offered, old self) }
+
   if @is_offering(name, topic) {
     return @change_feed(edit tx, (topic, name), :offer(offered), now)
   }
@@ -188,6 +247,8 @@ fn Broker.offer(
       }
     }
 
+    invariant @sets_offer(topic, name, offered, old self)
+
     @change_feed(edit tx, (topic, name), :request(subscriber, requested), now)
   }
 }
@@ -200,6 +261,8 @@ fn Broker.request(
   requested: Terms,
   now: MonotonicTime,
 ) {
+  claim if succeeds { @sets_request(topic, name, requested, old self) }
+
   is_full = @rosters.get(topic)?.requests.size == max_subscribers_per_topic
   if is_full and not @is_requesting(name, topic) { fail Refusal.too_many_subscribers }
   @use_topic(name, topic)
@@ -207,12 +270,15 @@ fn Broker.request(
   publishers = @rosters.at(topic).publishers.keys()
   for at, publisher in publishers {
     invariant if (old self).pairs_everyone() { @pairs_all_but(topic, publishers[at..], name) }
+    invariant @sets_request(topic, name, requested, old self)
 
     @change_feed(edit tx, (topic, publisher), :request(name, requested), now)
   }
 }
 
 fn Broker.withdraw(edit self, edit tx: Tx, name: Name, topic: Topic, now: MonotonicTime) {
+  claim @sets_offer(topic, name, none, old self)
+
   @change_feed(edit tx, (topic, name), :withdraw, now)
   @feeds.remove((topic, name))
   @rosters.at_to_edit(topic).publishers.swap_remove(name)
@@ -220,10 +286,13 @@ fn Broker.withdraw(edit self, edit tx: Tx, name: Name, topic: Topic, now: Monoto
 }
 
 fn Broker.unsubscribe(edit self, edit tx: Tx, name: Name, topic: Topic, now: MonotonicTime) {
+  claim @sets_request(topic, name, none, old self)
+
   @rosters.at_to_edit(topic).requests.swap_remove(name)
   publishers = @rosters.at(topic).publishers.keys()
   for at, publisher in publishers {
     invariant if (old self).pairs_everyone() { @pairs_all_but(topic, publishers[at..], name) }
+    invariant @sets_request(topic, name, none, old self)
 
     @change_feed(edit tx, (topic, publisher), :unsubscribe(name), now)
   }
@@ -238,6 +307,8 @@ fn Broker.use_topic(edit self, name: Name, topic: Topic) {
 }
 
 fn Broker.forget_if_unused(edit self, name: Name, topic: Topic) {
+  claim @sets_offer(topic, name, (old self).offer_of(topic, name), old self)
+
   if @is_offering(name, topic) or @is_requesting(name, topic) { return }
   @topics_used.at_to_edit(name).swap_remove(topic)
   roster = @rosters.at(topic)
@@ -260,6 +331,12 @@ fn Broker.change_feed(edit self, edit tx: Tx, key: FeedKey, change: Change, now:
   claim Feed.apply.calls.size == 1
   claim every Feed.apply returned letters {
     every name: Name { @has_queued(name, mail_to(name, letters), old self) }
+  }
+
+  claim if change is :publish(payload, stamp) {
+    every name: Name {
+      @has_queued(name, (old @feeds).at(key).mail_on_publish(name, payload, now, stamp), old self)
+    }
   }
 
   @post(edit tx, @feeds.at_to_edit(key).apply(change, now))

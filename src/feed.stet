@@ -354,7 +354,8 @@ pub spec fn Feed.reports_to(self, name: Name, count: Size) -> [Message] {
   if count == 0 { return [] }
   as_publisher: [Message] = if name == @publisher { [:overdue(@topic, count)] } else { [] }
   if @pairs.get(name) is some(pair) and meets(@offered, pair.requested) {
-    as_publisher + [:missed(pair.route, count, pair.missed + count)]
+    // A larger total would panic, so no claim is about one.
+    as_publisher + [:missed(pair.route, count, min(pair.missed + count, Int.max_value()))]
   } else {
     as_publisher
   }
