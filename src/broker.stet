@@ -31,6 +31,7 @@ pub type Broker {
   rosters: Table<Topic, Roster> = Table(),
   topics_used: Table<Name, Set<Topic>> = Table(),  // the rosters that each client is on
   alarms: Alarms = Alarms.new(),
+  pub readonly total_backlog: Int = 0,  // the messages that are waiting in all the outboxes
 }
   // A change that fails is dropped, so what's true of a new broker stays true.
   claim every method except [visit_tables] {
@@ -145,6 +146,7 @@ pub fn Broker.leave(edit self, edit tx: Tx, name: Name, now: MonotonicTime) {
     if @is_requesting(name, topic) { @unsubscribe(edit tx, name, topic, now) }
   }
 
+  @total_backlog -= @backlog(name)
   @outboxes.remove(name)
   @topics_used.remove(name)
 }
@@ -382,7 +384,9 @@ pub fn Broker.tell(edit self, edit tx: Tx, name: Name, take message: Message) {
     @has_queued(client, if client == name { [message] } else { [] }, old self)
   }
 
-  @outboxes.at_to_edit(name).add(message)
+  edit outbox = @outboxes.at_to_edit(name)
+  if not outbox.is_closed { @total_backlog += 1 }
+  outbox.add(message)
   tx.wake_all(mail_for(name))
 }
 
@@ -397,5 +401,7 @@ pub fn Broker.take_batch(edit self, name: Name, now: MonotonicTime) -> List<Mess
   claim @outboxes.at(name).queued() == before[result.size..]
   claim every other: Name { other == name or @has_queued(other, [], old self) }
 
-  @outboxes.at_to_edit(name).take_batch(now)
+  batch = @outboxes.at_to_edit(name).take_batch(now)
+  @total_backlog -= batch.size
+  batch
 }

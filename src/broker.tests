@@ -206,6 +206,7 @@ fn Bench.read(edit self, name: Text) {
 
 fn Bench.compare(edit self) {
   @broker.ring_alarms(edit @tx, @now())
+  expect @broker.total_backlog == clients.sum(name => @broker.backlog(name))
   for name in clients { @read(name) }
 
   for key in @heard.keys() + @model.heard.keys() { expect @heard.get(key) == @model.heard.get(key) }
@@ -265,9 +266,9 @@ test "the broker agrees with a plain model" (seed: u32) {
   for name in clients { bench.broker.leave(edit bench.tx, name, bench.now()) }
 
   bench.broker.ring_alarms(edit bench.tx, bench.now() + 2s)
-  Broker { outboxes, feeds, rosters, topics_used, alarms } = bench.broker
+  Broker { outboxes, feeds, rosters, topics_used, alarms, total_backlog } = bench.broker
   expect outboxes.is_empty() and feeds.is_empty() and rosters.is_empty() and topics_used.is_empty()
-  expect alarms.next_time() is none
+  expect alarms.next_time() is none and total_backlog == 0
 }
 
 // Returns the reason if the command is refused.

@@ -1,10 +1,10 @@
 // Handles one connection: it runs the client's commands, and sends what's in its outbox.
 import net
 import shared_state
-import server/config
 import server/listener
 import ./broker { Shared }
 import ./commands { Command, max_line_size }
+import ./memory
 import ./messages { Message, Refusal }
 import ./names { Name }
 
@@ -52,7 +52,7 @@ pub fn handle_connection(edit connection: listener.Connection) {
 
 fn run(name: Name, command: Command) fails Refusal {
   frees_memory = command is :withdraw(_) | :unsubscribe(_)
-  if not frees_memory and not config.has_memory_for_growth() { fail :out_of_memory }
+  if not frees_memory and not memory.has_room_for_commands() { fail :out_of_memory }
   shared_state.change(Shared, (state, tx) => {
     state.run(edit tx, name, command, Clock.monotonic(), Clock.now())
   })

@@ -2,13 +2,20 @@
 import shared_state
 import tasks
 import ./broker { Shared, alarm_set }
+import ./memory
 
 pub fn watch_deadlines() {
   var pause = 0s
   while tasks.sleep(pause) is :woke {
     wait_for_alarm()
 
-    // A change that's stopped, as when memory is short, is dropped. A later one counts its misses.
+    // A later check counts the misses that this one leaves, so none is lost by waiting.
+    if not memory.has_room_for_reports() {
+      pause = 100ms
+      continue
+    }
+
+    // The same goes for a change that's stopped, which is dropped.
     pause = 0s
     tasks.isolated(ring_alarms) catch why {
       Log.line("couldn't check the deadlines: {why}")

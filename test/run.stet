@@ -54,6 +54,24 @@ fn Client.run(edit self, command: Str, times: Int = 1) {
   }
 }
 
+// Sends a command, and skips the notices before its reply.
+fn Client.reply_to(edit self, command: Str) -> Text {
+  @send(command)
+  loop {
+    line = @next_line()
+    if line == "ok" or line.starts_with("error") { return line }
+  }
+}
+
+// Repeats a command until it gets the expected reply.
+fn Client.await_reply(edit self, command: Str, expected: Str) {
+  give_up = Clock.monotonic() + 60s
+  while @reply_to(command) != expected {
+    if Clock.monotonic() > give_up { panic("`{command}` never got `{expected}`") }
+    _ = tasks.sleep(20ms)
+  }
+}
+
 // A topic's 32 publishers each keep 1,000 samples of 4,096 bytes.
 fn check_largest_replay(port: net.Port) {
   payload = "x".repeat(4096)
@@ -143,9 +161,11 @@ fn check_missed_deadlines(port: net.Port) {
   }
 }
 
-// A broker that's short of memory says so, and recovers once a publisher withdraws.
+// A broker that's short of memory says so, still reports misses to those who read them, and
+// recovers once a publisher withdraws.
 fn check_lack_of_memory(port: net.Port) {
-  var hoarder = join(port, "hoarder")
+  var hoarder = join(port, "hoarder"), beacon = join(port, "beacon")
+  beacon.run("offer pulse deadline=100ms")
   for topic in 0..32 { hoarder.run("offer heap-{topic} history=1000") }
 
   var reply = "ok", count = 0
@@ -156,9 +176,38 @@ fn check_lack_of_memory(port: net.Port) {
   }
 
   if reply != "error out-of-memory" { panic("sample {count} got `{reply}`") }
+  _ = beacon.reply_to("withdraw other")
+  for _ in 0..3 { _ = beacon.expect_start("overdue pulse ") }
+
   for topic in 0..4 { hoarder.run("withdraw heap-{topic}") }
 
   hoarder.run("publish heap-31 again")
+}
+
+// Reports of misses fill the memory, for subscribers that have stopped reading. Another client is
+// refused, but it's still answered, and all is well once they've gone.
+fn check_stalled_queues(port: net.Port, count: Int) {
+  topics = List.filled_by(32, i => "{"t".repeat(120)}-{i}")
+  var bystander = join(port, "bystander")
+  var stalled = List.filled_by(count, i => join(port, "stalled-{i}"))
+  for edit subscriber in stalled {
+    for topic in topics { subscriber.run("request {topic}") }
+  }
+
+  // Memory may be short before the last of these.
+  for topic in topics { _ = stalled[0].reply_to("offer {topic} deadline=1ms") }
+
+  bystander.await_reply("request other", "error out-of-memory")
+  for _ in 0..20 {
+    _ = tasks.sleep(100ms)
+    bystander.send("withdraw other")
+    bystander.expect_line("error not-offered")
+  }
+
+  stalled.clear()
+  bystander.await_reply("request other", "ok")
+  _ = tasks.sleep(500ms)
+  for i in 0..count { _ = join(port, "stalled-{i}") }
 }
 
 fn with_broker(memory: Setting, checks: fn(net.Port) fails error.Error) {
@@ -190,4 +239,7 @@ fn main() {
   })
 
   with_broker("64M", check_lack_of_memory)
+  for count in [2, 48] {
+    with_broker("64M", port => check_stalled_queues(port, count))
+  }
 }
