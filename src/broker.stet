@@ -14,7 +14,7 @@ const max_topics_per_client = 1024
 const max_publishers_per_topic = 32
 const max_subscribers_per_topic = 256
 
-const max_alarms_per_change = 64  // so that connections get their turns
+const max_alarms_per_change = 8  // so that connections get their turns, and a change stays small
 const mail_added = tasks.Notify.new()
 pub const alarm_set = tasks.Notify.new()
 
@@ -134,20 +134,32 @@ pub fn new() -> SharedState<Broker> { shared_state.new(Broker {}, Broker.visit_t
 
 // Returns false if another client has the name.
 pub fn Broker.join(edit self, name: Name) -> Bool {
-  if @outboxes.has(name) { return false }
+  if @topics_used.has(name) { return false }
   @outboxes.put(name, Outbox.new())
   @topics_used.put(name, Set())
   true
 }
 
-pub fn Broker.leave(edit self, edit tx: Tx, name: Name, now: MonotonicTime) {
-  for topic in @topics_used.at(name).keys() {
-    if @is_offering(name, topic) { @withdraw(edit tx, name, topic, now) }
-    if @is_requesting(name, topic) { @unsubscribe(edit tx, name, topic, now) }
-  }
-
-  @total_backlog -= @backlog(name)
+// A client leaves in three steps. This one removes its outbox, which is allowed however short
+// memory is. Its name stays taken until the last.
+pub fn Broker.hang_up(edit self, name: Name) {
+  outbox = @outboxes.get(name) else return
+  @total_backlog -= outbox.backlog()
   @outboxes.remove(name)
+}
+
+pub fn Broker.topics_of(self, name: Name) -> List<Topic> { @topics_used.at(name).keys() }
+
+pub fn Broker.leave_topic(edit self, edit tx: Tx, name: Name, topic: Topic, now: MonotonicTime) {
+  claim @offer_of(topic, name) is none and @request_of(topic, name) is none
+
+  if @is_offering(name, topic) { @withdraw(edit tx, name, topic, now) }
+  if @is_requesting(name, topic) { @unsubscribe(edit tx, name, topic, now) }
+}
+
+pub fn Broker.release_name(edit self, name: Name) {
+  require @topics_used.at(name).is_empty()
+
   @topics_used.remove(name)
 }
 
@@ -384,7 +396,7 @@ pub fn Broker.tell(edit self, edit tx: Tx, name: Name, take message: Message) {
     @has_queued(client, if client == name { [message] } else { [] }, old self)
   }
 
-  edit outbox = @outboxes.at_to_edit(name)
+  edit outbox = @outboxes.get_to_edit(name) else return  // It has hung up.
   if not outbox.is_closed { @total_backlog += 1 }
   outbox.add(message)
   tx.wake_all(mail_for(name))

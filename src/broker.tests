@@ -215,13 +215,21 @@ fn Bench.compare(edit self) {
   @model.heard.clear()
 }
 
+fn Bench.leave(edit self, name: Text) {
+  @broker.hang_up(name)
+  expect not @broker.join(name)
+  for topic in @broker.topics_of(name) { @broker.leave_topic(edit @tx, name, topic, @now()) }
+
+  @broker.release_name(name)
+}
+
 fn Bench.reconnect(edit self, name: Text) {
   @compare()
   @model.offers.retain((key, _) => key.1 != name)
   @model.requests.retain((key, _) => key.1 != name)
   @model.rematch()
   @model.unread.swap_remove(name)
-  @broker.leave(edit @tx, name, @now())
+  @leave(name)
   expect @broker.join(name)
 }
 
@@ -263,7 +271,7 @@ test "the broker agrees with a plain model" (seed: u32) {
 
   // Once everyone has gone, nothing of theirs stays in memory.
   bench.compare()
-  for name in clients { bench.broker.leave(edit bench.tx, name, bench.now()) }
+  for name in clients { bench.leave(name) }
 
   bench.broker.ring_alarms(edit bench.tx, bench.now() + 2s)
   Broker { outboxes, feeds, rosters, topics_used, alarms, total_backlog } = bench.broker

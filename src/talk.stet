@@ -1,6 +1,7 @@
 // Handles one connection: it runs the client's commands, and sends what's in its outbox.
 import net
 import shared_state
+import tasks
 import server/listener
 import ./broker { Shared }
 import ./commands { Command, max_line_size }
@@ -18,8 +19,27 @@ pub const options: listener.Options = listener.Options {
 // However the connection ends, even in a panic, its Member is dropped, and that runs the cleanup.
 unique type Member { name: Name } cleanup leave(name)
 
+// A change copies each feed that it edits, so one for all the topics might never fit in memory.
 fn leave(name: Name) {
-  shared_state.change(Shared, (state, tx) => state.leave(edit tx, name, Clock.monotonic()))
+  keep_trying(() => shared_state.change(Shared, (state, _) => state.hang_up(name)))
+  for topic in shared_state.read(Shared, state => state.topics_of(name)) {
+    keep_trying(() => shared_state.change(Shared, (state, tx) => {
+      state.leave_topic(edit tx, name, topic, Clock.monotonic())
+    }))
+  }
+
+  keep_trying(() => shared_state.change(Shared, (state, _) => state.release_name(name)))
+}
+
+// A change may be stopped while memory is short. Giving up would keep the client's place for good.
+fn keep_trying(step: concurrent fn()) {
+  loop {
+    tasks.isolated(step) catch _ {
+      if tasks.sleep(100ms) is :woke { continue }
+    }
+
+    return
+  }
 }
 
 pub fn handle_connection(edit connection: listener.Connection) {

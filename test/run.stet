@@ -9,15 +9,29 @@ import tasks
 
 type Client { socket: net.Conn, lines: streams.LineReader }
 
-fn join(port: net.Port, name: Str) -> Client {
-  var client = Client {
-    socket: net.connect("127.0.0.1", port),
-    lines: streams.LineReader.new(8192),
-  }
+fn say_hello(port: net.Port, name: Str) -> Client {
+  client = Client { socket: net.connect("127.0.0.1", port), lines: streams.LineReader.new(8192) }
 
   client.send("hello {name}")
+  client
+}
+
+fn join(port: net.Port, name: Str) -> Client {
+  var client = say_hello(port, name)
   client.expect_line("welcome {name}")
   client
+}
+
+// Joins under the name of a client that has just disconnected, once the broker has let it go.
+fn rejoin(port: net.Port, name: Str) -> Client {
+  give_up = Clock.monotonic() + 30s
+  loop {
+    var client = say_hello(port, name)
+    reply = client.next_line()
+    if reply == "welcome {name}" { return client }
+    if Clock.monotonic() > give_up { panic("`hello {name}` still gets `{reply}`") }
+    _ = tasks.sleep(20ms)
+  }
 }
 
 fn Client.send(self, line: Str) { @socket.add("{line}\n") }
@@ -206,8 +220,7 @@ fn check_stalled_queues(port: net.Port, count: Int) {
 
   stalled.clear()
   bystander.await_reply("request other", "ok")
-  _ = tasks.sleep(500ms)
-  for i in 0..count { _ = join(port, "stalled-{i}") }
+  for i in 0..count { _ = rejoin(port, "stalled-{i}") }
 }
 
 fn with_broker(memory: Setting, checks: fn(net.Port) fails error.Error) {
@@ -239,7 +252,7 @@ fn main() {
   })
 
   with_broker("64M", check_lack_of_memory)
-  for count in [2, 48] {
+  for count in [2, 48, 100, 200] {
     with_broker("64M", port => check_stalled_queues(port, count))
   }
 }
