@@ -22,7 +22,7 @@ fn join(port: net.Port, name: Str) -> Client {
   client
 }
 
-// Joins under the name of a client that has just disconnected, once the broker has let it go.
+// Joins once the broker has let go of a client that has just disconnected.
 fn rejoin(port: net.Port, name: Str) -> Client {
   give_up = Clock.monotonic() + 30s
   loop {
@@ -223,6 +223,18 @@ fn check_stalled_queues(port: net.Port, count: Int) {
   for i in 0..count { _ = rejoin(port, "stalled-{i}") }
 }
 
+// Half of 64 MB holds 256 connections. The next is turned away, and no member loses its place.
+fn check_full_broker(port: net.Port) {
+  var members = List.filled_by(256, i => join(port, "member-{i}"))
+  var extra = say_hello(port, "extra")
+  extra.expect_line("bye broker-full")
+  if extra.socket.next_line(edit extra.lines) { panic("the connection outlasted its goodbye") }
+  for edit member in members { member.run("request rpm") }
+
+  _ = members.pop()
+  _ = rejoin(port, "extra")
+}
+
 fn with_broker(memory: Setting, checks: fn(net.Port) fails error.Error) {
   program = Env.get("PROGRAM") else panic("PROGRAM isn't set")
   port = settings.port("PORT") else panic("PORT isn't set")
@@ -238,7 +250,7 @@ fn with_broker(memory: Setting, checks: fn(net.Port) fails error.Error) {
 
   checks(port)
 
-  var client = join(port, "last")
+  var client = rejoin(port, "last")
   if exec.stop(broker, :term, 10s) is not :exited(0) { panic("the broker didn't stop cleanly") }
   client.expect_line("bye shutting-down")
 }
@@ -251,6 +263,7 @@ fn main() {
     check_missed_deadlines(port)
   })
 
+  with_broker("64M", check_full_broker)
   with_broker("64M", check_lack_of_memory)
   for count in [2, 48, 100, 200] {
     with_broker("64M", port => check_stalled_queues(port, count))
