@@ -7,8 +7,15 @@ import net
 import tasks
 import server/listener
 import ./broker { Shared }
+import ./feed
+import ./outbox
 import ./talk
 import ./watcher
+
+// Each of these has one way in, so new code can't go around what's proved there.
+claim never uses feed.Feed.apply except [broker.Broker.change_feed]
+claim never uses outbox.Outbox.add except [broker.Broker.tell]
+claim never uses outbox.Outbox.take_batch except [talk.send_backlog]
 
 data Options is cli.Cli {
   listen: net.Address,  // where clients connect
