@@ -123,6 +123,10 @@ pub fn Feed.apply(edit self, change: Change, now: MonotonicTime) -> List<Letter>
   spec misses = missed_by(old @watch, now)
   claim @has_terms_after(change, before)
   claim @announces_news(result, before)
+  claim every subscriber, pair in before.pairs {
+    if change is :withdraw or not @pairs.has(subscriber) { pair.is_parted_in(result) }
+  }
+
   claim change is :unsubscribe(_) or @accounts_for(result, before)
   claim if change is :publish(payload, stamp) {
     every name: Name {
@@ -405,11 +409,7 @@ fn Feed.check_deadline(edit self, now: MonotonicTime) -> List<Letter> {
 
 // What everyone is told when the offer ends.
 fn Feed.farewells(self) -> List<Letter> {
-  claim every subscriber, pair in @pairs {
-    result.has(Letter { to: subscriber, message: :parted(pair.route) })
-      and result.has(Letter { to: @publisher, message: :parted(pair.route) })
-  }
-
+  claim every _, pair in @pairs { pair.is_parted_in(result) }
   claim every letter in result {
     letter.message is :parted(route) and route.has_end(letter.to)
   }

@@ -62,7 +62,7 @@ pub fn Outbox.take_batch(edit self, now: MonotonicTime) -> List<Message> {
   // No message is dropped, repeated or moved, and one that's waiting does come out.
   claim is_batch_of(result, before, now) and @queued() == before[result.size..]
   claim result.is_empty() == before.is_empty()
-  claim @is_closed == old @is_closed
+  claim @is_closed == old @is_closed and result.size <= 128
 
   // No expired sample is sent.
   claim every message in result {

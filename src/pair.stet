@@ -70,6 +70,11 @@ pub spec fn Pair.is_announced_in(self, letters: [Letter]) -> Bool {
     and letters.has(Letter { to: @route.publisher, message: @verdict() })
 }
 
+pub spec fn Pair.is_parted_in(self, letters: [Letter]) -> Bool {
+  letters.has(Letter { to: @route.subscriber, message: :parted(@route) })
+    and letters.has(Letter { to: @route.publisher, message: :parted(@route) })
+}
+
 // Tells both sides whether they match, and if they don't, why not. A match begins with the history.
 pub fn Pair.announce(edit self, history: History, now: MonotonicTime) -> List<Letter> {
   claim @is_announced_in(result)

@@ -93,18 +93,32 @@ fn send_backlog(edit connection: listener.Connection, name: Name) -> Standing {
   var left: Int = backlog(name)
   while left > 0 {
     batch = shared_state.change(Shared, (state, _) => state.take_batch(name, Clock.monotonic()))
-    var text = ""
-    for message in batch { text.add("{message.line()}\n") }
-
-    connection.send(text)
-
-    // `send` may hold text back, which suits replies, but a sample could expire meanwhile.
-    if batch.any(message => message is :sample(_, _)) { connection.flush() }
+    send_batch(edit connection, batch)
     if batch.last() is :too_slow { return :cut_off }
     left -= batch.size
   }
 
   :connected
+}
+
+fn send_batch(edit connection: listener.Connection, batch: [Message]) {
+  // Each message is written once, in order, on a line of its own.
+  claim before listener.Connection.send(_, bytes) {
+    bytes == batch.flat_map(message => message.line() + "\n")
+  }
+
+  claim listener.Connection.send.calls.size == 1
+
+  // `send` may hold text back, which suits replies, but a sample could expire meanwhile.
+  claim if succeeds and batch.any(message => message is :sample(_, _)) {
+    after listener.Connection.send returned _ { listener.Connection.flush called }
+  }
+
+  var text = ""
+  for message in batch { text.add("{message.line()}\n") }
+
+  connection.send(text)
+  if batch.any(message => message is :sample(_, _)) { connection.flush() }
 }
 
 // The listener calls this whenever a connection ends, unless handle_connection returned normally.
