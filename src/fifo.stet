@@ -54,13 +54,6 @@ pub fn Fifo.filter(self, keep: fn(T) -> Bool) -> List<T> {
   claim identical(result, @items.filter(keep))
 
   var kept = List<T>()
-  spec var seen = 0
-  @queue.each(item => {
-    invariant 0 <= seen <= @items.size and identical(kept, @items[..seen].filter(keep))
-
-    if keep(item) { kept.push(item) }
-    spec seen += 1
-  })
-
+  @queue.each(item => if keep(item) { kept.push(item) })
   kept
 }

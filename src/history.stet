@@ -39,14 +39,9 @@ pub fn History.add(edit self, sample: Frozen<Sample>, depth: Depth) {
 }
 
 pub fn History.trim(edit self, depth: Depth) {
-  spec before = (old self).kept()
-  claim @kept() == latest(before, depth)
+  claim @kept() == latest((old self).kept(), depth)
 
-  while @samples.size() > depth {
-    invariant @kept().size >= min(depth, before.size) and @kept() == latest(before, @kept().size)
-
-    @samples.pop_front()
-  }
+  while @samples.size() > depth { @samples.pop_front() }
 }
 
 // Returns the latest `count` of the samples that are still valid, oldest first. Lifespans can
