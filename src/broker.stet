@@ -44,81 +44,6 @@ pub type Broker {
 
 claim Broker {}.watches_every_deadline() and Broker {}.pairs_everyone()
 
-// What a client asks of a topic, if it's a subscriber.
-spec fn Broker.request_of(self, topic: Topic, name: Name) -> Terms? {
-  @rosters.get(topic)?.requests.get(name)
-}
-
-// What a client promises on a topic, if it's a publisher.
-spec fn Broker.offer_of(self, topic: Topic, name: Name) -> Terms? {
-  @feeds.get((topic, name))?.offered
-}
-
-// The client's offer is now this one, and all other terms are as they were.
-spec fn Broker.sets_offer(self, topic: Topic, name: Name, offered: Terms?, before: Broker) -> Bool {
-  @offer_of(topic, name) == offered and every key: FeedKey {
-    @request_of(key.0, key.1) == before.request_of(key.0, key.1)
-      and (key == (topic, name) or @offer_of(key.0, key.1) == before.offer_of(key.0, key.1))
-  }
-}
-
-// The same, for its request.
-spec fn Broker.sets_request(
-  self,
-  topic: Topic,
-  name: Name,
-  requested: Terms?,
-  before: Broker,
-) -> Bool {
-  @request_of(topic, name) == requested and every key: FeedKey {
-    @offer_of(key.0, key.1) == before.offer_of(key.0, key.1)
-      and (key == (topic, name) or @request_of(key.0, key.1) == before.request_of(key.0, key.1))
-  }
-}
-
-// Each feed is paired with just its topic's subscribers, on the terms that they last requested.
-spec fn Broker.pairs_everyone(self) -> Bool {
-  every key: FeedKey {
-    @is_listed(key) and every name: Name { @is_paired(key, name) }
-  }
-}
-
-// The same, except that some of a topic's feeds have yet to hear from one client.
-spec fn Broker.pairs_all_but(self, topic: Topic, publishers: [Name], client: Name) -> Bool {
-  every key: FeedKey {
-    @is_listed(key) and every name: Name {
-      @is_paired(key, name) or (key.0 == topic and publishers.has(key.1) and name == client)
-    }
-  }
-}
-
-spec fn Broker.is_listed(self, key: FeedKey) -> Bool {
-  feed = @feeds.get(key) else return true
-  roster = @rosters.get(key.0) else return false
-  feed.topic == key.0 and feed.publisher == key.1 and roster.publishers.has(key.1)
-}
-
-spec fn Broker.is_paired(self, key: FeedKey, name: Name) -> Bool {
-  feed = @feeds.get(key) else return true
-  feed.request_of(name) == @request_of(key.0, name)
-}
-
-// Each feed that has a deadline has an alarm, which is set for no later than that.
-spec fn Broker.watches_every_deadline(self) -> Bool {
-  every key: FeedKey { @watches(key) }
-}
-
-spec fn Broker.watches(self, key: FeedKey) -> Bool {
-  due = @feeds.get(key)?.next_deadline() else return true
-  @alarms.time_for(key) is some(alarm) and alarm <= due
-}
-
-// The client's outbox has gained just this mail.
-spec fn Broker.has_queued(self, name: Name, mail: [Message], before: Broker) -> Bool {
-  earlier = before.outboxes.get(name) else return not @outboxes.has(name)
-  @outboxes.get(name) is some(later) and later.has_gained(mail, earlier)
-}
-
 // Who is on a topic.
 type Roster { publishers: Set<Name> = Set(), requests: Map<Name, Terms> = Map() }
 
@@ -416,4 +341,81 @@ pub fn Broker.take_batch(edit self, name: Name, now: MonotonicTime) -> List<Mess
   batch = @outboxes.at_to_edit(name).take_batch(now)
   @total_backlog -= batch.size
   batch
+}
+
+// The rest is only for the claims above.
+
+// What a client asks of a topic, if it's a subscriber.
+spec fn Broker.request_of(self, topic: Topic, name: Name) -> Terms? {
+  @rosters.get(topic)?.requests.get(name)
+}
+
+// What a client promises on a topic, if it's a publisher.
+spec fn Broker.offer_of(self, topic: Topic, name: Name) -> Terms? {
+  @feeds.get((topic, name))?.offered
+}
+
+// The client's offer is now this one, and all other terms are as they were.
+spec fn Broker.sets_offer(self, topic: Topic, name: Name, offered: Terms?, before: Broker) -> Bool {
+  @offer_of(topic, name) == offered and every key: FeedKey {
+    @request_of(key.0, key.1) == before.request_of(key.0, key.1)
+      and (key == (topic, name) or @offer_of(key.0, key.1) == before.offer_of(key.0, key.1))
+  }
+}
+
+// The same, for its request.
+spec fn Broker.sets_request(
+  self,
+  topic: Topic,
+  name: Name,
+  requested: Terms?,
+  before: Broker,
+) -> Bool {
+  @request_of(topic, name) == requested and every key: FeedKey {
+    @offer_of(key.0, key.1) == before.offer_of(key.0, key.1)
+      and (key == (topic, name) or @request_of(key.0, key.1) == before.request_of(key.0, key.1))
+  }
+}
+
+// Each feed is paired with just its topic's subscribers, on the terms that they last requested.
+spec fn Broker.pairs_everyone(self) -> Bool {
+  every key: FeedKey {
+    @is_listed(key) and every name: Name { @is_paired(key, name) }
+  }
+}
+
+// The same, except that some of a topic's feeds have yet to hear from one client.
+spec fn Broker.pairs_all_but(self, topic: Topic, publishers: [Name], client: Name) -> Bool {
+  every key: FeedKey {
+    @is_listed(key) and every name: Name {
+      @is_paired(key, name) or (key.0 == topic and publishers.has(key.1) and name == client)
+    }
+  }
+}
+
+spec fn Broker.is_listed(self, key: FeedKey) -> Bool {
+  feed = @feeds.get(key) else return true
+  roster = @rosters.get(key.0) else return false
+  feed.topic == key.0 and feed.publisher == key.1 and roster.publishers.has(key.1)
+}
+
+spec fn Broker.is_paired(self, key: FeedKey, name: Name) -> Bool {
+  feed = @feeds.get(key) else return true
+  feed.request_of(name) == @request_of(key.0, name)
+}
+
+// Each feed that has a deadline has an alarm, which is set for no later than that.
+spec fn Broker.watches_every_deadline(self) -> Bool {
+  every key: FeedKey { @watches(key) }
+}
+
+spec fn Broker.watches(self, key: FeedKey) -> Bool {
+  due = @feeds.get(key)?.next_deadline() else return true
+  @alarms.time_for(key) is some(alarm) and alarm <= due
+}
+
+// The client's outbox has gained just this mail.
+spec fn Broker.has_queued(self, name: Name, mail: [Message], before: Broker) -> Bool {
+  earlier = before.outboxes.get(name) else return not @outboxes.has(name)
+  @outboxes.get(name) is some(later) and later.has_gained(mail, earlier)
 }

@@ -53,59 +53,6 @@ pub type Feed {
     every name, pair in @pairs { pair.missed == ((old @pairs).get(name)?.missed else 0) }
   }
 
-// What a client asks of this feed, if it's a subscriber.
-pub spec fn Feed.request_of(self, name: Name) -> Terms? { @pairs.get(name)?.requested }
-
-pub spec fn Feed.has_same_requests(self, other: Feed) -> Bool {
-  every name: Name { @request_of(name) == other.request_of(name) }
-}
-
-pub spec fn Feed.is_matched_with(self, name: Name) -> Bool {
-  @request_of(name) is some(requested) and meets(@offered, requested)
-}
-
-// All the samples that a subscriber has been sent since it came. Pair keeps them in order.
-spec fn Feed.sent_to(self, name: Name) -> [Frozen<Sample>] { @pairs.get(name)?.sent else [] }
-
-// Each sample in the letters went through its subscriber's pair, and each that did is in them.
-spec fn Feed.accounts_for(self, letters: [Letter], before: Feed) -> Bool {
-  every name: Name {
-    @sent_to(name) == before.sent_to(name) + samples_to(name, letters)
-  }
-}
-
-spec fn Feed.keeps_pairs_except(self, subscriber: Name, before: Feed) -> Bool {
-  every name: Name {
-    name == subscriber or identical(@pairs.get(name), before.pairs.get(name))
-  }
-}
-
-// What a change of terms has to send a client: a replay if it's newly matched, or else no sample.
-spec fn Feed.replay_to(self, name: Name, before: Feed, now: MonotonicTime) -> [Frozen<Sample>] {
-  requested = @request_of(name) else return []
-  if before.is_matched_with(name) or not meets(@offered, requested) { return [] }
-  replay_for(requested, before.sent_to(name).last()?.number else 0, @history, now)
-}
-
-// The letters tell both sides of each verdict that's new.
-spec fn Feed.announces_news(self, letters: [Letter], before: Feed) -> Bool {
-  every subscriber, pair in @pairs {
-    before.pairs.get(subscriber)?.verdict() == pair.verdict() or pair.is_announced_in(letters)
-  }
-}
-
-spec fn Feed.may_announce(self, letter: Letter) -> Bool {
-  @pairs.get(subscriber_in(letter)) is some(pair) and pair.may_announce(letter)
-}
-
-spec fn subscriber_in(letter: Letter) -> Name {
-  if letter.message is :matched(route) | :mismatched(route, _) {
-    route.subscriber
-  } else {
-    letter.to
-  }
-}
-
 pub fn Feed.new(topic: Topic, publisher: Name, offered: Terms, now: MonotonicTime) -> Feed {
   claim result.topic == topic and result.publisher == publisher and result.offered == offered
   claim result.pairs.is_empty() and result.last_number == 0 and result.history.kept().is_empty()
@@ -182,36 +129,6 @@ pub fn Feed.apply(edit self, change: Change, now: MonotonicTime) -> List<Letter>
 
   letters.append(news)
   letters
-}
-
-// The terms are those that the change states, and otherwise as they were.
-pub spec fn Feed.has_terms_after(self, change: Change, before: Feed) -> Bool {
-  @topic == before.topic
-    and @publisher == before.publisher
-    and @offered == (if change is :offer(offered) { offered } else { before.offered })
-    and every name: Name {
-      @request_of(name) == match change {
-        :request(subscriber, requested) if subscriber == name => requested
-        :unsubscribe(subscriber) if subscriber == name => none
-        else => before.request_of(name)
-      }
-    }
-}
-
-// All that a client is sent when a sample is published: any misses, and then the sample.
-pub spec fn Feed.mail_on_publish(
-  self,
-  name: Name,
-  payload: Payload,
-  now: MonotonicTime,
-  stamp: Moment,
-) -> [Message] {
-  reports = @reports_to(name, missed_by(@watch, now))
-  if @is_matched_with(name) {
-    reports + [:sample(@next_sample(payload, now, stamp), :live)]
-  } else {
-    reports
-  }
 }
 
 fn Feed.set_offer(edit self, offered: Terms, now: MonotonicTime) -> List<Letter> {
@@ -353,18 +270,6 @@ pub fn Feed.next_deadline(self) -> MonotonicTime? {
   if @offered.deadline == forever { none } else { @watch.due }
 }
 
-// What a client has to be told when `count` more deadlines have passed.
-pub spec fn Feed.reports_to(self, name: Name, count: Size) -> [Message] {
-  if count == 0 { return [] }
-  as_publisher: [Message] = if name == @publisher { [:overdue(@topic, count)] } else { [] }
-  if @pairs.get(name) is some(pair) and meets(@offered, pair.requested) {
-    // A larger total would panic, so no claim is about one.
-    as_publisher + [:missed(pair.route, count, min(pair.missed + count, Int.max_value()))]
-  } else {
-    as_publisher
-  }
-}
-
 // Counts and reports the deadlines that have passed since the last call.
 fn Feed.check_deadline(edit self, now: MonotonicTime) -> List<Letter> {
   // Each miss is counted once for each matched subscriber, and for no other.
@@ -415,6 +320,103 @@ fn Feed.farewells(self) -> List<Letter> {
   }
 
   @pairs.values().flat_map(pair => pair.farewell())
+}
+
+// The rest is only for the claims above.
+
+// What a client asks of this feed, if it's a subscriber.
+pub spec fn Feed.request_of(self, name: Name) -> Terms? { @pairs.get(name)?.requested }
+
+pub spec fn Feed.has_same_requests(self, other: Feed) -> Bool {
+  every name: Name { @request_of(name) == other.request_of(name) }
+}
+
+pub spec fn Feed.is_matched_with(self, name: Name) -> Bool {
+  @request_of(name) is some(requested) and meets(@offered, requested)
+}
+
+// All the samples that a subscriber has been sent since it came. Pair keeps them in order.
+spec fn Feed.sent_to(self, name: Name) -> [Frozen<Sample>] { @pairs.get(name)?.sent else [] }
+
+// Each sample in the letters went through its subscriber's pair, and each that did is in them.
+spec fn Feed.accounts_for(self, letters: [Letter], before: Feed) -> Bool {
+  every name: Name {
+    @sent_to(name) == before.sent_to(name) + samples_to(name, letters)
+  }
+}
+
+spec fn Feed.keeps_pairs_except(self, subscriber: Name, before: Feed) -> Bool {
+  every name: Name {
+    name == subscriber or identical(@pairs.get(name), before.pairs.get(name))
+  }
+}
+
+// What a change of terms has to send a client: a replay if it's newly matched, or else no sample.
+spec fn Feed.replay_to(self, name: Name, before: Feed, now: MonotonicTime) -> [Frozen<Sample>] {
+  requested = @request_of(name) else return []
+  if before.is_matched_with(name) or not meets(@offered, requested) { return [] }
+  replay_for(requested, before.sent_to(name).last()?.number else 0, @history, now)
+}
+
+// The letters tell both sides of each verdict that's new.
+spec fn Feed.announces_news(self, letters: [Letter], before: Feed) -> Bool {
+  every subscriber, pair in @pairs {
+    before.pairs.get(subscriber)?.verdict() == pair.verdict() or pair.is_announced_in(letters)
+  }
+}
+
+spec fn Feed.may_announce(self, letter: Letter) -> Bool {
+  @pairs.get(subscriber_in(letter)) is some(pair) and pair.may_announce(letter)
+}
+
+spec fn subscriber_in(letter: Letter) -> Name {
+  if letter.message is :matched(route) | :mismatched(route, _) {
+    route.subscriber
+  } else {
+    letter.to
+  }
+}
+
+// The terms are those that the change states, and otherwise as they were.
+pub spec fn Feed.has_terms_after(self, change: Change, before: Feed) -> Bool {
+  @topic == before.topic
+    and @publisher == before.publisher
+    and @offered == (if change is :offer(offered) { offered } else { before.offered })
+    and every name: Name {
+      @request_of(name) == match change {
+        :request(subscriber, requested) if subscriber == name => requested
+        :unsubscribe(subscriber) if subscriber == name => none
+        else => before.request_of(name)
+      }
+    }
+}
+
+// All that a client is sent when a sample is published: any misses, and then the sample.
+pub spec fn Feed.mail_on_publish(
+  self,
+  name: Name,
+  payload: Payload,
+  now: MonotonicTime,
+  stamp: Moment,
+) -> [Message] {
+  reports = @reports_to(name, missed_by(@watch, now))
+  if @is_matched_with(name) {
+    reports + [:sample(@next_sample(payload, now, stamp), :live)]
+  } else {
+    reports
+  }
+}
+
+// What a client has to be told when `count` more deadlines have passed.
+pub spec fn Feed.reports_to(self, name: Name, count: Size) -> [Message] {
+  if count == 0 { return [] }
+  as_publisher: [Message] = if name == @publisher { [:overdue(@topic, count)] } else { [] }
+  if @pairs.get(name) is some(pair) and meets(@offered, pair.requested) {
+    // A larger total would panic, so no claim is about one.
+    as_publisher + [:missed(pair.route, count, min(pair.missed + count, Int.max_value()))]
+  } else {
+    as_publisher
+  }
 }
 
 spec fn is_report(message: Message) -> Bool { message is :missed(_, _, _) | :overdue(_, _) }

@@ -1,9 +1,9 @@
 // One publisher and one subscriber of a topic, whether or not their terms agree.
 import ./history { History, latest, unexpired }
 import ./messages { Letter, Message, Origin, Route, samples_to }
+import ./names { Name }
 import ./sample { Sample, are_in_order }
 import ./terms { Terms, meets, mismatches }
-import ./names { Name }
 
 pub type Pair {
   pub readonly route: Route,
@@ -26,53 +26,6 @@ pub fn Pair.is_matched(self) -> Bool {
   claim result == meets(@offered, @requested)
 
   mismatches(@offered, @requested).is_empty()
-}
-
-// What a match has to begin with: the latest of the kept samples that are still valid, as many as
-// are requested, less any that aren't newer than what the pair has already sent.
-pub spec fn replay_for(
-  requested: Terms,
-  last_sent: Int,
-  history: History,
-  now: MonotonicTime,
-) -> [Frozen<Sample>] {
-  latest(unexpired(history.kept(), now), requested.history)
-    .filter(sample => sample.number > last_sent)
-}
-
-// A change of terms has a replay just when it turns a mismatch into a match.
-pub spec fn Pair.replay_on(
-  self,
-  offered: Terms,
-  requested: Terms,
-  history: History,
-  now: MonotonicTime,
-) -> [Frozen<Sample>] {
-  if meets(@offered, @requested) or not meets(offered, requested) { return [] }
-  replay_for(requested, @last_sent, history, now)
-}
-
-// The letters bring these samples to the subscriber, and bring no sample to anyone else.
-pub spec fn Pair.gets_only(self, samples: [Frozen<Sample>], letters: [Letter]) -> Bool {
-  every name: Name {
-    samples_to(name, letters) == if name == @route.subscriber { samples } else { [] }
-  }
-}
-
-// A letter about a change of terms is the pair's verdict as it now stands, or a part of its replay.
-pub spec fn Pair.may_announce(self, letter: Letter) -> Bool {
-  (letter.message == @verdict() and @route.has_end(letter.to))
-    or (letter.message is :sample(_, :history) and letter.to == @route.subscriber)
-}
-
-pub spec fn Pair.is_announced_in(self, letters: [Letter]) -> Bool {
-  letters.has(Letter { to: @route.subscriber, message: @verdict() })
-    and letters.has(Letter { to: @route.publisher, message: @verdict() })
-}
-
-pub spec fn Pair.is_parted_in(self, letters: [Letter]) -> Bool {
-  letters.has(Letter { to: @route.subscriber, message: :parted(@route) })
-    and letters.has(Letter { to: @route.publisher, message: :parted(@route) })
 }
 
 // Tells both sides whether they match, and if they don't, why not. A match begins with the history.
@@ -185,3 +138,52 @@ pub fn Pair.record_missed(edit self, count: Size) -> Letter? {
 }
 
 pub fn Pair.farewell(self) -> List<Letter> { @route.tell_both(:parted(@route)) }
+
+// The rest is only for the claims above.
+
+// What a match has to begin with: the latest of the kept samples that are still valid, as many as
+// are requested, less any that aren't newer than what the pair has already sent.
+pub spec fn replay_for(
+  requested: Terms,
+  last_sent: Int,
+  history: History,
+  now: MonotonicTime,
+) -> [Frozen<Sample>] {
+  latest(unexpired(history.kept(), now), requested.history)
+    .filter(sample => sample.number > last_sent)
+}
+
+// A change of terms has a replay just when it turns a mismatch into a match.
+pub spec fn Pair.replay_on(
+  self,
+  offered: Terms,
+  requested: Terms,
+  history: History,
+  now: MonotonicTime,
+) -> [Frozen<Sample>] {
+  if meets(@offered, @requested) or not meets(offered, requested) { return [] }
+  replay_for(requested, @last_sent, history, now)
+}
+
+// The letters bring these samples to the subscriber, and bring no sample to anyone else.
+pub spec fn Pair.gets_only(self, samples: [Frozen<Sample>], letters: [Letter]) -> Bool {
+  every name: Name {
+    samples_to(name, letters) == if name == @route.subscriber { samples } else { [] }
+  }
+}
+
+// A letter about a change of terms is the pair's verdict as it now stands, or a part of its replay.
+pub spec fn Pair.may_announce(self, letter: Letter) -> Bool {
+  (letter.message == @verdict() and @route.has_end(letter.to))
+    or (letter.message is :sample(_, :history) and letter.to == @route.subscriber)
+}
+
+pub spec fn Pair.is_announced_in(self, letters: [Letter]) -> Bool {
+  letters.has(Letter { to: @route.subscriber, message: @verdict() })
+    and letters.has(Letter { to: @route.publisher, message: @verdict() })
+}
+
+pub spec fn Pair.is_parted_in(self, letters: [Letter]) -> Bool {
+  letters.has(Letter { to: @route.subscriber, message: :parted(@route) })
+    and letters.has(Letter { to: @route.publisher, message: :parted(@route) })
+}
