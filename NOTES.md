@@ -4,7 +4,8 @@
 
 - **Whose deadline is missed?** The spec says that every broken promise is reported, so the broker watches the deadline that the publisher *offered*. Every subscriber that's matched when it passes is affected, even one that asked for a looser deadline or for none.
 - **What does a requested lifespan mean?** It's taken as a minimum: samples have to stay valid for at least that long. It isn't a limit on a sample's age.
-- **When is a sample delivered?** It's taken to be when the broker passes it to the subscriber's socket. TCP can't recall it after that, so each sample also carries its time and lifespan, for a subscriber that reads late.
+- **When is a sample delivered?** It's taken to be when the broker begins to write it to the subscriber's socket, in a batch of up to 128 messages. It isn't recalled after that, even if the write has to wait. So each sample also carries its time and lifespan, for a subscriber that reads late.
+- **May a stalled subscriber use up the memory?** Rule 6 only holds while there's room for its queue, which README.md says to allow for. Otherwise the others are refused until it's disconnected. Cutting it off at that point would spare them, but it would lose what was queued for it.
 - **Does history outlive its publisher?** It doesn't. It ends with the offer, and nothing is saved to disk.
 - **Who may connect?** The spec has no accounts, so anyone who can reach the port may use any free name and any topic.
 
@@ -33,5 +34,7 @@
 - A payload may be empty. A blank line is an unknown command.
 - A client is disconnected if it stalls for 60 s before its hello, in the middle of a line, or while the broker is writing to it. Otherwise it may stay silent.
 - A client that's too slow is still sent what was queued for it, and then the goodbye. Its further commands are ignored.
-- Memory is shared. While it's short, every client's `offer`, `request` and `publish` is refused, even if a stalled subscriber's queue is the cause.
+- Memory is shared. While it's short, every client's `offer`, `request` and `publish` is refused, even if a stalled subscriber's queue is the cause. It counts as short once there's no room for the queues to double.
+- While memory is short and over 1,000 messages are waiting, reports of misses wait too. Those misses are reported later, in one count.
+- A client that disconnects leaves its topics one at a time, and its name is free after the last. While memory is short, that may have to wait.
 - `forever` is a billion seconds, and a longer span is refused.

@@ -73,19 +73,27 @@ A sample that's already in the network's buffers can't be recalled. So a subscri
 
 ## What's proved and what's tested
 
-Proved, for all terms and times:
+The proofs hold for all terms and times. They begin with a parsed command and the time that it's given, and follow it into each client's queue. They also cover taking a batch from a queue, and writing it.
 
-- A pair matches exactly when the offer meets all three requested terms. When its verdict changes, a notice with every unmet term is addressed to both sides.
-- A pair passes on a sample exactly when it's matched and the sample's number is above all that it has passed on, so nothing repeats. It's always judged by the publisher's current offer.
-- No sample has expired at the moment that it's taken from a subscriber's queue to be written, and only an expired one is replaced by a notice.
-- A check of a publisher's deadline counts each one that has passed exactly once, however often or late it runs. It adds that count to each matched subscriber's total, and to no other.
+Proved:
 
-Checked on every call: a publisher's passed deadlines have been counted before its next sample or offer takes effect.
+- **Matching.** A pair matches exactly when the offer meets all three requested terms. Each publisher is paired with just its topic's subscribers, on the terms that each last stated in a command that was accepted. No command changes another client's terms.
+- **Explaining.** When a pair is new, or its verdict changes, a notice with every unmet term is queued for both sides.
+- **Live samples.** A publisher's sample is queued once for each matched subscriber, and for nobody else. The exception is a client that has disconnected, or is 100,000 messages behind, whose queue then ends with a goodbye.
+- **History.** A publisher keeps its latest samples, up to the number that it offers. A new match is queued just the replay that NOTES.md describes, and nothing else causes one.
+- **No repeats.** While a pair lasts, each sample that's queued for it is newer than the one before, whether it's from history, live or after a rematch.
+- **Queues.** Messages leave a queue in order, with none dropped or repeated, and each in a batch is written once. No sample has expired at the time given for its batch, and only an expired one is replaced by a notice. A batch has at most 128 messages, and is flushed if it has a sample.
+- **Deadlines.** Each deadline falls where NOTES.md says. A publisher is never reported while its latest sample is within the deadline that it offers.
+- **Misses.** Each passed deadline is counted exactly once, however often or late the broker looks, and before any change takes effect. The publisher and each subscriber that's matched are queued the count, and no other subscriber's total changes.
+- **Alarms.** Each offer with a deadline has an alarm, which is set for no later than its next deadline. Finding the earliest alarm, and waking for it, are only tested.
+
+The proofs rely on the `shared_state` library to commit a change as it was made, or to drop it whole. They say nothing of a change that panics or runs out of memory.
+
+Checked on every call: a name is only released once its client has left every topic.
 
 Only tested:
 
-- Against a plain model, on random sessions: finding a topic's pairs, choosing the history, sending all samples through their pairs and all messages to the right client, and when deadlines are checked.
-- By examples and on a simulated network: parsing, wording, quotas, timeouts, shutdown, and clients that act at once.
-- On the built program: the largest replay, the widest rematch, a subscriber that stops reading, misses on the real clock, and lack of memory.
-
-The goodbye for a full broker isn't tested.
+- Against a plain model, on random sessions: that commands other than `publish` are accepted and answered, that a withdrawal or a disconnection parts every pair, that an alarm leads to a report, and the count of all waiting messages. The model also checks the proved rules again, through whole sessions.
+- On random alarms: that the earliest is found first. The library's priority queue has no claims.
+- By examples and on a simulated network: parsing, wording, quotas, timeouts, shutdown and clients that act at once. Also that a connection wakes for its messages, takes each batch at the current time and writes it, that a miss is reported promptly, and that a stalled subscriber holds nobody up.
+- On the built program: the largest replay, the widest rematch, a subscriber that stops reading, misses on the real clock, a full broker, and memory that's used up by history or by stalled subscribers.
