@@ -75,11 +75,11 @@ A sample that's already in the network's buffers can't be recalled. So a subscri
 
 The proofs hold for all terms and times. They begin with a parsed command and the time that it's given, and follow it into each client's queue. They also cover taking a batch from a queue, and writing it.
 
-Proved:
+Nothing is queued for a client that has disconnected, or for one that's 100,000 messages behind, whose queue is proved to end with a goodbye. For all others, these are proved:
 
 - **Matching.** A pair matches exactly when the offer meets all three requested terms. Each publisher is paired with just its topic's subscribers, on the terms that each last stated in a command that was accepted. No command changes another client's terms.
 - **Explaining.** When a pair is new, or its verdict changes, a notice with every unmet term is queued for both sides.
-- **Live samples.** A publisher's sample is queued once for each matched subscriber, and for nobody else. The exception is a client that has disconnected, or is 100,000 messages behind, whose queue then ends with a goodbye.
+- **Live samples.** A sample that's accepted is queued once for each matched subscriber, and for nobody else.
 - **History.** A publisher keeps its latest samples, up to the number that it offers. A new match is queued just the replay that NOTES.md describes, and nothing else causes one.
 - **No repeats.** While a pair lasts, each sample that's queued for it is newer than the one before, whether it's from history, live or after a rematch.
 - **Queues.** Messages leave a queue in order, with none dropped or repeated, and each in a batch is written once. No sample has expired at the time given for its batch, and only an expired one is replaced by a notice. A batch has at most 128 messages, and is flushed if it has a sample.
@@ -93,7 +93,7 @@ Checked on every call: a name is only released once its client has left every to
 
 Only tested:
 
-- Against a plain model, on random sessions: that commands other than `publish` are accepted and answered, that a withdrawal or a disconnection parts every pair, that an alarm leads to a report, and the count of all waiting messages. The model also checks the proved rules again, through whole sessions.
+- Against a plain model, on random sessions: that commands other than `publish` are accepted and answered, that a disconnection leaves every topic, that an alarm leads to a report, and the count of all waiting messages. The model also checks the proved rules again, through whole sessions.
 - On random alarms: that the earliest is found first. The library's priority queue has no claims.
 - By examples and on a simulated network: parsing, wording, quotas, timeouts, shutdown and clients that act at once. Also that a connection wakes for its messages, takes each batch at the current time and writes it, that a miss is reported promptly, and that a stalled subscriber holds nobody up.
 - On the built program: the largest replay, the widest rematch, a subscriber that stops reading, misses on the real clock, a full broker, and memory that's used up by history or by stalled subscribers.

@@ -77,6 +77,7 @@ pub fn Broker.topics_of(self, name: Name) -> List<Topic> { @topics_used.at(name)
 
 pub fn Broker.leave_topic(edit self, edit tx: Tx, name: Name, topic: Topic, now: MonotonicTime) {
   claim @offer_of(topic, name) is none and @request_of(topic, name) is none
+  claim before Feed.apply(_, _, time) { time == now }
 
   if @is_offering(name, topic) { @withdraw(edit tx, name, topic, now) }
   if @is_requesting(name, topic) { @unsubscribe(edit tx, name, topic, now) }
@@ -125,6 +126,12 @@ pub fn Broker.run(
     } else {
       fails :not_offered
     }
+  }
+
+  // Feeds go by the command's own time, and one that exists never starts again.
+  claim before Feed.apply(_, _, time) { time == now }
+  claim before Feed.new(topic, publisher, _, time) {
+    time == now and not (old @feeds).has((topic, publisher))
   }
 
   if @outboxes.at(name).is_closed { return }  // It would never get the reply.
@@ -217,6 +224,7 @@ fn Broker.request(
 
 fn Broker.withdraw(edit self, edit tx: Tx, name: Name, topic: Topic, now: MonotonicTime) {
   claim @sets_offer(topic, name, none, old self)
+  claim Broker.change_feed(key: (topic, name), change: :withdraw, now: now) called
 
   @change_feed(edit tx, (topic, name), :withdraw, now)
   @feeds.remove((topic, name))
@@ -308,6 +316,8 @@ pub fn Broker.next_alarm(self) -> MonotonicTime? { @alarms.next_time() }
 
 // Reports the deadlines that have passed. If there are very many, it leaves some for the next call.
 pub fn Broker.ring_alarms(edit self, edit tx: Tx, now: MonotonicTime) {
+  claim before Feed.apply(_, _, time) { time == now }
+
   for _ in 0..max_alarms_per_change {
     invariant if (old self).pairs_everyone() { @pairs_everyone() }
 
