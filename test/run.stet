@@ -151,6 +151,23 @@ fn check_slow_subscriber(port: net.Port) {
   pump.expect_line("parted oil pump slow")
 }
 
+// A tool reads a sample and then publishes one, and more is waiting than the network can hold.
+fn check_relay(port: net.Port) {
+  payload = "x".repeat(4096)
+  var probe = join(port, "probe"), relay = join(port, "relay")
+  probe.run("offer raw")
+  relay.run("request raw")
+  relay.run("offer filtered")
+  for _ in 0..50 { probe.run("publish raw {payload}", times: 100) }
+
+  for number in 1..=5000 {
+    _ = relay.expect_start("sample raw probe {number} live ")
+    relay.send("publish filtered {payload}")
+  }
+
+  for _ in 0..5000 { relay.expect_line("ok") }
+}
+
 // On the real clock, the count fits the silence, however late the broker looks.
 fn check_missed_deadlines(port: net.Port) {
   var valve = join(port, "valve"), monitor = join(port, "monitor")
@@ -260,6 +277,7 @@ fn main() {
     check_largest_replay(port)
     check_widest_rematch(port)
     check_slow_subscriber(port)
+    check_relay(port)
     check_missed_deadlines(port)
   })
 
