@@ -17,6 +17,7 @@
 4. I never get a sample twice or out of order, whether it comes from history, live or after a rematch.
 5. Each deadline that a publisher misses while we're matched is counted for me exactly once, and no other is.
 6. A tool that stops reading doesn't hold up the others.
+7. My commands don't wait behind what others have sent me.
 
 ## Other rules
 
@@ -33,7 +34,9 @@
 - A client may subscribe to its own topic, and then gets each notice about that pair once.
 - A payload may be empty. A blank line is an unknown command.
 - A client is disconnected if it stalls for 60 s before its hello, in the middle of a line, or while the broker is writing to it. Otherwise it may stay silent.
-- A client that's too slow is still sent what was queued for it, and then the goodbye. Its further commands are ignored.
+- A client's commands wait while they've queued over 50,000 more messages for it than it has been sent since. While memory is short, they wait at 128.
+- What's already queued for a client is sent before its goodbye. In a shutdown it has 5 s to read that, and then it's disconnected without one.
+- Once a client is too slow, its further commands are ignored.
 - Memory is shared. While it's short, every client's `offer`, `request` and `publish` is refused, even if a stalled subscriber's queue is the cause. It counts as short once there's no room for the queues to double.
 - While memory is short and over 1,000 messages are waiting, reports of misses wait too. Those misses are reported later, in one count.
 - A client that disconnects leaves its topics one at a time, and its name is free after the last. While memory is short, that may have to wait.

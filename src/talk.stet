@@ -1,4 +1,4 @@
-// Handles one connection: it runs the client's commands, and sends what's in its outbox.
+// Handles one connection. One task runs the client's commands, and another sends its outbox.
 import net
 import shared_state
 import tasks
@@ -8,9 +8,10 @@ import ./commands { Command, max_line_size }
 import ./memory
 import ./messages { Message, Refusal }
 import ./names { Name }
+import ./session { Session }
 
 pub const options: listener.Options = listener.Options {
-  shutdown_timeout: 4s,
+  shutdown_timeout: 6s,  // This allows for the 5 s that `as_cleanup` gives the last writes.
   read_timeout: 60s,
   files_per_connection: 0,
   memory_per_connection: 128 << 10,
@@ -52,22 +53,61 @@ pub fn handle_connection(edit connection: listener.Connection) {
 
   member = Member { name }
   connection.send("welcome {member.name}\n")
+  connection.flush()
   connection.idle_timeout = forever  // A member may only listen. TCP keepalive drops a dead one.
-  loop {
-    if send_backlog(edit connection, name) is :cut_off { return }
-    connection.mark_idle()
-    line = connection.read_line_or(max_line_size, broker.mail_for(name), () => backlog(name) > 0)
-      else continue
-
-    // The client may be speaking some other protocol, so an unknown command ends the connection.
-    command = commands.parse(line) catch why {
-      if why is :unknown_command { return connection.send("bye unknown-command\n") }
-      reply(name, :bad_line(why))
-      continue
+  socket = connection.socket
+  with Session = session.new(broker.mail_for(name)) {
+    (reading, sending) = tasks.all(
+      () => ending(() => run_commands(edit connection, name) catch why { :failed(why) }),
+      // A shutdown cancels the session, but a client that's behind still has time to catch up.
+      () => ending(() => as_cleanup(() => send_mail(socket, name))),
+    )
+    match (sending, reading) {
+      (:broken, _) => fail listener.EndReason.aborted
+      (:cut_off, _) => {}
+      (:sent, :stopped) => fail listener.EndReason.draining
+      (:sent, :unknown_command) => connection.send("bye unknown-command\n")
+      (:sent, :failed(why)) => fail why
     }
-
-    run(name, command) catch why { reply(name, :refused(why)) }
   }
+}
+
+// Runs one of a session's two tasks, and then tells the other to finish.
+fn ending<R: Any>(task: fn() -> R) -> R {
+  result = task()
+  Session.end()
+  result
+}
+
+type Reading = stopped | unknown_command | failed(listener.EndReason)
+
+// Returns once the session is ending, and the commands that have already arrived have been run.
+fn run_commands(edit connection: listener.Connection, name: Name) -> Reading {
+  // A command never waits for a write. The client may be waiting to write too.
+  claim listener.Connection.send never called and send_batch never called
+
+  while session.wait_for_turn() {
+    connection.mark_idle()
+    line =
+      connection.read_line_or(max_line_size, Session.turn(), () => Session.is_ending()) else break
+    before = backlog(name)
+    if not answer(name, line) { return :unknown_command }
+    Session.count_command(backlog(name) - before, has_next: connection.buffered().has('\n'))
+  }
+
+  :stopped
+}
+
+// Returns false for an unknown command, since the client may be speaking some other protocol.
+fn answer(name: Name, line: [u8]) -> Bool {
+  command = commands.parse(line) catch why {
+    if why is :unknown_command { return false }
+    reply(name, :bad_line(why))
+    return true
+  }
+
+  run(name, command) catch why { reply(name, :refused(why)) }
+  true
 }
 
 fn run(name: Name, command: Command) fails Refusal {
@@ -85,40 +125,47 @@ fn reply(name: Name, message: Message) {
 
 fn backlog(name: Name) -> Size { shared_state.read(Shared, state => state.backlog(name)) }
 
-type Standing = connected | cut_off
+type Sending = sent | cut_off | broken
 
-// Sends what's waiting now, but not all that arrives meanwhile, so that the next command gets a
-// turn.
-fn send_backlog(edit connection: listener.Connection, name: Name) -> Standing {
+// Sends the client's messages as they're queued, and last those that are waiting when it ends.
+fn send_mail(socket: net.ConnId, name: Name) -> Sending {
+  loop {
+    is_canceled = not broker.mail_for(name).wait_until(forever, () => should_send(name))
+    is_last = Session.is_ending() or is_canceled
+    sending = send_backlog(socket, name)
+    if is_last or sending is not :sent { return sending }
+  }
+}
+
+fn should_send(name: Name) -> Bool { backlog(name) > Session.held() or Session.is_ending() }
+
+// Sends what's waiting now, but not all that arrives meanwhile, so that a flooded session can end.
+fn send_backlog(socket: net.ConnId, name: Name) -> Sending {
   var left: Int = backlog(name)
   while left > 0 {
     batch = shared_state.change(Shared, (state, _) => state.take_batch(name, Clock.monotonic()))
-    send_batch(edit connection, batch)
+    if not send_batch(socket, batch) { return :broken }
     if batch.last() is :too_slow { return :cut_off }
+    Session.count_sent(batch.size)
     left -= batch.size
+    _ = tasks.yield_now()
   }
 
-  :connected
+  :sent
 }
 
-fn send_batch(edit connection: listener.Connection, batch: [Message]) {
-  // Each message is written once, in order, on a line of its own.
-  claim before listener.Connection.send(_, bytes) {
-    bytes == batch.flat_map(message => message.line() + "\n")
-  }
+// Returns false if the client has gone or has stalled, and may have been sent part of a line.
+fn send_batch(socket: net.ConnId, batch: [Message]) -> Bool {
+  // Each message is written once, in order, on a line of its own, and isn't held in a buffer.
+  claim before Net.write(_, bytes) { bytes == batch.flat_map(message => message.line() + "\n") }
 
-  claim listener.Connection.send.calls.size == 1
-
-  // `send` may hold text back, which suits replies, but a sample could expire meanwhile.
-  claim if succeeds and batch.any(message => message is :sample(_, _)) {
-    after listener.Connection.send returned _ { listener.Connection.flush called }
-  }
+  claim Net.write.calls.size == 1
+  claim if result { Net.write returned :sent }
 
   var text = ""
   for message in batch { text.add("{message.line()}\n") }
 
-  connection.send(text)
-  if batch.any(message => message is :sample(_, _)) { connection.flush() }
+  tasks.idle_write_timeout(options.write_timeout, () => Net.write(socket, text)) is :sent
 }
 
 // The listener calls this whenever a connection ends, unless handle_connection returned normally.

@@ -168,6 +168,27 @@ fn check_relay(port: net.Port) {
   for _ in 0..5000 { relay.expect_line("ok") }
 }
 
+// A client asks at once for more history than a queue holds. It's slowed down, and not cut off.
+fn check_many_replays(port: net.Port) {
+  topics = List.filled_by(200, i => "channel-{i}")
+  var rig = join(port, "rig"), archive = join(port, "archive")
+  for topic in topics {
+    rig.run("offer {topic} history=1000")
+    rig.run("publish {topic} 900", times: 1000)
+  }
+
+  archive.send(topics.map(topic => "request {topic} history=1000").join("\n"))
+  _ = tasks.sleep(500ms)
+  for topic in topics {
+    archive.expect_line("matched {topic} rig archive")
+    for number in 1..=1000 {
+      _ = archive.expect_start("sample {topic} rig {number} history ")
+    }
+
+    archive.expect_line("ok")
+  }
+}
+
 // On the real clock, the count fits the silence, however late the broker looks.
 fn check_missed_deadlines(port: net.Port) {
   var valve = join(port, "valve"), monitor = join(port, "monitor")
@@ -278,6 +299,7 @@ fn main() {
     check_widest_rematch(port)
     check_slow_subscriber(port)
     check_relay(port)
+    check_many_replays(port)
     check_missed_deadlines(port)
   })
 

@@ -1,0 +1,63 @@
+// What a connection's two tasks share, so that they keep pace with each other and end together.
+import tasks
+import ./memory
+import ./outbox { max_backlog }
+
+// This is more than the largest replay, and with one more replay it still fits in an outbox.
+const max_lead = max_backlog / 2
+const small_lead = 128  // one batch
+
+pub shared port Session = Progress { turn, lead, held, is_ending, count_command, count_sent, end }
+
+pub type Progress {
+  mail_added: tasks.Notify,  // what the task that sends waits on
+  turn_came: tasks.Notify,   // what the task that reads waits on
+  lead_size: Int = 0,
+  held_size: Int = 0,
+  has_ended: Bool = false,
+}
+
+pub fn new(mail_added: tasks.Notify) -> Progress {
+  Progress { mail_added, turn_came: tasks.Notify.new() }
+}
+
+pub fn Progress.turn(self) -> tasks.Notify { @turn_came }
+
+// The messages that the client's own commands have queued for it, less those that it has been sent
+// since. What others queue for it isn't counted, so they can't hold up its commands.
+pub fn Progress.lead(self) -> Int { @lead_size }
+
+// The replies that needn't be sent yet, since the next command's can share their write.
+pub fn Progress.held(self) -> Int { @held_size }
+
+pub fn Progress.is_ending(self) -> Bool { @has_ended }
+
+// A command that's ignored adds to the lead too, so a client can't keep its session from ending.
+pub fn Progress.count_command(edit self, queued: Int, has_next: Bool) {
+  @lead_size += max(queued, 1)
+  @held_size = if has_next and queued == 1 and @lead_size < small_lead { @held_size + 1 } else { 0 }
+  if @held_size == 0 { @mail_added.wake_all() }
+}
+
+pub fn Progress.count_sent(edit self, count: Size) {
+  if @lead_size > small_lead { @turn_came.wake_all() }
+  @lead_size = max(@lead_size - count, 0)
+  @held_size = 0
+}
+
+pub fn Progress.end(edit self) {
+  @has_ended = true
+  @turn_came.wake_all()
+  @mail_added.wake_all()
+}
+
+// Slows down a client that sends faster than it reads the replies, which would be cut off
+// otherwise. Returns false if the session ends first.
+pub fn wait_for_turn() -> Bool {
+  Session.turn().wait_until(forever, () => has_turn() or Session.is_ending()) and has_turn()
+}
+
+fn has_turn() -> Bool {
+  lead = Session.lead()
+  lead <= small_lead or (lead <= max_lead and memory.has_room_for_commands())
+}
