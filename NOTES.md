@@ -34,7 +34,7 @@
 - A client may subscribe to its own topic, and then gets each notice about that pair once.
 - A payload may be empty. A blank line is an unknown command.
 - A client is disconnected if it stalls for 60 s before its hello, in the middle of a line, or while the broker is writing to it. Otherwise it may stay silent.
-- A client's commands wait while they've queued over 50,000 more messages for it than it has been sent since. While memory is short, they wait at 128.
+- A client's commands wait while they've queued over 50,000 more messages for it than it has been sent since. They wait at 128 if the queues are close to making memory short.
 - What's already queued for a client is sent before its goodbye. In a shutdown it has 5 s to read that, and then it's disconnected without one.
 - Once a client is too slow, its further commands are ignored.
 - Memory is shared. While it's short, every client's `offer`, `request` and `publish` is refused, even if a stalled subscriber's queue is the cause. It counts as short once there's no room for the queues to double.

@@ -15,6 +15,11 @@ pub fn has_room_for_commands() -> Bool {
   config.has_memory_for_growth(total_backlog() * growth_per_message)
 }
 
+// Replies that nobody is reading stop piling up well before they'd get others' commands refused.
+pub fn has_room_for_unread_replies() -> Bool {
+  config.has_memory_for_growth(total_backlog() * growth_per_message * 4)
+}
+
 // Reports of misses go on while memory is short, as long as they're being read.
 pub fn has_room_for_reports() -> Bool {
   total_backlog() <= small_backlog or has_room_for_commands()

@@ -59,5 +59,5 @@ pub fn wait_for_turn() -> Bool {
 
 fn has_turn() -> Bool {
   lead = Session.lead()
-  lead <= small_lead or (lead <= max_lead and memory.has_room_for_commands())
+  lead <= small_lead or (lead <= max_lead and memory.has_room_for_unread_replies())
 }

@@ -261,6 +261,18 @@ fn check_stalled_queues(port: net.Port, count: Int) {
   for i in 0..count { _ = rejoin(port, "stalled-{i}") }
 }
 
+// Clients that send on and on, and read no replies, are slowed down before memory is short.
+fn check_unread_replies(port: net.Port) {
+  var bystander = join(port, "bystander")
+  deaf = List.filled_by(16, i => join(port, "deaf-{i}"))
+  flood = "withdraw rpm\n".repeat(2_000_000)  // more than the network holds
+  _ = tasks.map(deaf, client => tasks.limit_waits(3s, () => Net.write(client.socket, flood)))
+  for _ in 0..10 {
+    _ = tasks.sleep(100ms)
+    bystander.run("request rpm")
+  }
+}
+
 // Half of 64 MB holds 256 connections. The next is turned away, and no member loses its place.
 fn check_full_broker(port: net.Port) {
   var members = List.filled_by(256, i => join(port, "member-{i}"))
@@ -305,6 +317,7 @@ fn main() {
 
   with_broker("64M", check_full_broker)
   with_broker("64M", check_lack_of_memory)
+  with_broker("64M", check_unread_replies)
   for count in [2, 48, 100, 200] {
     with_broker("64M", port => check_stalled_queues(port, count))
   }
