@@ -96,4 +96,4 @@ Only tested:
 - Against a plain model, on random sessions: that commands other than `publish` are accepted and answered, that a disconnection leaves every topic, that an alarm leads to a report, and the count of all waiting messages. The model also checks the proved rules again, through whole sessions.
 - On random alarms: that the earliest is found first. The library's priority queue has no claims.
 - By examples and on a simulated network: parsing, wording, quotas, timeouts, shutdown and clients that act at once. Also that a connection wakes for its messages, takes each batch at the current time and writes it, that a miss is reported promptly, that a stalled subscriber holds nobody up, and that a client's commands don't wait for it to catch up.
-- On the built program: the largest replay, the widest rematch, a subscriber that stops reading, a relay that's behind, many replays at once, misses on the real clock, a full broker, and memory that's used up by history or by stalled subscribers.
+- On the built program: the largest replay, the widest rematch, a subscriber that stops reading, a relay that's behind, many replays at once, misses on the real clock, a full broker, memory that's used up by history or by stalled clients, and that a command which won't fit is refused with no effect.

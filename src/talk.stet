@@ -90,37 +90,50 @@ fn run_commands(edit connection: listener.Connection, name: Name) -> Reading {
     connection.mark_idle()
     line =
       connection.read_line_or(max_line_size, Session.turn(), () => Session.is_ending()) else break
-    before = backlog(name)
-    if not answer(name, line) { return :unknown_command }
-    Session.count_command(backlog(name) - before, has_next: connection.buffered().has('\n'))
+    if not answer(name, line, has_next: connection.buffered().has('\n')) { return :unknown_command }
   }
 
   :stopped
 }
 
 // Returns false for an unknown command, since the client may be speaking some other protocol.
-fn answer(name: Name, line: [u8]) -> Bool {
+fn answer(name: Name, line: [u8], has_next: Bool) -> Bool {
   command = commands.parse(line) catch why {
     if why is :unknown_command { return false }
-    reply(name, :bad_line(why))
+    reply(name, :bad_line(why), has_next)
     return true
   }
 
-  run(name, command) catch why { reply(name, :refused(why)) }
+  run(name, command, has_next) catch Refusal(why) { reply(name, :refused(why), has_next) }
   true
 }
 
-fn run(name: Name, command: Command) fails Refusal {
+fn run(name: Name, command: Command, has_next: Bool) fails Refusal | listener.EndReason {
   frees_memory = command is :withdraw(_) | :unsubscribe(_)
-  if not frees_memory and not memory.has_room_for_commands() { fail :out_of_memory }
-  shared_state.change(Shared, (state, tx) => {
-    state.run(edit tx, name, command, Clock.monotonic(), Clock.now())
-  })
+  if not frees_memory and not memory.has_room_for_commands() { fail Refusal.out_of_memory }
+
+  // A replay can need more memory than is left. That stops just this change, which is dropped.
+  tasks.isolated(() => {
+    before = backlog(name)
+    shared_state.change(Shared, (state, tx) => {
+      state.run(edit tx, name, command, Clock.monotonic(), Clock.now())
+    })
+
+    Session.count_command(backlog(name) - before, has_next)
+  }) catch tasks.StopReport(stop) {
+    match stop.reason {
+      _ if stop.had_side_effect => fail listener.EndReason.aborted
+      :memory => fail Refusal.out_of_memory
+      :canceled | :shutdown => fail listener.EndReason.draining
+      :panic | :cpu => fail listener.EndReason.aborted
+    }
+  }
 }
 
 // Replies go through the outbox too, so that they stay in order with everything else.
-fn reply(name: Name, message: Message) {
+fn reply(name: Name, message: Message, has_next: Bool) {
   shared_state.change(Shared, (state, tx) => state.tell(edit tx, name, message))
+  Session.count_command(1, has_next)
 }
 
 fn backlog(name: Name) -> Size { shared_state.read(Shared, state => state.backlog(name)) }
