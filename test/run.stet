@@ -189,6 +189,20 @@ fn check_many_replays(port: net.Port) {
   }
 }
 
+// A client with the most topics takes a while to leave them, and comes straight back.
+fn check_quick_return(port: net.Port) {
+  topics = List.filled_by(1024, i => "cell/{i}")
+  var audience = List.filled_by(32, i => join(port, "panel-{i}"))
+  for edit panel in audience {
+    for topic in topics { panel.run("request {topic}") }
+  }
+
+  for _ in 0..3 {
+    var cell = join(port, "cell")
+    for topic in topics { cell.run("offer {topic}") }
+  }
+}
+
 // On the real clock, the count fits the silence, however late the broker looks.
 fn check_missed_deadlines(port: net.Port) {
   var valve = join(port, "valve"), monitor = join(port, "monitor")
@@ -397,6 +411,7 @@ fn main() {
     check_relay(port)
     check_many_replays(port)
     check_missed_deadlines(port)
+    check_quick_return(port)
   })
 
   with_broker("64M", check_full_broker)
