@@ -41,4 +41,5 @@
 - A command whose replays or notices won't fit in memory is refused too, even if memory isn't short yet.
 - While memory is short and over 1,000 messages are waiting, reports of misses wait too. Those misses are reported later, in one count.
 - A client that disconnects leaves its topics one at a time, and its name is free after the last. While memory is short, that may have to wait.
+- A `hello` for a name that's taken waits 50 ms for its holder to disconnect, and then up to 10 s for it to leave its topics.
 - `forever` is a billion seconds, and a longer span is refused.

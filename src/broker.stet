@@ -73,6 +73,8 @@ pub fn Broker.hang_up(edit self, name: Name) {
   @outboxes.remove(name)
 }
 
+pub fn Broker.has_hung_up(self, name: Name) -> Bool { not @outboxes.has(name) }
+
 pub fn Broker.topics_of(self, name: Name) -> List<Topic> { @topics_used.at(name).keys() }
 
 pub fn Broker.leave_topic(edit self, edit tx: Tx, name: Name, topic: Topic, now: MonotonicTime) {

@@ -43,13 +43,23 @@ fn keep_trying(step: concurrent fn()) {
   }
 }
 
+// A client that reconnects can arrive before its old connection is seen to end, or while that's
+// still leaving its topics.
+fn join(name: Name) -> Bool {
+  began = Clock.monotonic()
+  while not shared_state.change(Shared, (state, _) => state.join(name)) {
+    patience = if shared_state.read(Shared, state => state.has_hung_up(name)) { 10s } else { 50ms }
+    if Clock.monotonic() - began > patience or tasks.sleep(5ms) is not :woke { return false }
+  }
+
+  true
+}
+
 pub fn handle_connection(edit connection: listener.Connection) {
   connection.mark_idle()
   name = commands.parse_hello(connection.read_line(max_line_size))
     else return connection.send("bye expected-hello\n")
-  if not shared_state.change(Shared, (state, _) => state.join(name)) {
-    return connection.send("bye name-taken\n")
-  }
+  if not join(name) { return connection.send("bye name-taken\n") }
 
   member = Member { name }
   connection.send("welcome {member.name}\n")
