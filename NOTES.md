@@ -2,13 +2,9 @@
 
 ## Open questions
 
-- **Whose deadline is missed?** The spec says that every broken promise is reported, so the broker watches the deadline that the publisher *offered*. Every subscriber that's matched when it passes is affected, even one that asked for a looser deadline or for none.
-- **What does a requested lifespan mean?** It's taken as a minimum: samples have to stay valid for at least that long. It isn't a limit on a sample's age. Only the current offer is compared, so a replay can hold a valid sample that was published with a shorter lifespan than was requested. It could be left out instead.
-- **When is a sample delivered?** It's taken to be when the broker begins to write it to the subscriber's socket, in a batch of up to 128 messages. It isn't recalled after that, even if the write has to wait. So a subscriber that pauses can read what the network held, about 250 KB on loopback, after it has expired. Each sample carries its time and lifespan for that reason. Sending only as a subscriber asks for more would narrow the gap, but it changes the protocol.
+- **May a replay hold a shorter lifespan than was requested?** Only the current offer is compared, so a replay can hold a valid sample that was published with a shorter lifespan than was requested. It could be left out instead.
 - **May a slow subscriber use up the memory?** Rule 6 only holds while there's room for its queue, which README.md says to allow for. Otherwise the others' samples are refused, and they're reported for the deadlines that this makes them miss. That ends after 60 s if the subscriber has stalled, but never if it keeps reading slowly. Cutting it off would spare them, but it would lose what was queued for it.
 - **Should expired history be freed?** It's kept until newer samples push it out or the offer ends. So it can leave memory short, and then even an offer of less history is refused. Withdrawing frees it.
-- **Does history outlive its publisher?** It doesn't. It ends with the offer, and nothing is saved to disk.
-- **Who may connect?** The spec has no accounts, so anyone who can reach the port may use any free name and any topic.
 
 ## Rules that must always hold
 
@@ -22,6 +18,11 @@
 
 ## Other rules
 
+- The deadline that's watched is the one that the publisher offered. Every subscriber that's matched when it passes is affected, even one that asked for a looser deadline or for none.
+- A requested lifespan is a minimum: samples have to stay valid for at least that long. It isn't a limit on a sample's age.
+- A sample is delivered when the broker begins to write it to the subscriber's socket, in a batch of up to 128 messages. It isn't recalled after that, even if the write has to wait.
+- History ends with its offer, and nothing is saved to disk.
+- There's no sign-in. Anyone who can reach the port may use any free name and any topic.
 - The first deadline runs from the offer, and each later one from the latest sample or missed deadline. A sample that's exactly on time meets it.
 - A new deadline counts from the same point as the running one, so offering again buys no time. If that would put it in the past, the publisher keeps the time that it had left, up to one new period.
 - A subscriber that's matched partway through a period is affected if that deadline is missed.
