@@ -92,7 +92,7 @@ fn Model.rematch_pair(edit self, topic: Text, from: Text, to: Text) {
 
   if reasons != "" { return }
   valid = offer.kept.filter(value => @now < value.at + value.lifespan)
-  for value in valid.last_items(need.history) {
+  for value in valid.filter(value => value.lifespan >= need.lifespan).last_items(need.history) {
     if not @links[pair].had.any(number => number >= value.number) {
       @say_sample(pair, value, "history")
     }

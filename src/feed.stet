@@ -83,6 +83,13 @@ pub fn Feed.apply(edit self, change: Change, now: MonotonicTime) -> List<Letter>
     every name: Name { samples_to(name, result) == @replay_to(name, before, now) }
   }
 
+  // However a sample comes to be sent, it lasts as long as its subscriber is requesting.
+  claim every name: Name {
+    every sample in samples_to(name, result) {
+      @request_of(name) is some(requested) and sample.lifespan >= requested.lifespan
+    }
+  }
+
   // A miss is for those who were matched before the change, and they hear of it first.
   claim every name: Name {
     before.reports_to(name, misses).is_prefix_of(mail_to(name, result))
