@@ -57,7 +57,7 @@ Each command after `hello` gets one reply, `ok` or `error WHY`, which follows an
 
 | The broker sends | To | When |
 |-|-|-|
-| `matched TOPIC PUB SUB` | both | their terms come to agree. Valid history follows, as much as was requested |
+| `matched TOPIC PUB SUB` | both | their terms come to agree. Valid history with the requested lifespan follows, as much as was requested |
 | `mismatched TOPIC PUB SUB REASONS` | both | they don't agree, or the reasons change |
 | `parted TOPIC PUB SUB` | both | one of them leaves the topic |
 | `sample TOPIC PUB NUMBER ORIGIN at=TIME lifespan=SPAN PAYLOAD` | subscriber | `ORIGIN` is `history` or `live`, and `TIME` is when the broker took it, in Unix milliseconds |
@@ -81,6 +81,7 @@ Nothing is queued for a client that has disconnected, or for one that's 100,000 
 - **Explaining.** When a pair is new, or its verdict changes, a notice with every unmet term is queued for both sides.
 - **Live samples.** A sample that's accepted is queued once for each matched subscriber, and for nobody else.
 - **History.** A publisher keeps its latest samples, up to the number that it offers. A new match is queued just the replay that NOTES.md describes, and nothing else causes one.
+- **Lifespans.** A sample is only queued for a subscriber if it was published with at least the lifespan that the subscriber is then requesting.
 - **No repeats.** While a pair lasts, each sample that's queued for it is newer than the one before, whether it's from history, live or after a rematch.
 - **Queues.** Messages leave a queue in order, with none dropped or repeated, and each in a batch is written once. No sample has expired at the time given for its batch, and only an expired one is replaced by a notice. A batch has at most 128 messages, and goes straight to the socket.
 - **Deadlines.** Each deadline falls where NOTES.md says. A publisher is never reported while its latest accepted sample is within the deadline that it offers. A sample that's refused for lack of memory doesn't count.

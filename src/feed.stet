@@ -84,11 +84,7 @@ pub fn Feed.apply(edit self, change: Change, now: MonotonicTime) -> List<Letter>
   }
 
   // However a sample comes to be sent, it lasts as long as its subscriber is requesting.
-  claim every name: Name {
-    every sample in samples_to(name, result) {
-      @request_of(name) is some(requested) and sample.lifespan >= requested.lifespan
-    }
-  }
+  claim every name: Name { @all_last_long_enough(name, samples_to(name, result)) }
 
   // A miss is for those who were matched before the change, and they hear of it first.
   claim every name: Name {
@@ -224,6 +220,7 @@ fn Feed.publish(edit self, payload: Payload, now: MonotonicTime, stamp: Moment) 
     @is_matched_with(letter.to) and letter.message == :sample(published, :live)
   }
 
+  claim every name: Name { @all_last_long_enough(name, samples_to(name, result)) }
   claim @accounts_for(result, old self)
   claim @last_number == published.number and @watch == Watch.new(@offered.deadline, now)
   claim @history.kept() == latest((old @history).kept() + [published], @offered.history)
@@ -363,6 +360,12 @@ spec fn Feed.replay_to(self, name: Name, before: Feed, now: MonotonicTime) -> [F
   requested = @request_of(name) else return []
   if before.is_matched_with(name) or not meets(@offered, requested) { return [] }
   replay_for(requested, before.sent_to(name).last()?.number else 0, @history, now)
+}
+
+spec fn Feed.all_last_long_enough(self, name: Name, samples: [Frozen<Sample>]) -> Bool {
+  every sample in samples {
+    @request_of(name) is some(requested) and sample.lifespan >= requested.lifespan
+  }
 }
 
 // The letters tell both sides of each verdict that's new.

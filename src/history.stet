@@ -2,7 +2,7 @@
 import shared_state { Visitor }
 import ./fifo { Fifo }
 import ./sample { Sample, are_in_order }
-import ./terms { Depth }
+import ./terms { Depth, Span, Terms }
 
 pub type History { samples: Fifo<Frozen<Sample>> = Fifo.new() }
   claim are_in_order(@samples.items)
@@ -14,8 +14,13 @@ pub spec fn latest(samples: [Frozen<Sample>], count: Int) -> [Frozen<Sample>] {
   samples[samples.size - count.clamp(0, samples.size)..]
 }
 
-pub spec fn unexpired(samples: [Frozen<Sample>], now: MonotonicTime) -> [Frozen<Sample>] {
-  samples.filter(sample => now - sample.published < sample.lifespan)
+// The samples that are still valid, and were published with at least this lifespan.
+pub spec fn usable(
+  samples: [Frozen<Sample>],
+  lifespan: Span,
+  now: MonotonicTime,
+) -> [Frozen<Sample>] {
+  samples.filter(sample => now - sample.published < sample.lifespan and sample.lifespan >= lifespan)
 }
 
 pub fn History.new() -> History {
@@ -44,11 +49,12 @@ pub fn History.trim(edit self, depth: Depth) {
   while @samples.size() > depth { @samples.pop_front() }
 }
 
-// Returns the latest `count` of the samples that are still valid, oldest first. Lifespans can
-// change, so an expired sample may lie between valid ones.
-pub fn History.latest_valid(self, count: Depth, now: MonotonicTime) -> List<Frozen<Sample>> {
-  claim result == latest(unexpired(@kept(), now), count)
+// Returns the latest of the samples that meet a request, oldest first. Lifespans can change, so one
+// that has expired or is too short-lived may lie between them.
+pub fn History.latest_usable(self, requested: Terms, now: MonotonicTime) -> List<Frozen<Sample>> {
+  claim result == latest(usable(@kept(), requested.lifespan, now), requested.history)
   claim are_in_order(result)
 
-  copy @samples.filter(sample => sample.is_valid(now)).last_items(count)
+  found = @samples.filter(sample => sample.is_valid(now) and sample.lifespan >= requested.lifespan)
+  copy found.last_items(requested.history)
 }

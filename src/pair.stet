@@ -1,5 +1,5 @@
 // One publisher and one subscriber of a topic, whether or not their terms agree.
-import ./history { History, latest, unexpired }
+import ./history { History, latest, usable }
 import ./messages { Letter, Message, Origin, Route, samples_to }
 import ./names { Name }
 import ./sample { Sample, are_in_order }
@@ -110,7 +110,7 @@ fn Pair.replay(edit self, history: History, now: MonotonicTime) -> List<Letter> 
   }
 
   var letters = List<Letter>()
-  samples = history.latest_valid(@requested.history, now)
+  samples = history.latest_usable(@requested, now)
   for at, sample in samples {
     spec done = samples[..at].filter(each => each.number > old @last_sent)
 
@@ -141,15 +141,18 @@ pub fn Pair.farewell(self) -> List<Letter> { @route.tell_both(:parted(@route)) }
 
 // The rest is only for the claims above.
 
-// What a match has to begin with: the latest of the kept samples that are still valid, as many as
-// are requested, less any that aren't newer than what the pair has already sent.
+// What a match has to begin with: the latest of the kept samples that are still valid and have the
+// requested lifespan, as many as are requested, less any that aren't newer than what the pair has
+// already sent.
 pub spec fn replay_for(
   requested: Terms,
   last_sent: Int,
   history: History,
   now: MonotonicTime,
 ) -> [Frozen<Sample>] {
-  latest(unexpired(history.kept(), now), requested.history)
+  claim every sample in result { sample.lifespan >= requested.lifespan }
+
+  latest(usable(history.kept(), requested.lifespan, now), requested.history)
     .filter(sample => sample.number > last_sent)
 }
 
