@@ -1,0 +1,116 @@
+// Starts the built broker and plays its clients, for the scripts beside this file.
+// The program's path is in PROGRAM, and a free port in PORT.
+import error
+import exec
+import net
+import settings
+import streams
+import tasks
+
+pub type Client { pub socket: net.Conn, pub lines: streams.LineReader }
+
+pub fn say_hello(port: net.Port, name: Str) -> Client {
+  client = Client { socket: net.connect("127.0.0.1", port), lines: streams.LineReader.new(8192) }
+
+  client.send("hello {name}")
+  client
+}
+
+pub fn join(port: net.Port, name: Str) -> Client {
+  var client = say_hello(port, name)
+  client.expect_line("welcome {name}")
+  client
+}
+
+// Joins once the broker has let go of a client that has just disconnected.
+pub fn rejoin(port: net.Port, name: Str) -> Client {
+  give_up = Clock.monotonic() + 30s
+  loop {
+    var client = say_hello(port, name)
+    reply = client.next_line()
+    if reply == "welcome {name}" { return client }
+    if Clock.monotonic() > give_up { panic("`hello {name}` still gets `{reply}`") }
+    _ = tasks.sleep(20ms)
+  }
+}
+
+pub fn Client.send(self, line: Str) { @socket.add("{line}\n") }
+
+pub fn Client.next_line(edit self) -> Text {
+  if not @socket.next_line(edit @lines) { panic("the broker closed the connection") }
+  @lines.line().utf8_lossy()
+}
+
+pub fn Client.next_line_before(edit self, last: Str) -> Text? {
+  line = @next_line()
+  if line == last { none } else { line }
+}
+
+pub fn Client.expect_line(edit self, expected: Str) {
+  line = @next_line()
+  if line != expected { panic("expected `{expected}`, but got `{line}`") }
+}
+
+pub fn Client.expect_start(edit self, expected: Str) -> Text {
+  line = @next_line()
+  if not line.starts_with(expected) { panic("expected `{expected}…`, but got `{line}`") }
+  line
+}
+
+// Sends a command some number of times, and skips the notices among the replies.
+pub fn Client.run(edit self, command: Str, times: Int = 1) {
+  @socket.add("{command}\n".repeat(times))
+  var left = times
+  while left > 0 {
+    line = @next_line()
+    if line.starts_with("error") { panic("`{command}` got `{line}`") }
+    if line == "ok" { left -= 1 }
+  }
+}
+
+// Sends a command, and skips the notices before its reply.
+pub fn Client.reply_to(edit self, command: Str) -> Text {
+  @send(command)
+  loop {
+    line = @next_line()
+    if line == "ok" or line.starts_with("error") { return line }
+  }
+}
+
+// Repeats a command until it gets the expected reply.
+pub fn Client.await_reply(edit self, command: Str, expected: Str) {
+  give_up = Clock.monotonic() + 60s
+  while @reply_to(command) != expected {
+    if Clock.monotonic() > give_up { panic("`{command}` never got `{expected}`") }
+    _ = tasks.sleep(20ms)
+  }
+}
+
+// Returns how many lines were waiting for the client, which has to be connected still.
+pub fn Client.count_unread(edit self) -> Int {
+  @send("withdraw nothing")
+  var count = 0
+  while @next_line_before("error not-offered") is not none { count += 1 }
+
+  count
+}
+
+pub fn with_broker(memory: Setting, checks: fn(net.Port) fails error.Error) {
+  program = Env.get("PROGRAM") else panic("PROGRAM isn't set")
+  port = settings.port("PORT") else panic("PORT isn't set")
+  command = exec.any_program(program, ["--listen", "127.0.0.1:{port}"])
+  limit = exec.EnvVar { name: "STET_MEMORY", value: memory }
+  :started(broker) = exec.start(command, exec.Start {
+    output: :pipe,
+    error: :inherit,
+    settings: [limit],
+  }) else panic("the broker didn't start")
+
+  if Exec.stream(broker, :output)?.next() is none { panic("the broker didn't start") }
+
+  checks(port)
+
+  var client = rejoin(port, "last")
+  if exec.stop(broker, :term, 10s) is not :exited(0) { panic("the broker didn't stop cleanly") }
+  client.expect_line("bye shutting-down")
+}
