@@ -63,7 +63,7 @@ pub fn Client.run(edit self, command: Str, times: Int = 1) {
   var left = times
   while left > 0 {
     line = @next_line()
-    if line.starts_with("error") { panic("`{command}` got `{line}`") }
+    if line.starts_with("error") { panic("`{command.first_bytes(80)}` got `{line}`") }
     if line == "ok" { left -= 1 }
   }
 }
