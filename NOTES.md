@@ -3,7 +3,6 @@
 ## Open questions
 
 - **May a slow subscriber use up the memory?** Rule 6 only holds while there's room for its queue, which README.md says to allow for. Otherwise the others' samples are refused, and they're reported for the deadlines that this makes them miss. That ends after 60 s if the subscriber has stalled, but never if it keeps reading slowly. Cutting it off would spare them, but it would lose what was queued for it.
-- **Should expired history be freed?** It's kept until newer samples push it out or the offer ends. So it can leave memory short, and then even an offer of less history is refused. Withdrawing frees it.
 
 ## Rules that must always hold
 
@@ -15,6 +14,7 @@
 6. A tool that stops reading doesn't hold up the others.
 7. My commands don't wait behind what others have sent me.
 8. I'm never sent a sample whose lifespan is shorter than the one that I was requesting when it was queued for me.
+9. Expired history never costs anyone a command.
 
 ## Other rules
 
@@ -29,6 +29,7 @@
 - Times are those at which the broker reads a command, on a clock that setting the date doesn't move. So a delay in the network or in the broker counts against the publisher.
 - A sample expires when its age reaches the lifespan that was offered when it was published. Later terms don't change that.
 - A replay is the latest of the kept samples that are valid and were published with at least the requested lifespan, as many as were requested, less any that aren't newer than what the pair has already sent. Those left out cause no notice, and are still there for other subscribers. Asking for more history while matched replays nothing.
+- Expired history is freed before any command is refused for lack of memory, even if its publisher has gone quiet. That changes no replay: an expired sample still counts among the latest that are kept.
 - Offering less history drops the oldest samples for good.
 - A pair's place in the samples and its total of misses outlast a mismatch. They start afresh once it has parted, so a subscriber that comes back is a newcomer.
 - Samples are numbered from 1, and start again when a publisher withdraws and offers anew. Order is kept for each publisher, but not among them.

@@ -5,7 +5,7 @@ A TCP broker for the tools on an engine test bench. Publishers offer service ter
     stet build
     tmp/main --listen 127.0.0.1:7400
 
-It keeps everything in memory, up to a limit that you can set as in `STET_MEMORY=2G`. Allow for the history, and for up to 450 MB more for each subscriber that falls behind on samples of the largest size. There's no sign-in, so listen only where every caller is trusted.
+It keeps everything in memory, up to a limit that you can set as in `STET_MEMORY=2G`. Allow for the history that's still valid, and for up to 450 MB more for each subscriber that falls behind on samples of the largest size. There's no sign-in, so listen only where every caller is trusted.
 
 ## Try it
 
@@ -80,7 +80,7 @@ Nothing is queued for a client that has disconnected, or for one that's 100,000 
 - **Matching.** A pair matches exactly when the offer meets all three requested terms. Each publisher is paired with just its topic's subscribers, on the terms that each last stated in a command that was accepted. No command changes another client's terms.
 - **Explaining.** When a pair is new, or its verdict changes, a notice with every unmet term is queued for both sides.
 - **Live samples.** A sample that's accepted is queued once for each matched subscriber, and for nobody else.
-- **History.** A publisher keeps its latest samples, up to the number that it offers. A new match is queued just the replay that NOTES.md describes, and nothing else causes one.
+- **History.** A publisher keeps its latest samples, up to the number that it offers, less any that were freed once they had expired. Freeing those changes no later replay. A new match is queued just the replay that NOTES.md describes, and nothing else causes one.
 - **Lifespans.** A sample is only queued for a subscriber if it was published with at least the lifespan that the subscriber is then requesting.
 - **No repeats.** While a pair lasts, each sample that's queued for it is newer than the one before, whether it's from history, live or after a rematch.
 - **Queues.** Messages leave a queue in order, with none dropped or repeated, and each in a batch is written once. No sample has expired at the time given for its batch, and only an expired one is replaced by a notice. A batch has at most 128 messages, and goes straight to the socket.
@@ -94,7 +94,7 @@ Checked on every call: a name is only released once its client has left every to
 
 Only tested:
 
-- Against a plain model, on random sessions: that commands other than `publish` are accepted and answered, that a disconnection leaves every topic, that an alarm leads to a report, and the count of all waiting messages. The model also checks the proved rules again, through whole sessions.
+- Against a plain model, on random sessions: that commands other than `publish` are accepted and answered, that a disconnection leaves every topic, that an alarm leads to a report, that all expired history is found, and the count of all waiting messages. The model also checks the proved rules again, through whole sessions.
 - On random alarms: that the earliest is found first. The library's priority queue has no claims.
 - By examples and on a simulated network: parsing, wording, quotas, timeouts, reconnecting, shutdown and clients that act at once. Also that a connection wakes for its messages, takes each batch at the current time and writes it, that a miss is reported promptly, that a stalled subscriber holds nobody up, and that a client's commands don't wait for it to catch up.
-- On the built program: the largest replay, the widest rematch, a subscriber that stops reading, a relay that's behind, many replays at once, misses on the real clock, a full broker, memory that's used up by history or by stalled clients, and that a command which won't fit is refused with no effect.
+- On the built program: the largest replay, the widest rematch, a subscriber that stops reading, a relay that's behind, many replays at once, misses on the real clock, a full broker, memory that's used up by history or by stalled clients, that expired history gets no command refused, and that a command which won't fit is refused with no effect.

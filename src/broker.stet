@@ -5,6 +5,7 @@ import tasks
 import ./alarms { Alarms }
 import ./commands { Command }
 import ./feed { Change, Feed, FeedKey }
+import ./history { History }
 import ./messages { Letter, Message, Refusal, mail_to }
 import ./names { Name, Topic }
 import ./outbox { Outbox, is_batch_of, max_backlog }
@@ -264,7 +265,7 @@ fn Broker.forget_if_unused(edit self, name: Name, topic: Topic) {
   if roster.publishers.is_empty() and roster.requests.is_empty() { @rosters.remove(topic) }
 }
 
-// Every change to a feed goes through here.
+// Every change to a feed that a client could notice goes through here.
 fn Broker.change_feed(edit self, edit tx: Tx, key: FeedKey, change: Change, now: MonotonicTime) {
   claim @feeds.get(key) is some(after)
     and (old @feeds).get(key) is some(before)
@@ -326,6 +327,14 @@ pub fn Broker.ring_alarms(edit self, edit tx: Tx, now: MonotonicTime) {
     key = @alarms.take_passed(now) else return
     if @feeds.has(key) { @change_feed(edit tx, key, :time_passed, now) }
   }
+}
+
+pub fn Broker.feeds_where(self, test: fn(History) -> Bool) -> List<FeedKey> {
+  @feeds.keys_where((_, feed) => test(feed.history))
+}
+
+pub fn Broker.free_expired(edit self, key: FeedKey, now: MonotonicTime) {
+  @feeds.at_to_edit(key).free_expired(now)
 }
 
 pub fn Broker.tell(edit self, edit tx: Tx, name: Name, take message: Message) {

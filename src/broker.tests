@@ -1,5 +1,6 @@
 // Compares the broker with a slow, plain model that shares none of its code. The model's clock
-// moves a millisecond at a time, while the broker's alarms may ring late or not at all.
+// moves a millisecond at a time, while the broker's alarms may ring late or not at all. The
+// model keeps expired history, which the broker frees at any time.
 import random
 import ./commands
 
@@ -215,6 +216,15 @@ fn Bench.compare(edit self) {
   @model.heard.clear()
 }
 
+fn Bench.free_expired(edit self) {
+  now = @now()
+  for key in @broker.feeds_where(history => history.may_have_expired(now)) {
+    @broker.free_expired(key, now)
+  }
+
+  expect @broker.feeds_where(history => history.may_have_expired(now)).is_empty()
+}
+
 fn Bench.leave(edit self, name: Text) {
   @broker.hang_up(name)
   expect not @broker.join(name)
@@ -256,7 +266,7 @@ test "the broker agrees with a plain model" (seed: u32) {
   for _ in 0..200 {
     name = pick(edit rng, clients)
     topic = if rng.below(4) == 0 { topics[1] } else { topics[0] }
-    match rng.below(40) {
+    match rng.below(43) {
       0..=5 => bench.run(name, "offer", topic, random_wish(edit rng, true))
       6..=11 => bench.run(name, "request", topic, random_wish(edit rng, false))
       12..=23 => bench.run(name, "publish", topic, random_wish(edit rng, true))
@@ -265,6 +275,7 @@ test "the broker agrees with a plain model" (seed: u32) {
       26 => bench.reconnect(name)
       27..=30 => bench.read(name)
       31..=32 => bench.compare()
+      33..=35 => bench.free_expired()
       else => for _ in 0..=rng.below(5) { bench.model.tick() }
     }
   }

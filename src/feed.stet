@@ -2,7 +2,7 @@
 // return the letters that a change causes, in the order that they have to arrive.
 import shared_state { Visitor }
 import ./deadline { Watch, after_look, missed_by, with_period }
-import ./history { History, latest }
+import ./history { History, unexpired, within_depth }
 import ./messages { Letter, Message, Route, mail_to, samples_to }
 import ./names { Name, Topic }
 import ./pair { Pair, replay_for }
@@ -26,7 +26,7 @@ pub type Feed {
   watch: Watch,
   pairs: Map<Name, Pair> = Map(),
   last_number: Int = 0,
-  history: History = History.new(),
+  pub readonly history: History = History.new(),
 }
   // No pair is ever judged by an offer that has been replaced.
   claim every subscriber, pair in @pairs {
@@ -42,7 +42,9 @@ pub type Feed {
   // The history is this publisher's, and is no longer than it offers.
   claim @history.kept().size <= @offered.history
   claim every sample in @history.kept() {
-    sample.topic == @topic and sample.publisher == @publisher and sample.number <= @last_number
+    sample.topic == @topic
+      and sample.publisher == @publisher
+      and @last_number - @offered.history < sample.number <= @last_number
   }
 
   // Nothing else moves a deadline, so a subscriber can't cause a miss or hide one.
@@ -63,8 +65,16 @@ pub fn Feed.new(topic: Topic, publisher: Name, offered: Terms, now: MonotonicTim
 
 pub fn Feed.visit_tables(edit self, edit visitor: Visitor) { @history.visit_tables(edit visitor) }
 
-// Every change goes through here. It doesn't rely on the alarms being on time: a deadline that has
-// passed is counted first, under the terms and for the subscribers that it applied to.
+pub fn Feed.free_expired(edit self, now: MonotonicTime) {
+  claim @history.kept() == unexpired((old @history).kept(), now)
+  claim identical(self, Feed { ..old self, history: @history })
+
+  @history.free_expired(now)
+}
+
+// Every change that a client could notice goes through here. It doesn't rely on the alarms being on
+// time: a deadline that has passed is counted first, under the terms and for the subscribers that
+// it applied to.
 pub fn Feed.apply(edit self, change: Change, now: MonotonicTime) -> List<Letter> {
   spec before = old self
   spec misses = missed_by(old @watch, now)
@@ -109,10 +119,14 @@ pub fn Feed.apply(edit self, change: Change, now: MonotonicTime) -> List<Letter>
     else => checked
   }
 
+  claim @last_number == before.last_number + if change is :publish(_, _) { 1 } else { 0 }
   claim @history.kept() == match change {
-    :offer(offered) => latest(before.history.kept(), offered.history)
-    :publish(payload, stamp) =>
-      latest(before.history.kept() + [before.next_sample(payload, now, stamp)], @offered.history)
+    :offer(offered) => within_depth(before.history.kept(), offered.history, @last_number)
+    :publish(payload, stamp) => within_depth(
+      before.history.kept() + [before.next_sample(payload, now, stamp)],
+      @offered.history,
+      @last_number,
+    )
     else => before.history.kept()
   }
 
@@ -138,14 +152,14 @@ fn Feed.set_offer(edit self, offered: Terms, now: MonotonicTime) -> List<Letter>
   proved require now <= @watch.due
   claim @offered == offered and @has_same_requests(old self)
   claim @watch == with_period(old @watch, offered.deadline, now)
-  claim @history.kept() == latest((old @history).kept(), offered.history)
+  claim @history.kept() == within_depth((old @history).kept(), offered.history, @last_number)
   claim @announces_news(result, old self) and every letter in result { @may_announce(letter) }
   claim every name: Name { samples_to(name, result) == @replay_to(name, old self, now) }
   claim @accounts_for(result, old self)
 
   @offered = offered
   @watch.set_period(offered.deadline, now)
-  @history.trim(offered.history)
+  @history.trim(offered.history, @last_number)
   var letters = List<Letter>()
   for _, edit pair in @pairs {
     invariant every letter in letters {
@@ -222,8 +236,10 @@ fn Feed.publish(edit self, payload: Payload, now: MonotonicTime, stamp: Moment) 
 
   claim every name: Name { @all_last_long_enough(name, samples_to(name, result)) }
   claim @accounts_for(result, old self)
+  claim @last_number == old @last_number + 1
   claim @last_number == published.number and @watch == Watch.new(@offered.deadline, now)
-  claim @history.kept() == latest((old @history).kept() + [published], @offered.history)
+  claim @history.kept()
+    == within_depth((old @history).kept() + [published], @offered.history, @last_number)
   claim @offered == old @offered and @has_same_requests(old self)
 
   @watch.restart(now)

@@ -24,6 +24,12 @@ pub fn Fifo.size(self) -> Size {
   @queue.size()
 }
 
+pub fn Fifo.get(self, index: Int) -> read T? {
+  claim identical(result, @items.get(index))
+
+  @queue.get(index)
+}
+
 pub fn Fifo.push_back(edit self, take item: T) {
   claim identical(@items, old @items + [item])
 

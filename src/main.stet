@@ -8,6 +8,7 @@ import tasks
 import server/listener
 import ./broker { Shared }
 import ./feed
+import ./memory
 import ./outbox
 import ./talk
 import ./watcher
@@ -32,7 +33,7 @@ fn main() {
       port => Console.line("listening on {address.line_with_port(port)}"),
       connection => talk.handle_connection(edit connection),
       talk.send_goodbye,
-      background: watcher.watch_deadlines,
+      background: () => { _ = tasks.all(watcher.watch_deadlines, memory.tidy) },
     )
     if not has_listened { tasks.quit(1) }
   }

@@ -120,9 +120,19 @@ fn answer(name: Name, line: [u8], has_next: Bool) -> Bool {
 
 fn run(name: Name, command: Command, has_next: Bool) fails Refusal | listener.EndReason {
   frees_memory = command is :withdraw(_) | :unsubscribe(_)
-  if not frees_memory and not memory.has_room_for_commands() { fail Refusal.out_of_memory }
+  if not frees_memory and not memory.has_room_for_commands() {
+    memory.make_room()
+    if not memory.has_room_for_commands() { fail Refusal.out_of_memory }
+  }
 
-  // A replay can need more memory than is left. That stops just this change, which is dropped.
+  try_command(name, command, has_next) catch Refusal(:out_of_memory) {
+    memory.make_room()
+    try_command(name, command, has_next)
+  }
+}
+
+// A replay can need more memory than is left. That stops just this change, which is dropped.
+fn try_command(name: Name, command: Command, has_next: Bool) fails Refusal | listener.EndReason {
   tasks.isolated(() => {
     before = backlog(name)
     shared_state.change(Shared, (state, tx) => {
