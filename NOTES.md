@@ -40,7 +40,7 @@
 - A client's commands wait while they've queued over 50,000 more messages for it than it has been sent since. They wait at 128 if the queues are close to making memory short.
 - What's already queued for a client is sent before its goodbye. In a shutdown it has 5 s to read that, and then it's disconnected without one.
 - Once a client is too slow, its further commands are ignored.
-- Memory is shared. While it's short, every client's `offer`, `request` and `publish` is refused, even if a stalled subscriber's queue is the cause. It counts as short once there's no room for the queues to double.
+- Memory is shared. While it's short, every client's `offer`, `request` and `publish` is refused, even if a stalled subscriber's queue is the cause. An offer that only lowers its `history` is still carried out, as `withdraw` and `unsubscribe` are. It counts as short once there's no room for the queues to double.
 - A command whose replays or notices won't fit in memory is refused too, even if memory isn't short yet.
 - While memory is short and over 1,000 messages are waiting, reports of misses wait too. Those misses are reported later, in one count.
 - A client that disconnects leaves its topics one at a time, and its name is free after the last. While memory is short, that may have to wait.

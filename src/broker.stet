@@ -9,7 +9,7 @@ import ./history { History }
 import ./messages { Letter, Message, Refusal, mail_to }
 import ./names { Name, Topic }
 import ./outbox { Outbox, is_batch_of, max_backlog }
-import ./terms { Terms, max_history }
+import ./terms { Terms, max_history, only_lowers_history }
 
 const max_topics_per_client = 1024
 const max_publishers_per_topic = 32
@@ -156,6 +156,16 @@ pub fn Broker.run(
   }
 
   @tell(edit tx, name, :ok)
+}
+
+// A command that only gives memory back needs no room, except for its notices.
+pub fn Broker.needs_room(self, name: Name, command: Command) -> Bool {
+  match command {
+    :offer(topic, offered) =>
+      not (@feeds.get((topic, name)) is some(feed) and only_lowers_history(feed.offered, offered))
+    :request(_, _) | :publish(_, _) => true
+    :withdraw(_) | :unsubscribe(_) => false
+  }
 }
 
 fn Broker.is_offering(self, name: Name, topic: Topic) -> Bool { @feeds.has((topic, name)) }

@@ -119,8 +119,8 @@ fn answer(name: Name, line: [u8], has_next: Bool) -> Bool {
 }
 
 fn run(name: Name, command: Command, has_next: Bool) fails Refusal | listener.EndReason {
-  frees_memory = command is :withdraw(_) | :unsubscribe(_)
-  if not frees_memory and not memory.has_room_for_commands() {
+  needs_room = shared_state.read(Shared, state => state.needs_room(name, command))
+  if needs_room and not memory.has_room_for_commands() {
     memory.make_room()
     if not memory.has_room_for_commands() { fail Refusal.out_of_memory }
   }

@@ -55,6 +55,15 @@ pub fn mismatches(offered: Terms, requested: Terms) -> List<Mismatch> {
   found
 }
 
+pub fn only_lowers_history(before: Terms, after: Terms) -> Bool {
+  // Such an offer makes no new match, so it causes no replay.
+  claim every requested: Terms {
+    if result and meets(after, requested) { meets(before, requested) }
+  }
+
+  after.history < before.history and after == Terms { ..before, history: after.history }
+}
+
 // Nobody is turned away for getting just what they asked for, or for asking for nothing.
 claim every terms: Terms { meets(terms, terms) and meets(terms, default_request) }
 
