@@ -86,13 +86,13 @@ pub fn Client.await_reply(edit self, command: Str, expected: Str) {
   }
 }
 
-// Returns how many lines were waiting for the client, which has to be connected still.
-pub fn Client.count_unread(edit self) -> Int {
+// Returns the lines that were waiting for the client, which has to be connected still.
+pub fn Client.unread(edit self) -> List<Text> {
   @send("withdraw nothing")
-  var count = 0
-  while @next_line_before("error not-offered") is not none { count += 1 }
+  var lines = List<Text>()
+  while @next_line_before("error not-offered") is some(line) { lines.push(line) }
 
-  count
+  lines
 }
 
 pub fn with_broker(memory: Setting, checks: fn(net.Port) fails error.Error) {

@@ -193,7 +193,7 @@ fn is_done_whole(edit clients: [Client], sender: Int, command: Str, lines: Int) 
     reply = clients[sender].next_line()
   }
 
-  for edit client in clients { count += client.count_unread() }
+  for edit client in clients { count += client.unread().size }
 
   if count != (if reply == "ok" { lines } else { 0 }) {
     panic("`{command}` got `{reply}`, and sent {count} lines")
@@ -215,7 +215,7 @@ fn check_all_or_nothing(port: net.Port) {
     tools[i].run("publish oil 4", times: 1000)
   }
 
-  _ = tools[0].count_unread()
+  _ = tools[0].unread()
   for i in 0..16 { hoarder.run("offer heap-{i} history=1000") }
 
   var hoarded = 0
