@@ -2,7 +2,8 @@
 
 ## Open questions
 
-- **May a slow subscriber use up the memory?** Rule 6 only holds while there's room for its queue, which README.md says to allow for. Otherwise the others' samples are refused, and they're reported for the deadlines that this makes them miss. That ends after 60 s if the subscriber has stalled, but never if it keeps reading slowly. Cutting it off would spare them, but it would lose what was queued for it.
+- **Should a replay that won't fit get someone cut off?** Clients are only cut off while memory is short. So a large replay can be refused while a slow client holds the room that it needed, if memory isn't short yet. Cutting that client off might not make the replay fit.
+- **Is a count of messages the right limit?** 2,000 samples of the largest size take about 9 MB. So in 64 MB, five clients that stall on different topics can get commands refused, and none may be cut off. Rule 10 doesn't cover them.
 
 ## Rules that must always hold
 
@@ -15,6 +16,7 @@
 7. My commands don't wait behind what others have sent me.
 8. I'm never sent a sample whose lifespan is shorter than the one that I was requesting when it was queued for me.
 9. Expired history never costs anyone a command.
+10. A tool that falls far behind never costs another tool a sample, and never has a gap without being cut off.
 
 ## Other rules
 
@@ -33,16 +35,19 @@
 - Offering less history drops the oldest samples for good.
 - A pair's place in the samples and its total of misses outlast a mismatch. They start afresh once it has parted, so a subscriber that comes back is a newcomer.
 - Samples are numbered from 1, and start again when a publisher withdraws and offers anew. Order is kept for each publisher, but not among them.
-- What was queued for a subscriber before a mismatch or a parting is still sent, ahead of that notice.
+- What was queued for a subscriber before a mismatch or a parting is still sent, ahead of that notice, unless it's cut off for memory.
 - A client may subscribe to its own topic, and then gets each notice about that pair once.
 - A payload may be empty. A blank line is an unknown command.
 - A client is disconnected if it stalls for 60 s before its hello, in the middle of a line, or while the broker is writing to it. Otherwise it may stay silent.
 - A client's commands wait while they've queued over 50,000 more messages for it than it has been sent since. They wait at 128 if the queues are close to making memory short.
-- What's already queued for a client is sent before its goodbye. In a shutdown it has 5 s to read that, and then it's disconnected without one.
+- What's already queued for a client is sent before its goodbye, unless it's cut off for memory. In a shutdown it has 5 s to read that, and then it's disconnected without one.
 - Once a client is too slow, its further commands are ignored.
-- Memory is shared. While it's short, every client's `offer`, `request` and `publish` is refused, even if a stalled subscriber's queue is the cause. An offer that only lowers its `history` is still carried out, as `withdraw` and `unsubscribe` are. It counts as short once there's no room for the queues to double.
-- A command whose replays or notices won't fit in memory is refused too, even if memory isn't short yet.
-- While memory is short and over 1,000 messages are waiting, reports of misses wait too. Those misses are reported later, in one count.
+- Memory is shared, and counts as short once there's no room for the queues to double. If it's still short after clients have been cut off, every client's `offer`, `request` and `publish` is refused. An offer that only lowers its `history` is carried out, as `withdraw` and `unsubscribe` are, provided that its notices fit.
+- Any client may be cut off for memory: the one whose command needed the room, one that's still reading a long replay, or one that's already 100,000 behind. In a tie, either may go.
+- A client that's cut off for memory leaves all its topics, and its peers hear `parted` within a second, even if it never reads again. Its name is its own until its connection ends.
+- A client that's 100,000 messages behind keeps what's queued for it, and its topics, until it's disconnected or cut off for memory.
+- A command whose replays or notices won't fit in memory is refused too, even if memory isn't short yet. Its client stays connected.
+- Room is made for reports of misses as it is for a command. If memory is still short and over 1,000 messages are waiting, the reports wait. Those misses are reported later, in one count.
 - A client that disconnects leaves its topics one at a time, and its name is free after the last. While memory is short, that may have to wait.
 - A `hello` for a name that's taken waits 50 ms for its holder to disconnect, and then up to 10 s for it to leave its topics.
 - `forever` is a billion seconds, and a longer span is refused.

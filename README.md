@@ -5,7 +5,7 @@ A TCP broker for the tools on an engine test bench. Publishers offer service ter
     stet build
     tmp/main --listen 127.0.0.1:7400
 
-It keeps everything in memory, up to a limit that you can set as in `STET_MEMORY=2G`. Allow for the history that's still valid, and for up to 450 MB more for each subscriber that falls behind on samples of the largest size. There's no sign-in, so listen only where every caller is trusted.
+It keeps everything in memory, up to a limit that you can set as in `STET_MEMORY=2G`. Allow for the history that's still valid, and for about 9 MB more for each subscriber that may fall behind on samples of the largest size. There's no sign-in, so listen only where every caller is trusted.
 
 ## Try it
 
@@ -67,15 +67,21 @@ Each command after `hello` gets one reply, `ok` or `error WHY`, which follows an
 | `bye WHY` | anyone | the broker is closing the connection |
 
 - **Errors:** `bad-topic`, `bad-payload`, `bad-deadline`, `bad-lifespan`, `bad-history`, `unknown-term`, `repeated-term`, `extra-words`, `not-offered`, `not-requested`, `too-many-topics` (1,024 for a client), `too-many-publishers` (32 for a topic), `too-many-subscribers` (256 for a topic) and `out-of-memory`.
-- **Goodbyes:** `expected-hello`, `name-taken`, `unknown-command`, `line-too-long`, `timed-out`, `too-slow` (100,000 messages behind), `broker-full` and `shutting-down`.
+- **Goodbyes:** `expected-hello`, `name-taken`, `unknown-command`, `line-too-long`, `timed-out`, `too-slow` (100,000 messages behind, or see below), `broker-full` and `shutting-down`.
 
 A sample that's already in the network's buffers can't be recalled. So a subscriber that may pause should compare `at` plus `lifespan` with its own clock.
+
+## When memory is short
+
+Before it refuses a command, the broker frees the history that has expired. Then it cuts off the client with the most messages waiting, and then the next, until there's room. **A client with 2,000 or fewer waiting is never cut off for this.** If no other is left, the command gets `error out-of-memory`. To make room, withdraw an offer or lower its `history`.
+
+A client that's cut off leaves all its topics, and what was waiting for it is dropped. If it reads on, it gets what had begun to be written, in whole lines, and then `bye too-slow`.
 
 ## What's proved and what's tested
 
 The proofs hold for all terms and times. They begin with a parsed command and the time that it's given, and follow it into each client's queue. They also cover taking a batch from a queue, and writing it.
 
-Nothing is queued for a client that has disconnected, or for one that's 100,000 messages behind, whose queue is proved to end with a goodbye. For all others, these are proved:
+Nothing is queued for a client that has disconnected, or for one that's 100,000 messages behind or has been cut off, whose queue is proved to end with a goodbye. For all others, these are proved:
 
 - **Matching.** A pair matches exactly when the offer meets all three requested terms. Each publisher is paired with just its topic's subscribers, on the terms that each last stated in a command that was accepted. No command changes another client's terms.
 - **Explaining.** When a pair is new, or its verdict changes, a notice with every unmet term is queued for both sides.
@@ -88,6 +94,12 @@ Nothing is queued for a client that has disconnected, or for one that's 100,000 
 - **Misses.** Each passed deadline is counted exactly once, however often or late the broker looks, and before any change takes effect. The publisher and each subscriber that's matched are queued the count, and no other subscriber's total changes.
 - **Alarms.** Each offer with a deadline has an alarm, which is set for no later than its next deadline. Finding the earliest alarm, and waking for it, are only tested.
 
+Of cutting off for memory, it's proved that:
+
+- The client had over 2,000 messages waiting, and nobody had more. No other client's queue changes.
+- Its queue never holds anything after that but the goodbye.
+- Memory was just found to be short, after an attempt to free the expired history.
+
 The proofs rely on the `shared_state` library to commit a change as it was made, or to drop it whole. They say nothing of a change that panics or runs out of memory.
 
 Checked on every call: a name is only released once its client has left every topic.
@@ -97,4 +109,4 @@ Only tested:
 - Against a plain model, on random sessions: that commands other than `publish` are accepted and answered, that a disconnection leaves every topic, that an alarm leads to a report, that all expired history is found, and the count of all waiting messages. The model also checks the proved rules again, through whole sessions.
 - On random alarms: that the earliest is found first. The library's priority queue has no claims.
 - By examples and on a simulated network: parsing, wording, quotas, timeouts, reconnecting, shutdown and clients that act at once. Also that a connection wakes for its messages, takes each batch at the current time and writes it, that a miss is reported promptly, that a stalled subscriber holds nobody up, and that a client's commands don't wait for it to catch up.
-- On the built program: the largest replay, the widest rematch, a subscriber that stops reading, a relay that's behind, many replays at once, misses on the real clock, a full broker, memory that's used up by history or by stalled clients, that expired history gets no command refused, and that a command which won't fit is refused with no effect.
+- On the built program: the largest replay, the widest rematch, a subscriber that stops reading, a relay that's behind, many replays at once, misses on the real clock, a full broker, memory that's used up by history or by stalled clients, that expired history gets no command refused and nobody cut off, that cutting off a slow client spares the others and parts it from its topics, and that a command which won't fit is refused with no effect.

@@ -15,6 +15,7 @@ const max_topics_per_client = 1024
 const max_publishers_per_topic = 32
 const max_subscribers_per_topic = 256
 
+const max_spared_backlog = 2000  // No client is cut off for memory with so few messages waiting.
 const max_alarms_per_change = 8  // so that connections get their turns, and a change stays small
 const mail_added = tasks.Notify.new()
 pub const alarm_set = tasks.Notify.new()
@@ -158,8 +159,10 @@ pub fn Broker.run(
   @tell(edit tx, name, :ok)
 }
 
-// A command that only gives memory back needs no room, except for its notices.
+// A command that only gives memory back needs no room, except for its notices. Nor does one that
+// will be ignored.
 pub fn Broker.needs_room(self, name: Name, command: Command) -> Bool {
+  if @outboxes.at(name).is_closed { return false }
   match command {
     :offer(topic, offered) =>
       not (@feeds.get((topic, name)) is some(feed) and only_lowers_history(feed.offered, offered))
@@ -372,6 +375,49 @@ pub fn Broker.take_batch(edit self, name: Name, now: MonotonicTime) -> List<Mess
   batch = @outboxes.at_to_edit(name).take_batch(now)
   @total_backlog -= batch.size
   batch
+}
+
+// Drops what's waiting for the client that's furthest behind. Returns false if all are spared.
+pub fn Broker.cut_off_slowest(edit self, edit tx: Tx) -> Bool {
+  spec before = old @outboxes
+  claim result == any name: Name { (before.get(name)?.backlog() else 0) > 2000 }
+
+  claim if result {
+    any name: Name {
+      @outboxes.get(name)?.backlog() != before.get(name)?.backlog()
+    }
+  }
+
+  // At most one client's messages change. It had over 2,000, and nobody had more.
+  claim every name: Name {
+    identical(@outboxes.get(name), before.get(name))
+      or (before.get(name) is some(had)
+        and had.backlog() > 2000
+        and @outboxes.get(name)?.is_cut_off == true
+        and @outboxes.at(name).queued() == [:too_slow]
+        and every other: Name {
+          (before.get(other)?.backlog() else 0) <= had.backlog()
+            and (other == name or identical(@outboxes.get(other), before.get(other)))
+        })
+  }
+
+  behind = @outboxes.keys_where((_, outbox) => outbox.backlog() > max_spared_backlog)
+  prove every name: Name {
+    behind.has(name) == ((before.get(name)?.backlog() else 0) > 2000)
+  }
+
+  slowest = behind.max_by(name => @backlog(name)) else return false
+  prove behind.has(slowest)
+  prove every name in behind { @backlog(name) <= @backlog(slowest) }
+  @total_backlog -= @backlog(slowest) - 1
+  @outboxes.at_to_edit(slowest).cut_off()
+  tx.wake_all(mail_for(slowest))
+  true
+}
+
+// The clients that have been cut off, and are still connected.
+pub fn Broker.cut_off_clients(self) -> List<Name> {
+  @outboxes.keys_where((_, outbox) => outbox.is_cut_off)
 }
 
 // The rest is only for the claims above.

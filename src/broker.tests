@@ -360,3 +360,27 @@ test "an offer needs room unless it only lowers its own history" {
   _ = bench.broker.join(name)
   expect bench.broker.needs_room(name, commands.parse(line)) == needs_room
 }
+
+test "clients are cut off from the furthest behind, down to those with 2,000 waiting" {
+  var bench = Bench {}
+  backlogs = [("spared", 2000), ("tied", 2001), ("closed", 100_001), ("tied-too", 2001)]
+  for (name, count) in backlogs {
+    expect bench.broker.join(name)
+    for _ in 0..count { bench.broker.tell(edit bench.tx, name, :ok) }
+  }
+
+  expect bench.broker.cut_off_slowest(edit bench.tx)
+  expect bench.broker.cut_off_clients() == ["closed"]
+  expect bench.broker.cut_off_slowest(edit bench.tx)
+  expect bench.broker.cut_off_clients().size == 2
+  expect bench.broker.cut_off_slowest(edit bench.tx)
+  expect not bench.broker.cut_off_slowest(edit bench.tx)
+  expect bench.broker.cut_off_clients().sorted() == ["closed", "tied", "tied-too"]
+  expect bench.broker.total_backlog == 2003
+
+  // Its commands do nothing, so they can't get anyone else cut off either.
+  expect not bench.broker.needs_room("tied", commands.parse("request rpm"))
+  expect bench.refusal("tied", "request rpm") is none
+  expect bench.broker.topics_of("tied").is_empty()
+  expect bench.broker.take_batch("tied", bench.now()) == [:too_slow]
+}

@@ -17,6 +17,7 @@ import ./watcher
 claim never uses feed.Feed.apply except [broker.Broker.change_feed]
 claim never uses outbox.Outbox.add except [broker.Broker.tell]
 claim never uses outbox.Outbox.take_batch except [talk.send_backlog]
+claim never uses outbox.Outbox.cut_off except [broker.Broker.cut_off_slowest]
 
 data Options is cli.Cli {
   listen: net.Address,  // where clients connect

@@ -13,9 +13,12 @@ const growth_per_message = 128
 // With no more messages than this waiting, the outboxes aren't what's using the memory.
 const small_backlog = 1000
 
-pub fn has_room_for_commands() -> Bool {
-  config.has_memory_for_growth(total_backlog() * growth_per_message)
+// Near the limit, two calls in a row may disagree.
+fn is_short() -> Bool {
+  not config.has_memory_for_growth(total_backlog() * growth_per_message)
 }
+
+pub fn find_room_for_commands() -> Bool { not is_short() or make_room() }
 
 // Replies that nobody is reading stop piling up well before they'd get others' commands refused.
 pub fn has_room_for_unread_replies() -> Bool {
@@ -23,15 +26,27 @@ pub fn has_room_for_unread_replies() -> Bool {
 }
 
 // Reports of misses go on while memory is short, as long as they're being read.
-pub fn has_room_for_reports() -> Bool {
-  total_backlog() <= small_backlog or has_room_for_commands()
+pub fn find_room_for_reports() -> Bool {
+  total_backlog() <= small_backlog or find_room_for_commands()
 }
 
 fn total_backlog() -> Int { shared_state.read(Shared, state => state.total_backlog) }
 
-// Frees all the history that has expired. Call this before refusing a command for lack of memory.
-pub fn make_room() {
-  attempt(() => free_expired_where((history, now) => history.may_have_expired(now)))
+// Frees all the history that has expired. Then, while memory is short, it cuts off the clients that
+// are furthest behind. Returns false if memory is still short.
+pub fn make_room() -> Bool {
+  // It only gives up when there's nobody left to cut off, or that change was stopped.
+  claim result or last cut_off_slowest returned false
+
+  // A client is only cut off if memory is short with the expired history gone.
+  claim before cut_off_slowest() { free_all_expired called and last is_short returned true }
+
+  loop {
+    free_all_expired()
+    attempt(part_from_cut_off_clients)
+    if not is_short() { return true }
+    if not cut_off_slowest() { return false }
+  }
 }
 
 // The background task that frees most history soon after it expires. If it all waited for memory to
@@ -40,7 +55,12 @@ pub fn tidy() {
   while tasks.sleep(100ms) is :woke {
     // Freeing copies the samples that are left, so it waits until that's worth it.
     attempt(() => free_expired_where((history, now) => history.is_half_expired(now)))
+    attempt(part_from_cut_off_clients)  // in case that was stopped in make_room
   }
+}
+
+fn free_all_expired() {
+  attempt(() => free_expired_where((history, now) => history.may_have_expired(now)))
 }
 
 // A change copies each feed that it edits, so each has its own. No other task runs between them.
@@ -48,6 +68,26 @@ fn free_expired_where(test: fn(History, MonotonicTime) -> Bool) {
   now = Clock.monotonic()
   for key in shared_state.read(Shared, state => state.feeds_where(history => test(history, now))) {
     shared_state.change(Shared, (state, _) => state.free_expired(key, now))
+  }
+}
+
+fn cut_off_slowest() -> Bool {
+  tasks.isolated(
+    () => shared_state.change(Shared, (state, tx) => state.cut_off_slowest(edit tx))
+  ) catch _ {
+    false
+  }
+}
+
+// Their own connections can't see to this, since a write may hold them up for a minute. It doesn't
+// wait, so none of the names can pass to a newcomer meanwhile.
+fn part_from_cut_off_clients() {
+  for name in shared_state.read(Shared, state => state.cut_off_clients()) {
+    for topic in shared_state.read(Shared, state => state.topics_of(name)) {
+      shared_state.change(Shared, (state, tx) => {
+        state.leave_topic(edit tx, name, topic, Clock.monotonic())
+      })
+    }
   }
 }
 

@@ -9,7 +9,15 @@ pub const max_backlog = 100_000
 const max_batch_count = 128
 const full_batch_payload_size = 16 << 10
 
-pub type Outbox { waiting: Fifo<Message> = Fifo.new(), pub readonly is_closed: Bool = false }
+pub type Outbox {
+  waiting: Fifo<Message> = Fifo.new(),
+  pub readonly is_closed: Bool = false,
+  pub readonly is_cut_off: Bool = false,  // What was waiting has been dropped, to free its memory.
+}
+  // Nothing follows a gap but the goodbye.
+  claim if @is_cut_off {
+    @is_closed and every message in @waiting.items { message == :too_slow }
+  }
 
 // The messages that are waiting, oldest first.
 pub spec fn Outbox.queued(self) -> [Message] { @waiting.items }
@@ -41,7 +49,7 @@ pub fn Outbox.backlog(self) -> Size {
   @waiting.size()
 }
 
-// A client that falls too far behind is cut off, so that it never carries on with a silent gap.
+// A client that falls too far behind gets no more, so that it never carries on with a silent gap.
 pub fn Outbox.add(edit self, take message: Message) {
   spec before = (old self).queued()
   claim @is_closed == (old @is_closed or before.size >= 100_000)
@@ -55,7 +63,15 @@ pub fn Outbox.add(edit self, take message: Message) {
   @waiting.push_back(if @is_closed { :too_slow } else { message })
 }
 
-// Removes the oldest messages, for one write that begins now. It's the only way out of an outbox.
+pub fn Outbox.cut_off(edit self) {
+  claim @queued() == [:too_slow] and @is_cut_off
+
+  var waiting = Fifo<Message>.new()
+  waiting.push_back(:too_slow)
+  self = Outbox { waiting, is_closed: true, is_cut_off: true }
+}
+
+// Removes the oldest messages, for one write that begins now. It's the only way that any are sent.
 pub fn Outbox.take_batch(edit self, now: MonotonicTime) -> List<Message> {
   spec before = (old self).queued()
 

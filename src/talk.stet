@@ -120,13 +120,10 @@ fn answer(name: Name, line: [u8], has_next: Bool) -> Bool {
 
 fn run(name: Name, command: Command, has_next: Bool) fails Refusal | listener.EndReason {
   needs_room = shared_state.read(Shared, state => state.needs_room(name, command))
-  if needs_room and not memory.has_room_for_commands() {
-    memory.make_room()
-    if not memory.has_room_for_commands() { fail Refusal.out_of_memory }
-  }
+  if needs_room and not memory.find_room_for_commands() { fail Refusal.out_of_memory }
 
   try_command(name, command, has_next) catch Refusal(:out_of_memory) {
-    memory.make_room()
+    _ = memory.make_room()
     try_command(name, command, has_next)
   }
 }

@@ -10,7 +10,7 @@ pub fn watch_deadlines() {
     wait_for_alarm()
 
     // A later check counts the misses that this one leaves, so none is lost by waiting.
-    if not memory.has_room_for_reports() {
+    if not memory.find_room_for_reports() {
       pause = 100ms
       continue
     }

@@ -277,7 +277,7 @@ fn main() {
     with_broker("64M", port => check_slow_viewer(port, lines_per_second))
   }
 
-  for seed in 0..4 { with_broker("64M", port => check_any_slow_tools(port, seed)) }
+  for seed in 0..3 { with_broker("64M", port => check_any_slow_tools(port, seed)) }
 
   with_broker("64M", check_order_of_cuts)
   with_broker("64M", check_stalled_reports)

@@ -242,19 +242,42 @@ fn check_all_or_nothing(port: net.Port) {
   if not is_done_whole(edit tools, 0, "withdraw rpm", 64 * 2) { panic("it can't withdraw") }
 }
 
-// Reports of misses fill the memory, for subscribers that have stopped reading. Another client is
-// refused, but it's still answered, and all is well once they've gone.
-fn check_stalled_queues(port: net.Port, count: Int) {
+// Returns subscribers that have stopped reading, and last a publisher that misses every deadline.
+// They all request `status`, so whoever offers that hears when one leaves.
+fn start_stalled_queues(port: net.Port, count: Int) -> List<Client> {
   topics = List.filled_by(32, i => "{"t".repeat(120)}-{i}")
-  var bystander = join(port, "bystander")
-  var stalled = List.filled_by(count, i => join(port, "stalled-{i}"))
-  for edit subscriber in stalled {
-    for topic in topics { subscriber.run("request {topic}") }
+  var stalled = List.filled_by(count + 1, i => join(port, "stalled-{i}"))
+  for edit client in stalled { client.run("request status") }
+
+  for i in 0..count {
+    for topic in topics { stalled[i].run("request {topic}") }
   }
 
   // Memory may be short before the last of these.
-  for topic in topics { _ = stalled[0].reply_to("offer {topic} deadline=1ms") }
+  for topic in topics { _ = stalled[count].reply_to("offer {topic} deadline=1ms") }
 
+  stalled
+}
+
+// Reports of misses fill the memory, in a few long queues. Another client is never refused.
+fn check_long_stalled_queues(port: net.Port, count: Int) {
+  var bystander = join(port, "bystander"), monitor = join(port, "monitor")
+  monitor.run("offer status")
+  var stalled = start_stalled_queues(port, count)
+  give_up = Clock.monotonic() + 30s
+  while not monitor.unread().any(line => line.starts_with("parted")) {
+    if Clock.monotonic() > give_up { panic("nobody was cut off") }
+    bystander.run("request other")
+  }
+
+  stalled.clear()
+  for i in 0..=count { _ = rejoin(port, "stalled-{i}") }
+}
+
+// The same, in so many queues that none is long enough to be cut off. Another client is refused,
+// but it's still answered, and all is well once they've gone.
+fn check_stalled_queues(port: net.Port, count: Int) {
+  var bystander = join(port, "bystander"), stalled = start_stalled_queues(port, count)
   bystander.await_reply("request other", "error out-of-memory")
   for _ in 0..20 {
     _ = tasks.sleep(100ms)
@@ -264,7 +287,7 @@ fn check_stalled_queues(port: net.Port, count: Int) {
 
   stalled.clear()
   bystander.await_reply("request other", "ok")
-  for i in 0..count { _ = rejoin(port, "stalled-{i}") }
+  for i in 0..=count { _ = rejoin(port, "stalled-{i}") }
 }
 
 // Clients that send on and on, and read no replies, are slowed down before memory is short.
@@ -307,7 +330,11 @@ fn main() {
   with_broker("64M", check_all_or_nothing)
   with_broker("64M", check_oversized_rematch)
   with_broker("64M", check_unread_replies)
-  for count in [2, 48, 100, 200] {
+  for count in [2, 48] {
+    with_broker("64M", port => check_long_stalled_queues(port, count))
+  }
+
+  for count in [100, 200] {
     with_broker("64M", port => check_stalled_queues(port, count))
   }
 }
