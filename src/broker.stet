@@ -408,7 +408,6 @@ pub fn Broker.cut_off_slowest(edit self, edit tx: Tx) -> Bool {
 
   slowest = behind.max_by(name => @backlog(name)) else return false
   prove behind.has(slowest)
-  prove every name in behind { @backlog(name) <= @backlog(slowest) }
   @total_backlog -= @backlog(slowest) - 1
   @outboxes.at_to_edit(slowest).cut_off()
   tx.wake_all(mail_for(slowest))

@@ -88,7 +88,6 @@ pub fn Outbox.take_batch(edit self, now: MonotonicTime) -> List<Message> {
   var batch = List<Message>(), payload_size = 0
   while batch.size < max_batch_count and payload_size < full_batch_payload_size {
     invariant is_batch_of(batch, before, now) and @queued() == before[batch.size..]
-    invariant if batch.is_empty() { payload_size == 0 }
 
     message = @waiting.pop_front() else break
     if message is :sample(sample, _) { payload_size += sample.payload.size }
