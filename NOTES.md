@@ -32,6 +32,7 @@
 - A sample expires when its age reaches the lifespan that was offered when it was published. Later terms don't change that.
 - A replay is the latest of the kept samples that are valid and were published with at least the requested lifespan, as many as were requested, less any that aren't newer than what the pair has already sent. Those left out cause no notice, and are still there for other subscribers. Asking for more history while matched replays nothing.
 - Expired history is freed before any command is refused for lack of memory, even if its publisher has gone quiet. That changes no replay: an expired sample still counts among the latest that are kept.
+- A sample that expires while it's queued for a subscriber isn't history. It holds its memory, and counts as waiting, until its notice is sent.
 - Offering less history drops the oldest samples for good.
 - A pair's place in the samples and its total of misses outlast a mismatch. They start afresh once it has parted, so a subscriber that comes back is a newcomer.
 - Samples are numbered from 1, and start again when a publisher withdraws and offers anew. Order is kept for each publisher, but not among them.

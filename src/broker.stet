@@ -5,7 +5,7 @@ import tasks
 import ./alarms { Alarms }
 import ./commands { Command }
 import ./feed { Change, Feed, FeedKey }
-import ./history { History }
+import ./history { History, unexpired }
 import ./messages { Letter, Message, Refusal, mail_to }
 import ./names { Name, Topic }
 import ./outbox { Outbox, is_batch_of, max_backlog }
@@ -347,6 +347,13 @@ pub fn Broker.feeds_where(self, test: fn(History) -> Bool) -> List<FeedKey> {
 }
 
 pub fn Broker.free_expired(edit self, key: FeedKey, now: MonotonicTime) {
+  claim @feeds.at(key).history.kept() == unexpired((old @feeds).at(key).history.kept(), now)
+  claim every other: FeedKey {
+    other == key or identical(@feeds.get(other), (old @feeds).get(other))
+  }
+
+  claim identical(self, Broker { ..old self, feeds: @feeds })
+
   @feeds.at_to_edit(key).free_expired(now)
 }
 
