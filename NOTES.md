@@ -2,13 +2,12 @@
 
 ## Open questions
 
-- **Should a replay that won't fit get someone cut off?** Clients are only cut off while memory is short. So a large replay can be refused while a slow client holds the room that it needed, if memory isn't short yet. Cutting that client off might not make the replay fit.
-- **Is a count of messages the right limit?** 2,000 samples of the largest size take about 9 MB. So in 64 MB, five clients that stall on different topics can get commands refused, and none may be cut off. Rule 10 doesn't cover them.
+None.
 
 ## Rules that must always hold
 
 1. I get a publisher's samples only while its offer meets every one of my terms, and then I get them all, unless I'm told otherwise.
-2. If we don't match, we're both told every term that's in the way.
+2. If we don't match, we're both told every term that's in the way. A publisher whose offer is lost is told when it's back.
 3. I'm never sent a sample that has expired.
 4. I never get a sample twice or out of order, whether it comes from history, live or after a rematch.
 5. Each deadline that a publisher misses while we're matched is counted for me exactly once, and no other is.
@@ -16,7 +15,10 @@
 7. My commands don't wait behind what others have sent me.
 8. I'm never sent a sample whose lifespan is shorter than the one that I was requesting when it was queued for me.
 9. Expired history never costs anyone a command.
-10. A tool that falls far behind never costs another tool a sample, and never has a gap without being cut off.
+10. A tool that falls far behind never costs another tool a sample, and never has a gap without being cut off. "Far behind" means more than 2,000 messages.
+11. I always know whether my publisher is there. While a pair lasts, `lost` and `back` take turns, beginning with `lost`, and no live sample comes between a `lost` and its `back`.
+12. A crash hides no miss. Each deadline that passes while we're matched and the offer is lost is counted for me exactly once, and none that falls after its grace.
+13. A publisher that's back within its grace never makes me get a sample, or a sample number, twice.
 
 ## Other rules
 
@@ -24,7 +26,7 @@
 - A requested lifespan is a minimum: samples have to stay valid for at least that long. It isn't a limit on a sample's age.
 - A sample is delivered when the broker begins to write it to the subscriber's socket, in a batch of up to 128 messages. It isn't recalled after that, even if the write has to wait.
 - History ends with its offer, and nothing is saved to disk.
-- There's no sign-in. Anyone who can reach the port may use any free name and any topic.
+- There's no sign-in. Anyone who can reach the port may use any free name and any topic, and so may take back or withdraw that name's lost offers.
 - The first deadline runs from the offer, and each later one from the latest sample or missed deadline. A sample that's exactly on time meets it.
 - A new deadline counts from the same point as the running one, so offering again buys no time. If that would put it in the past, the publisher keeps the time that it had left, up to one new period.
 - A subscriber that's matched partway through a period is affected if that deadline is missed.
@@ -35,20 +37,27 @@
 - A sample that expires while it's queued for a subscriber isn't history. It holds its memory, and counts as waiting, until its notice is sent.
 - Offering less history drops the oldest samples for good.
 - A pair's place in the samples and its total of misses outlast a mismatch. They start afresh once it has parted, so a subscriber that comes back is a newcomer.
-- Samples are numbered from 1, and start again when a publisher withdraws and offers anew. Order is kept for each publisher, but not among them.
+- Samples are numbered from 1, and start again when an offer has ended and its publisher offers anew. Order is kept for each publisher, but not among them.
 - What was queued for a subscriber before a mismatch or a parting is still sent, ahead of that notice, unless it's cut off for memory.
-- A client may subscribe to its own topic, and then gets each notice about that pair once.
+- A client may subscribe to its own topic, and then gets each notice about that pair once. While its offer is lost, it hears just what any subscriber does.
 - A payload may be empty. A blank line is an unknown command.
 - A client is disconnected if it stalls for 60 s before its hello, in the middle of a line, or while the broker is writing to it. Otherwise it may stay silent.
 - A client's commands wait while they've queued over 50,000 more messages for it than it has been sent since. They wait at 128 if the queues are close to making memory short.
 - What's already queued for a client is sent before its goodbye, unless it's cut off for memory. In a shutdown it has 5 s to read that, and then it's disconnected without one.
 - Once a client is too slow, its further commands are ignored.
-- Memory is shared, and counts as short once there's no room for the queues to double. If it's still short after clients have been cut off, every client's `offer`, `request` and `publish` is refused. An offer that only lowers its `history` is carried out, as `withdraw` and `unsubscribe` are, provided that its notices fit.
+- Memory is shared, and counts as short once there's no room for the queues to double. If it's still short after clients have been cut off and lost offers have ended, every client's `offer`, `request` and `publish` is refused. An offer that only lowers its `history`, or takes back a lost one, is carried out without making room, as `withdraw` and `unsubscribe` are, provided that its notices fit.
+- The limit for being cut off is 2,000 messages, whatever their size. So in 64 MB, about five clients that stall on different topics with the largest samples can get commands refused.
 - Any client may be cut off for memory: the one whose command needed the room, one that's still reading a long replay, or one that's already 100,000 behind. In a tie, either may go.
-- A client that's cut off for memory leaves all its topics, and its peers hear `parted` within a second, even if it never reads again. Its name is its own until its connection ends.
+- A client that's cut off for memory leaves all its topics, and its peers hear `parted` or `lost` within a second, even if it never reads again. Its name is its own until its connection ends.
 - A client that's 100,000 messages behind keeps what's queued for it, and its topics, until it's disconnected or cut off for memory.
-- A command whose replays or notices won't fit in memory is refused too, even if memory isn't short yet. Its client stays connected.
-- Room is made for reports of misses as it is for a command. If memory is still short and over 1,000 messages are waiting, the reports wait. Those misses are reported later, in one count.
+- A command whose replays or notices won't fit in memory is refused too, even if memory isn't short yet. Its client stays connected. It cuts nobody off, and ends no lost offer, unless memory is short.
+- Room is made for reports of misses as it is for a command, so that too can end lost offers early. If memory is still short and over 1,000 messages are waiting, the reports wait. Those misses are reported later, in one count.
 - A client that disconnects leaves its topics one at a time, and its name is free after the last. While memory is short, that may have to wait.
 - A `hello` for a name that's taken waits 50 ms for its holder to disconnect, and then up to 10 s for it to leave its topics.
+- A grace begins when the broker takes the client off that topic, and has the length that was last offered. Only taking the offer back and losing it again starts another.
+- An `offer` exactly at the end of the grace is in time, and so is a `withdraw`. After that the offer is gone for every command, even if `parted` has yet to be sent.
+- A deadline that falls exactly at the end of the grace is counted, unless the publisher is back and meets it.
+- The `overdue` that a publisher hears when it's back leaves out the deadlines that passed before the loss, even if it never read of them.
+- Taking back an offer counts toward the client's 1,024 topics, so it can get `error too-many-topics`.
+- A shutdown loses no offer. A subscriber that's still reading may hear `parted`, whatever the grace.
 - `forever` is a billion seconds, and a longer span is refused.
