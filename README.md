@@ -38,8 +38,9 @@ The logger reads this, with other times:
 | `deadline=SPAN` | at most this long between samples | no longer | `forever` | any will do |
 | `lifespan=SPAN` | that a sample stays valid this long | no shorter | `forever` | any will do |
 | `history=N` | to keep the latest N samples, up to 1,000 | no smaller | 0 | 0 |
+| `grace=SPAN` | that it outlasts its connection this long, up to `3600s` | no shorter | `none` | `none` |
 
-A span is a whole number with a unit, such as `250ms` or `2s`, or it's `forever`. The shortest is `1ms`.
+A span is a whole number with a unit, such as `250ms` or `2s`, or it's `forever`. The shortest is `1ms`. A grace may be `none`, but not `forever`.
 
 ## Protocol
 
@@ -66,7 +67,7 @@ Each command after `hello` gets one reply, `ok` or `error WHY`, which follows an
 | `overdue TOPIC count=N` | publisher | it missed N more deadlines |
 | `bye WHY` | anyone | the broker is closing the connection |
 
-- **Errors:** `bad-topic`, `bad-payload`, `bad-deadline`, `bad-lifespan`, `bad-history`, `unknown-term`, `repeated-term`, `extra-words`, `not-offered`, `not-requested`, `too-many-topics` (1,024 for a client), `too-many-publishers` (32 for a topic), `too-many-subscribers` (256 for a topic) and `out-of-memory`.
+- **Errors:** `bad-topic`, `bad-payload`, `bad-deadline`, `bad-lifespan`, `bad-history`, `bad-grace`, `unknown-term`, `repeated-term`, `extra-words`, `not-offered`, `not-requested`, `too-many-topics` (1,024 for a client), `too-many-publishers` (32 for a topic), `too-many-subscribers` (256 for a topic) and `out-of-memory`.
 - **Goodbyes:** `expected-hello`, `name-taken`, `unknown-command`, `line-too-long`, `timed-out`, `too-slow` (100,000 messages behind, or see below), `broker-full` and `shutting-down`.
 
 A sample that's already in the network's buffers can't be recalled. So a subscriber that may pause should compare `at` plus `lifespan` with its own clock.
@@ -83,7 +84,7 @@ The proofs hold for all terms and times. They begin with a parsed command and th
 
 Nothing is queued for a client that has disconnected, or for one that's 100,000 messages behind or has been cut off, whose queue is proved to end with a goodbye. For all others, these are proved:
 
-- **Matching.** A pair matches exactly when the offer meets all three requested terms. Each publisher is paired with just its topic's subscribers, on the terms that each last stated in a command that was accepted. No command changes another client's terms.
+- **Matching.** A pair matches exactly when the offer meets all four requested terms. Each publisher is paired with just its topic's subscribers, on the terms that each last stated in a command that was accepted. No command changes another client's terms.
 - **Explaining.** When a pair is new, or its verdict changes, a notice with every unmet term is queued for both sides.
 - **Live samples.** A sample that's accepted is queued once for each matched subscriber, and for nobody else.
 - **History.** A publisher keeps its latest samples, up to the number that it offers, less any that were freed once they had expired. Freeing those changes no later replay. A new match is queued just the replay that NOTES.md describes, and nothing else causes one.

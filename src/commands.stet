@@ -1,7 +1,7 @@
 // Reads the lines that clients send.
 import ./names { Name, Topic }
 import ./sample { Payload, max_payload_size }
-import ./terms { Depth, Span, Terms, default_offer, default_request }
+import ./terms { Depth, Grace, Span, Terms, default_offer, default_request, no_grace }
 
 pub const max_line_size = max_payload_size + 256
 
@@ -19,6 +19,7 @@ pub type BadLine =
   | bad_deadline
   | bad_lifespan
   | bad_history
+  | bad_grace
   | unknown_term
   | repeated_term
   | extra_words
@@ -60,6 +61,7 @@ fn parse_terms(words: [u8], defaults: Terms) -> Terms fails BadLine {
       "deadline" => stated.deadline = parse_span(value) else fail :bad_deadline
       "lifespan" => stated.lifespan = parse_span(value) else fail :bad_lifespan
       "history" => stated.history = parse_depth(value) else fail :bad_history
+      "grace" => stated.grace = parse_grace(value) else fail :bad_grace
       else => fail :unknown_term
     }
   }
@@ -77,3 +79,7 @@ fn parse_span(word: Str) -> Span? {
 }
 
 fn parse_depth(word: Str) -> Depth? { Depth.of(try word.parse_digits(10)) }
+
+fn parse_grace(word: Str) -> Grace? {
+  if word == "none" { no_grace } else { Grace.of(try parse_span(word)) }
+}

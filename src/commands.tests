@@ -18,6 +18,14 @@ test "a span has a unit, and is from 1 ms to forever" {
   expect parse("request rpm lifespan={span}") fails :bad_lifespan
 }
 
+test "a grace is a span of up to an hour, or none" {
+  (word, grace) = each(("none", 0s), ("1ms", 1ms), ("3600s", 1h), ("3600000ms", 1h))
+  expect parse("offer rpm grace={word}") == :offer("rpm", Terms { ..default_offer, grace })
+  expect parse("request rpm grace={word}") == :request("rpm", Terms { ..default_request, grace })
+}
+
+expect parse("offer rpm grace={each("", "5", "0s", "-1s", "3600001ms", "None")}") fails :bad_grace
+expect parse("offer rpm deadline=none") fails :bad_deadline
 expect parse("offer rpm history={each("", "-1", "1001", "all")}") fails :bad_history
 expect parse("offer rpm {each("speed=1", "deadline")}") fails :unknown_term
 expect parse("offer rpm history=1 history=2") fails :repeated_term

@@ -2,7 +2,7 @@
 import ./commands { BadLine }
 import ./names { Name, Topic }
 import ./sample { Sample }
-import ./terms { Mismatch, Span }
+import ./terms { Grace, Mismatch, Span, no_grace }
 
 // The way from one publisher to one subscriber.
 pub data Route { topic: Topic, publisher: Name, subscriber: Name }
@@ -93,11 +93,17 @@ fn explain(mismatch: Mismatch) -> Text {
     :lifespan(offered, requested) =>
       "lifespan offered={span_word(offered)} requested={span_word(requested)}"
     :history(offered, requested) => "history offered={offered} requested={requested}"
+    :grace(offered, requested) =>
+      "grace offered={grace_word(offered)} requested={grace_word(requested)}"
   }
 }
 
 fn span_word(span: Span) -> Text {
   if span == forever { "forever" } else { "{span.ms()}ms" }
+}
+
+fn grace_word(grace: Grace) -> Text {
+  if grace == no_grace { "none" } else { "{grace.ms()}ms" }
 }
 
 test "a mismatch gives both sides of each term" {
