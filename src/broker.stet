@@ -9,7 +9,7 @@ import ./history { History, unexpired }
 import ./messages { Letter, Message, Refusal, mail_to }
 import ./names { Name, Topic }
 import ./outbox { Outbox, is_batch_of, max_backlog }
-import ./terms { Terms, max_history, only_lowers_history }
+import ./terms { Terms, max_history, no_grace, only_lowers_history }
 
 const max_topics_per_client = 1024
 const max_publishers_per_topic = 32
@@ -20,8 +20,8 @@ const max_alarms_per_change = 8  // so that connections get their turns, and a c
 const mail_added = tasks.Notify.new()
 pub const alarm_set = tasks.Notify.new()
 
-// The largest replay, with each publisher's verdict, takes under half of an outbox.
-claim max_publishers_per_topic * (max_history + 1) < max_backlog / 2
+// The largest replay, with each publisher's verdict and loss, takes under half of an outbox.
+claim max_publishers_per_topic * (max_history + 2) < max_backlog / 2
 
 pub shared port Shared = SharedState<Broker>
 
@@ -31,7 +31,8 @@ pub type Broker {
   outboxes: Table<Name, Outbox> = Table(),
   feeds: Table<FeedKey, Feed> = Table(),
   rosters: Table<Topic, Roster> = Table(),
-  topics_used: Table<Name, Set<Topic>> = Table(),  // the rosters that each client is on
+  // the rosters that each client is on, lost offers aside
+  topics_used: Table<Name, Set<Topic>> = Table(),
   alarms: Alarms = Alarms.new(),
   pub readonly total_backlog: Int = 0,  // the messages that are waiting in all the outboxes
 }
@@ -80,10 +81,17 @@ pub fn Broker.has_hung_up(self, name: Name) -> Bool { not @outboxes.has(name) }
 pub fn Broker.topics_of(self, name: Name) -> List<Topic> { @topics_used.at(name).keys() }
 
 pub fn Broker.leave_topic(edit self, edit tx: Tx, name: Name, topic: Topic, now: MonotonicTime) {
-  claim @offer_of(topic, name) is none and @request_of(topic, name) is none
+  claim not @is_offering(name, topic) and @request_of(topic, name) is none
   claim before Feed.apply(_, _, time) { time == now }
 
-  if @is_offering(name, topic) { @withdraw(edit tx, name, topic, now) }
+  if @is_offering(name, topic) {
+    if @feeds.at((topic, name)).offered.grace == no_grace {
+      @withdraw(edit tx, name, topic, now)
+    } else {
+      @lose(edit tx, name, topic, now)
+    }
+  }
+
   if @is_requesting(name, topic) { @unsubscribe(edit tx, name, topic, now) }
 }
 
@@ -118,7 +126,7 @@ pub fn Broker.run(
 
   // A publisher's sample is always accepted, and is queued for just the matched subscribers.
   claim if is_heard and command is :publish(topic, payload) {
-    if before.feeds.get((topic, name)) is some(publishing) {
+    if before.feeds.get((topic, name)) is some(publishing) and not publishing.is_lost() {
       succeeds and every client: Name {
         @has_queued(
           client,
@@ -147,7 +155,7 @@ pub fn Broker.run(
       @change_feed(edit tx, (topic, name), :publish(payload, stamp), now)
     }
     :withdraw(topic) => {
-      if not @is_offering(name, topic) { fail :not_offered }
+      if not @feeds.has((topic, name)) { fail :not_offered }
       @withdraw(edit tx, name, topic, now)
     }
     :unsubscribe(topic) => {
@@ -171,7 +179,9 @@ pub fn Broker.needs_room(self, name: Name, command: Command) -> Bool {
   }
 }
 
-fn Broker.is_offering(self, name: Name, topic: Topic) -> Bool { @feeds.has((topic, name)) }
+fn Broker.is_offering(self, name: Name, topic: Topic) -> Bool {
+  @feeds.get((topic, name)) is some(feed) and not feed.is_lost()
+}
 
 fn Broker.is_requesting(self, name: Name, topic: Topic) -> Bool {
   @rosters.get(topic) is some(roster) and roster.requests.has(name)
@@ -187,7 +197,8 @@ fn Broker.offer(
 ) {
   claim if succeeds { @sets_offer(topic, name, offered, old self) }
 
-  if @is_offering(name, topic) {
+  if @feeds.get((topic, name)) is some(feed) {
+    if feed.is_lost() { @use_topic(name, topic) }
     return @change_feed(edit tx, (topic, name), :offer(offered), now)
   }
 
@@ -248,6 +259,14 @@ fn Broker.withdraw(edit self, edit tx: Tx, name: Name, topic: Topic, now: Monoto
   @forget_if_unused(name, topic)
 }
 
+// The offer stays on the topic's roster, but is no longer one of the client's topics.
+fn Broker.lose(edit self, edit tx: Tx, name: Name, topic: Topic, now: MonotonicTime) {
+  proved require @is_offering(name, topic)
+
+  @change_feed(edit tx, (topic, name), :lose, now)
+  @forget_if_unused(name, topic)
+}
+
 fn Broker.unsubscribe(edit self, edit tx: Tx, name: Name, topic: Topic, now: MonotonicTime) {
   claim @sets_request(topic, name, none, old self)
 
@@ -280,6 +299,7 @@ fn Broker.forget_if_unused(edit self, name: Name, topic: Topic) {
 
 // Every change to a feed that a client could notice goes through here.
 fn Broker.change_feed(edit self, edit tx: Tx, key: FeedKey, change: Change, now: MonotonicTime) {
+  proved require @feeds.get(key)?.allows(change) != false
   claim @feeds.get(key) is some(after)
     and (old @feeds).get(key) is some(before)
     and after.has_terms_after(change, before)

@@ -5,7 +5,7 @@ import ./deadline { Watch, after_look, missed_by, with_period }
 import ./history { History, unexpired, within_depth }
 import ./messages { Letter, Message, Route, mail_to, samples_to }
 import ./names { Name, Topic }
-import ./pair { Pair, replay_for }
+import ./pair { Pair, Presence, replay_for }
 import ./sample { Payload, Sample }
 import ./terms { Terms, meets }
 
@@ -17,7 +17,13 @@ pub type Change =
   | publish(payload: Payload, stamp: Moment)
   | unsubscribe(subscriber: Name)
   | withdraw
+  | lose
   | time_passed
+
+// What's kept while an offer outlasts its publisher's connection.
+pub data Loss {
+  watch: Watch,  // the deadlines as they stood then, since the publisher hears of no more
+}
 
 pub type Feed {
   pub readonly topic: Topic,
@@ -27,6 +33,7 @@ pub type Feed {
   pairs: Map<Name, Pair> = Map(),
   last_number: Int = 0,
   pub readonly history: History = History.new(),
+  pub readonly loss: Loss? = none,
 }
   // No pair is ever judged by an offer that has been replaced.
   claim every subscriber, pair in @pairs {
@@ -48,7 +55,9 @@ pub type Feed {
   }
 
   // Nothing else moves a deadline, so a subscriber can't cause a miss or hide one.
-  claim every method except [apply, set_offer, publish, check_deadline] { @watch == old @watch }
+  claim every method except [apply, set_offer, take_back, publish, check_deadline] {
+    @watch == old @watch
+  }
 
   // Nothing else changes a total, which lasts through a mismatch and starts at 0 for a newcomer.
   claim every method except [apply, check_deadline] {
@@ -58,12 +67,18 @@ pub type Feed {
 pub fn Feed.new(topic: Topic, publisher: Name, offered: Terms, now: MonotonicTime) -> Feed {
   claim result.topic == topic and result.publisher == publisher and result.offered == offered
   claim result.pairs.is_empty() and result.last_number == 0 and result.history.kept().is_empty()
-  claim result.watch == Watch.new(offered.deadline, now)
+  claim result.watch == Watch.new(offered.deadline, now) and not result.is_lost()
 
   Feed { topic, publisher, offered, watch: Watch.new(offered.deadline, now) }
 }
 
 pub fn Feed.visit_tables(edit self, edit visitor: Visitor) { @history.visit_tables(edit visitor) }
+
+pub fn Feed.is_lost(self) -> Bool { @loss is not none }
+
+fn Feed.presence(self) -> Presence {
+  if @is_lost() { :lost } else { :present }
+}
 
 pub fn Feed.free_expired(edit self, now: MonotonicTime) {
   claim @history.kept() == unexpired((old @history).kept(), now)
@@ -76,12 +91,13 @@ pub fn Feed.free_expired(edit self, now: MonotonicTime) {
 // time: a deadline that has passed is counted first, under the terms and for the subscribers that
 // it applied to.
 pub fn Feed.apply(edit self, change: Change, now: MonotonicTime) -> List<Letter> {
+  proved require @allows(change)
   spec before = old self
   spec misses = missed_by(old @watch, now)
   claim @has_terms_after(change, before)
   claim @announces_news(result, before)
   claim every subscriber, pair in before.pairs {
-    if change is :withdraw or not @pairs.has(subscriber) { pair.is_parted_in(result) }
+    if change is :withdraw or not @pairs.has(subscriber) { pair.is_parted_in(result, @presence()) }
   }
 
   claim change is :unsubscribe(_) or @accounts_for(result, before)
@@ -102,7 +118,8 @@ pub fn Feed.apply(edit self, change: Change, now: MonotonicTime) -> List<Letter>
   }
 
   claim every name: Name {
-    mail_to(name, result).filter(is_report) == before.reports_to(name, misses)
+    mail_to(name, result).filter(is_report)
+      == before.reports_to(name, misses) + before.owed_to(name, change, now)
   }
 
   claim every name, pair in @pairs {
@@ -132,24 +149,56 @@ pub fn Feed.apply(edit self, change: Change, now: MonotonicTime) -> List<Letter>
 
   var letters = @check_deadline(now)
   news: List<Letter> = match change {
+    :offer(offered) if @is_lost() => @take_back(offered, now)
     :offer(offered) => @set_offer(offered, now)
     :request(subscriber, requested) => @set_request(subscriber, requested, now)
     :publish(payload, stamp) => @publish(payload, now, stamp)
     :unsubscribe(subscriber) => @remove_subscriber(subscriber)
     :withdraw => @farewells()
+    :lose => @lose()
     :time_passed => []
   }
 
-  prove every name: Name { mail_to(name, news).filter(is_report).is_empty() } by {
-    no_reports_in(news, name)
+  prove every name: Name {
+    mail_to(name, news).filter(is_report) == before.owed_to(name, change, now)
+  } by {
+    if not (before.is_lost() and change is :offer(_)) { no_reports_in(news, name) }
   }
 
   letters.append(news)
   letters
 }
 
-fn Feed.set_offer(edit self, offered: Terms, now: MonotonicTime) -> List<Letter> {
+fn Feed.lose(edit self) -> List<Letter> {
+  @loss = Loss { watch: @watch }
+  @tell_subscribers(:lost(@topic, @publisher))
+}
+
+fn Feed.take_back(edit self, offered: Terms, now: MonotonicTime) -> List<Letter> {
   proved require now <= @watch.due
+
+  var unheard = (@loss.take() else panic("the offer is lost")).watch
+  count = unheard.count_missed(now)
+  var letters = @tell_subscribers(:back(@topic, @publisher))
+  if count > 0 {
+    letters.push(Letter { to: @publisher, message: :overdue(@topic, count) })
+  }
+
+  letters.append(@set_offer(offered, now, :returning))
+  letters
+}
+
+fn Feed.tell_subscribers(self, message: Message) -> List<Letter> {
+  @pairs.map((subscriber, _) => Letter { to: subscriber, message })
+}
+
+fn Feed.set_offer(
+  edit self,
+  offered: Terms,
+  now: MonotonicTime,
+  presence: Presence = :present,
+) -> List<Letter> {
+  proved require now <= @watch.due and not @is_lost() and presence is not :lost
   claim @offered == offered and @has_same_requests(old self)
   claim @watch == with_period(old @watch, offered.deadline, now)
   claim @history.kept() == within_depth((old @history).kept(), offered.history, @last_number)
@@ -165,7 +214,7 @@ fn Feed.set_offer(edit self, offered: Terms, now: MonotonicTime) -> List<Letter>
     invariant every letter in letters {
       not _rest.has(subscriber_in(letter))
         and @pairs.get(subscriber_in(letter)) is some(done)
-        and done.may_announce(letter)
+        and done.may_announce(letter, presence)
     }
 
     invariant every name: Name {
@@ -182,7 +231,7 @@ fn Feed.set_offer(edit self, offered: Terms, now: MonotonicTime) -> List<Letter>
       @pairs.get(name)?.sent == before.sent + samples_to(name, letters)
     }
 
-    letters.append(pair.set_terms(offered, pair.requested, @history, now))
+    letters.append(pair.set_terms(offered, pair.requested, @history, presence, now))
   }
 
   letters
@@ -197,27 +246,43 @@ fn Feed.set_request(
 ) -> List<Letter> {
   claim @offered == old @offered and @request_of(subscriber) == requested
   claim @keeps_pairs_except(subscriber, old self)
-  claim @announces_news(result, old self) and every letter in result { @may_announce(letter) }
+  claim @announces_news(result, old self)
+  claim every letter in result {
+    @may_announce(letter) or letter == Letter { to: subscriber, message: :lost(@topic, @publisher) }
+  }
+
   claim every name: Name { samples_to(name, result) == @replay_to(name, old self, now) }
   claim @accounts_for(result, old self)
 
+  presence = @presence()
   if edit @pairs.get(subscriber) is some(pair) {
-    return pair.set_terms(@offered, requested, @history, now)
+    return pair.set_terms(@offered, requested, @history, presence, now)
   }
 
   route = Route { topic: @topic, publisher: @publisher, subscriber }
   @pairs[subscriber] = Pair.new(route, @offered, requested)
-  @pairs[subscriber].announce(@history, now)
+  var letters = @pairs[subscriber].announce(@history, presence, now)
+  if @is_lost() {
+    letters.push(Letter { to: subscriber, message: :lost(@topic, @publisher) })
+  }
+
+  letters
 }
 
 fn Feed.remove_subscriber(edit self, subscriber: Name) -> List<Letter> {
   spec route = Route { topic: old @topic, publisher: old @publisher, subscriber }
   claim @request_of(subscriber) is none and @keeps_pairs_except(subscriber, old self)
-  claim result == route.tell_both(:parted(route))
+  claim result
+    == if @is_lost() {
+      [Letter { to: subscriber, message: :parted(route) }]
+    } else {
+      route.tell_both(:parted(route))
+    }
+
   claim every name: Name { samples_to(name, result).is_empty() }
 
   pair = @pairs.swap_remove(subscriber) else panic("a feed is paired with every subscriber")
-  pair.farewell()
+  pair.farewell(@presence())
 }
 
 fn Feed.publish(edit self, payload: Payload, now: MonotonicTime, stamp: Moment) -> List<Letter> {
@@ -313,13 +378,17 @@ fn Feed.check_deadline(edit self, now: MonotonicTime) -> List<Letter> {
 
   count = @watch.count_missed(now)
   if count == 0 { return [] }
-  var letters: List<Letter> = [Letter { to: @publisher, message: :overdue(@topic, count) }]
+  var letters = List<Letter>()
+  if not @is_lost() {
+    letters.push(Letter { to: @publisher, message: :overdue(@topic, count) })
+  }
+
   for _, edit pair in @pairs {
     invariant every name: Name {
       mail_to(name, letters)
         == if not _rest.has(name) {
           (old self).reports_to(name, count)
-        } else if name == @publisher {
+        } else if name == @publisher and not @is_lost() {
           [:overdue(@topic, count)]
         } else {
           []
@@ -334,15 +403,20 @@ fn Feed.check_deadline(edit self, now: MonotonicTime) -> List<Letter> {
 
 // What everyone is told when the offer ends.
 fn Feed.farewells(self) -> List<Letter> {
-  claim every _, pair in @pairs { pair.is_parted_in(result) }
+  claim every _, pair in @pairs { pair.is_parted_in(result, @presence()) }
   claim every letter in result {
     letter.message is :parted(route) and route.has_end(letter.to)
   }
 
-  @pairs.values().flat_map(pair => pair.farewell())
+  @pairs.values().flat_map(pair => pair.farewell(@presence()))
 }
 
 // The rest is only for the claims above.
+
+// A lost offer has no publisher to send a sample, or to be lost again.
+pub spec fn Feed.allows(self, change: Change) -> Bool {
+  not (@is_lost() and change is :publish(_, _) | :lose)
+}
 
 // What a client asks of this feed, if it's a subscriber.
 pub spec fn Feed.request_of(self, name: Name) -> Terms? { @pairs.get(name)?.requested }
@@ -387,12 +461,13 @@ spec fn Feed.all_last_long_enough(self, name: Name, samples: [Frozen<Sample>]) -
 // The letters tell both sides of each verdict that's new.
 spec fn Feed.announces_news(self, letters: [Letter], before: Feed) -> Bool {
   every subscriber, pair in @pairs {
-    before.pairs.get(subscriber)?.verdict() == pair.verdict() or pair.is_announced_in(letters)
+    before.pairs.get(subscriber)?.verdict() == pair.verdict()
+      or pair.is_announced_in(letters, @presence())
   }
 }
 
 spec fn Feed.may_announce(self, letter: Letter) -> Bool {
-  @pairs.get(subscriber_in(letter)) is some(pair) and pair.may_announce(letter)
+  @pairs.get(subscriber_in(letter)) is some(pair) and pair.may_announce(letter, @presence())
 }
 
 spec fn subscriber_in(letter: Letter) -> Name {
@@ -436,12 +511,28 @@ pub spec fn Feed.mail_on_publish(
 // What a client has to be told when `count` more deadlines have passed.
 pub spec fn Feed.reports_to(self, name: Name, count: Size) -> [Message] {
   if count == 0 { return [] }
-  as_publisher: [Message] = if name == @publisher { [:overdue(@topic, count)] } else { [] }
+  as_publisher: [Message] = if name == @publisher and not @is_lost() {
+    [:overdue(@topic, count)]
+  } else {
+    []
+  }
+
   if @pairs.get(name) is some(pair) and meets(@offered, pair.requested) {
     // A larger total would panic, so no claim is about one.
     as_publisher + [:missed(pair.route, count, min(pair.missed + count, Int.max_value()))]
   } else {
     as_publisher
+  }
+}
+
+// A publisher that takes its offer back is told once of all that it has missed since the loss.
+spec fn Feed.owed_to(self, name: Name, change: Change, now: MonotonicTime) -> [Message] {
+  loss = @loss else return []
+  count = missed_by(loss.watch, now)
+  if change is :offer(_) and name == @publisher and count > 0 {
+    [:overdue(@topic, count)]
+  } else {
+    []
   }
 }
 

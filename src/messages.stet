@@ -27,6 +27,8 @@ pub type Message =
   | matched(Route)
   | mismatched(Route, List<Mismatch>)
   | parted(Route)
+  | lost(Topic, publisher: Name)  // The offer has outlasted its publisher's connection.
+  | back(Topic, publisher: Name)
   | sample(Frozen<Sample>, Origin)
   | expired(Frozen<Sample>)  // takes the place of a sample that waited too long
   | missed(Route, count: Size, total: Int)  // to a subscriber, with its total for this publisher
@@ -68,6 +70,8 @@ pub fn Message.line(self) -> Text {
     :matched(route) => "matched {route.words()}"
     :mismatched(route, reasons) => "mismatched {route.words()} {reasons.map(explain).join("; ")}"
     :parted(route) => "parted {route.words()}"
+    :lost(topic, publisher) => "lost {topic} {publisher}"
+    :back(topic, publisher) => "back {topic} {publisher}"
     :sample(sample, origin) => {
       validity = "at={(sample.stamp - Moment.epoch()).ms()} lifespan={span_word(sample.lifespan)}"
       "sample {identify(sample)} {origin.name} {validity} {sample.payload}"

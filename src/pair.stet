@@ -5,6 +5,9 @@ import ./names { Name }
 import ./sample { Sample, are_in_order }
 import ./terms { Terms, meets, mismatches }
 
+// The publisher hears nothing while its offer is lost, and every verdict as it returns.
+pub type Presence = present | lost | returning
+
 pub type Pair {
   pub readonly route: Route,
   pub readonly offered: Terms,
@@ -29,9 +32,14 @@ pub fn Pair.is_matched(self) -> Bool {
 }
 
 // Tells both sides whether they match, and if they don't, why not. A match begins with the history.
-pub fn Pair.announce(edit self, history: History, now: MonotonicTime) -> List<Letter> {
-  claim @is_announced_in(result)
-  claim every letter in result { @may_announce(letter) }
+pub fn Pair.announce(
+  edit self,
+  history: History,
+  presence: Presence,
+  now: MonotonicTime,
+) -> List<Letter> {
+  claim @is_announced_in(result, presence)
+  claim every letter in result { @may_announce(letter, presence) }
 
   spec replayed = if meets(old @offered, old @requested) {
     replay_for(old @requested, old @last_sent, history, now)
@@ -41,7 +49,7 @@ pub fn Pair.announce(edit self, history: History, now: MonotonicTime) -> List<Le
 
   claim @gets_only(replayed, result) and @sent == old @sent + replayed
 
-  var letters = @route.tell_both(@verdict())
+  var letters = @tell(@verdict(), presence)
   if @is_matched() { letters.append(@replay(history, now)) }
   letters
 }
@@ -64,16 +72,19 @@ pub fn Pair.set_terms(
   offered: Terms,
   requested: Terms,
   history: History,
+  presence: Presence,
   now: MonotonicTime,
 ) -> List<Letter> {
   claim @offered == offered and @requested == requested
-  claim if @verdict() == (old self).verdict() {
-    result.is_empty()
+  claim if @verdict() != (old self).verdict() {
+    @is_announced_in(result, presence)
+  } else if presence is :returning {
+    result == [Letter { to: @route.publisher, message: @verdict() }]
   } else {
-    @is_announced_in(result)
+    result.is_empty()
   }
 
-  claim every letter in result { @may_announce(letter) }
+  claim every letter in result { @may_announce(letter, presence) }
 
   spec replayed = (old self).replay_on(offered, requested, history, now)
   claim @gets_only(replayed, result) and @sent == old @sent + replayed
@@ -82,7 +93,8 @@ pub fn Pair.set_terms(
   before = @verdict()
   @offered = offered
   @requested = requested
-  if @verdict() == before { [] } else { @announce(history, now) }
+  if @verdict() != before { return @announce(history, presence, now) }
+  if presence is :returning { [Letter { to: @route.publisher, message: before }] } else { [] }
 }
 
 // Every sample reaches its subscriber through here, whether it's live or from history.
@@ -137,7 +149,15 @@ pub fn Pair.record_missed(edit self, count: Size) -> Letter? {
   Letter { to: @route.subscriber, message: :missed(@route, count, @missed) }
 }
 
-pub fn Pair.farewell(self) -> List<Letter> { @route.tell_both(:parted(@route)) }
+pub fn Pair.farewell(self, presence: Presence) -> List<Letter> { @tell(:parted(@route), presence) }
+
+fn Pair.tell(self, message: Message, presence: Presence) -> List<Letter> {
+  claim @is_told_in(result, message, presence)
+  claim every letter in result { letter.message == message and @may_tell(letter.to, presence) }
+
+  if presence is :lost { return [Letter { to: @route.subscriber, message }] }
+  @route.tell_both(message)
+}
 
 // The rest is only for the claims above.
 
@@ -176,17 +196,24 @@ pub spec fn Pair.gets_only(self, samples: [Frozen<Sample>], letters: [Letter]) -
 }
 
 // A letter about a change of terms is the pair's verdict as it now stands, or a part of its replay.
-pub spec fn Pair.may_announce(self, letter: Letter) -> Bool {
-  (letter.message == @verdict() and @route.has_end(letter.to))
+pub spec fn Pair.may_announce(self, letter: Letter, presence: Presence) -> Bool {
+  (letter.message == @verdict() and @may_tell(letter.to, presence))
     or (letter.message is :sample(_, :history) and letter.to == @route.subscriber)
 }
 
-pub spec fn Pair.is_announced_in(self, letters: [Letter]) -> Bool {
-  letters.has(Letter { to: @route.subscriber, message: @verdict() })
-    and letters.has(Letter { to: @route.publisher, message: @verdict() })
+pub spec fn Pair.may_tell(self, name: Name, presence: Presence) -> Bool {
+  name == @route.subscriber or (name == @route.publisher and presence is not :lost)
 }
 
-pub spec fn Pair.is_parted_in(self, letters: [Letter]) -> Bool {
-  letters.has(Letter { to: @route.subscriber, message: :parted(@route) })
-    and letters.has(Letter { to: @route.publisher, message: :parted(@route) })
+pub spec fn Pair.is_announced_in(self, letters: [Letter], presence: Presence) -> Bool {
+  @is_told_in(letters, @verdict(), presence)
+}
+
+pub spec fn Pair.is_parted_in(self, letters: [Letter], presence: Presence) -> Bool {
+  @is_told_in(letters, :parted(@route), presence)
+}
+
+spec fn Pair.is_told_in(self, letters: [Letter], message: Message, presence: Presence) -> Bool {
+  letters.has(Letter { to: @route.subscriber, message })
+    and (presence is :lost or letters.has(Letter { to: @route.publisher, message }))
 }
