@@ -1,5 +1,5 @@
-// When to look at each feed's deadline. An alarm may be early, since a sample moves the deadline
-// and leaves the alarm alone, but it's never set for later than the deadline.
+// When to look at each feed's deadline, or at the end of its grace. An alarm may be early, since a
+// sample moves the deadline and leaves the alarm alone, but it's never set for later than it's due.
 import shared_state { PriorityQueue, Table, Visitor }
 import ./feed { FeedKey }
 

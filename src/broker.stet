@@ -140,13 +140,19 @@ pub fn Broker.run(
     }
   }
 
-  // Feeds go by the command's own time, and one that exists never starts again.
+  // Feeds go by the command's own time, and none starts again before its grace has run out.
   claim before Feed.apply(_, _, time) { time == now }
   claim before Feed.new(topic, publisher, _, time) {
-    time == now and not (old @feeds).has((topic, publisher))
+    time == now and (old @feeds).get((topic, publisher))?.has_lapsed(now) != false
   }
 
   if @outboxes.at(name).is_closed { return }  // It would never get the reply.
+
+  // The alarms may be late, and these commands mustn't find an offer whose grace has run out.
+  if command is :offer(topic, _) | :request(topic, _) | :withdraw(topic) {
+    @end_lapsed_offers(edit tx, topic, now)
+  }
+
   match command {
     :offer(topic, offered) => @offer(edit tx, name, topic, offered, now)
     :request(topic, requested) => @request(edit tx, name, topic, requested, now)
@@ -267,6 +273,12 @@ fn Broker.lose(edit self, edit tx: Tx, name: Name, topic: Topic, now: MonotonicT
   @forget_if_unused(name, topic)
 }
 
+fn Broker.end_lapsed_offers(edit self, edit tx: Tx, topic: Topic, now: MonotonicTime) {
+  roster = @rosters.get(topic) else return
+  lapsed = roster.publishers.filter(publisher => @feeds.at((topic, publisher)).has_lapsed(now))
+  for publisher in lapsed { @withdraw(edit tx, publisher, topic, now) }
+}
+
 fn Broker.unsubscribe(edit self, edit tx: Tx, name: Name, topic: Topic, now: MonotonicTime) {
   claim @sets_request(topic, name, none, old self)
 
@@ -292,14 +304,14 @@ fn Broker.forget_if_unused(edit self, name: Name, topic: Topic) {
   claim @sets_offer(topic, name, (old self).offer_of(topic, name), old self)
 
   if @is_offering(name, topic) or @is_requesting(name, topic) { return }
-  @topics_used.at_to_edit(name).swap_remove(topic)
+  if edit @topics_used.get_to_edit(name) is some(used) { used.swap_remove(topic) }
   roster = @rosters.at(topic)
   if roster.publishers.is_empty() and roster.requests.is_empty() { @rosters.remove(topic) }
 }
 
 // Every change to a feed that a client could notice goes through here.
 fn Broker.change_feed(edit self, edit tx: Tx, key: FeedKey, change: Change, now: MonotonicTime) {
-  proved require @feeds.get(key)?.allows(change) != false
+  proved require @feeds.get(key)?.allows(change, now) != false
   claim @feeds.get(key) is some(after)
     and (old @feeds).get(key) is some(before)
     and after.has_terms_after(change, before)
@@ -344,13 +356,14 @@ fn Broker.set_alarm(edit self, edit tx: Tx, key: FeedKey, now: MonotonicTime) {
     other == key or @alarms.time_for(other) == (old @alarms).time_for(other)
   }
 
-  due = @feeds.at(key).next_deadline() else return
+  due = @feeds.at(key).next_due() else return
   if @alarms.set(key, due, now) { tx.wake_all(alarm_set) }
 }
 
 pub fn Broker.next_alarm(self) -> MonotonicTime? { @alarms.next_time() }
 
-// Reports the deadlines that have passed. If there are very many, it leaves some for the next call.
+// Reports the deadlines that have passed, and ends the offers whose grace has run out. If there are
+// very many, it leaves some for the next call.
 pub fn Broker.ring_alarms(edit self, edit tx: Tx, now: MonotonicTime) {
   claim before Feed.apply(_, _, time) { time == now }
 
@@ -358,7 +371,12 @@ pub fn Broker.ring_alarms(edit self, edit tx: Tx, now: MonotonicTime) {
     invariant if (old self).pairs_everyone() { @pairs_everyone() }
 
     key = @alarms.take_passed(now) else return
-    if @feeds.has(key) { @change_feed(edit tx, key, :time_passed, now) }
+    feed = @feeds.get(key) else continue
+    if feed.has_lapsed(now) {
+      @withdraw(edit tx, key.1, key.0, now)
+    } else {
+      @change_feed(edit tx, key, :time_passed, now)
+    }
   }
 }
 
@@ -507,13 +525,14 @@ spec fn Broker.is_paired(self, key: FeedKey, name: Name) -> Bool {
   feed.request_of(name) == @request_of(key.0, name)
 }
 
-// Each feed that has a deadline has an alarm, which is set for no later than that.
+// Each feed that has a deadline or is lost has an alarm, which is set for no later than that
+// deadline or the end of its grace.
 spec fn Broker.watches_every_deadline(self) -> Bool {
   every key: FeedKey { @watches(key) }
 }
 
 spec fn Broker.watches(self, key: FeedKey) -> Bool {
-  due = @feeds.get(key)?.next_deadline() else return true
+  due = @feeds.get(key)?.next_due() else return true
   @alarms.time_for(key) is some(alarm) and alarm <= due
 }
 

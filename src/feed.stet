@@ -22,6 +22,7 @@ pub type Change =
 
 // What's kept while an offer outlasts its publisher's connection.
 pub data Loss {
+  grace_end: MonotonicTime,
   watch: Watch,  // the deadlines as they stood then, since the publisher hears of no more
 }
 
@@ -76,6 +77,16 @@ pub fn Feed.visit_tables(edit self, edit visitor: Visitor) { @history.visit_tabl
 
 pub fn Feed.is_lost(self) -> Bool { @loss is not none }
 
+// An offer that's taken back exactly at the end of its grace is in time.
+pub fn Feed.has_lapsed(self, now: MonotonicTime) -> Bool {
+  @loss is some(loss) and loss.grace_end < now
+}
+
+// A deadline that falls at the very end of the grace is the last to be counted.
+fn Feed.watched_until(self, now: MonotonicTime) -> MonotonicTime {
+  if @loss is some(loss) { min(now, loss.grace_end + 1us) } else { now }
+}
+
 fn Feed.presence(self) -> Presence {
   if @is_lost() { :lost } else { :present }
 }
@@ -91,9 +102,9 @@ pub fn Feed.free_expired(edit self, now: MonotonicTime) {
 // time: a deadline that has passed is counted first, under the terms and for the subscribers that
 // it applied to.
 pub fn Feed.apply(edit self, change: Change, now: MonotonicTime) -> List<Letter> {
-  proved require @allows(change)
+  proved require @allows(change, now)
   spec before = old self
-  spec misses = missed_by(old @watch, now)
+  spec misses = missed_by(old @watch, before.watched_until(now))
   claim @has_terms_after(change, before)
   claim @announces_news(result, before)
   claim every subscriber, pair in before.pairs {
@@ -129,7 +140,7 @@ pub fn Feed.apply(edit self, change: Change, now: MonotonicTime) -> List<Letter>
   }
 
   // Only a sample or an offer moves the deadline, or changes the history.
-  spec checked = after_look(old @watch, now)
+  spec checked = after_look(old @watch, before.watched_until(now))
   claim @watch == match change {
     :offer(offered) => with_period(checked, offered.deadline, now)
     :publish(_, _) => Watch.new(@offered.deadline, now)
@@ -147,7 +158,7 @@ pub fn Feed.apply(edit self, change: Change, now: MonotonicTime) -> List<Letter>
     else => before.history.kept()
   }
 
-  var letters = @check_deadline(now)
+  var letters = @check_deadline(@watched_until(now))
   news: List<Letter> = match change {
     :offer(offered) if @is_lost() => @take_back(offered, now)
     :offer(offered) => @set_offer(offered, now)
@@ -155,7 +166,7 @@ pub fn Feed.apply(edit self, change: Change, now: MonotonicTime) -> List<Letter>
     :publish(payload, stamp) => @publish(payload, now, stamp)
     :unsubscribe(subscriber) => @remove_subscriber(subscriber)
     :withdraw => @farewells()
-    :lose => @lose()
+    :lose => @lose(now)
     :time_passed => []
   }
 
@@ -169,8 +180,8 @@ pub fn Feed.apply(edit self, change: Change, now: MonotonicTime) -> List<Letter>
   letters
 }
 
-fn Feed.lose(edit self) -> List<Letter> {
-  @loss = Loss { watch: @watch }
+fn Feed.lose(edit self, now: MonotonicTime) -> List<Letter> {
+  @loss = Loss { grace_end: now + @offered.grace, watch: @watch }
   @tell_subscribers(:lost(@topic, @publisher))
 }
 
@@ -349,9 +360,15 @@ fn Feed.next_sample(self, payload: Payload, now: MonotonicTime, stamp: Moment) -
   })
 }
 
-pub fn Feed.next_deadline(self) -> MonotonicTime? {
-  claim if @offered.deadline < forever { result == @watch.due }
+// The next deadline, or the end of the grace if that comes first.
+pub fn Feed.next_due(self) -> MonotonicTime? {
+  claim if @loss is some(loss) {
+    result == min(@watch.due, loss.grace_end)
+  } else {
+    @offered.deadline == forever or result == @watch.due
+  }
 
+  if @loss is some(loss) { return min(@watch.due, loss.grace_end) }
   if @offered.deadline == forever { none } else { @watch.due }
 }
 
@@ -413,9 +430,14 @@ fn Feed.farewells(self) -> List<Letter> {
 
 // The rest is only for the claims above.
 
-// A lost offer has no publisher to send a sample, or to be lost again.
-pub spec fn Feed.allows(self, change: Change) -> Bool {
-  not (@is_lost() and change is :publish(_, _) | :lose)
+// A lost offer has no publisher to send a sample, or to be lost again. Once its grace has run out,
+// it can't be taken back.
+pub spec fn Feed.allows(self, change: Change, now: MonotonicTime) -> Bool {
+  match change {
+    :publish(_, _) | :lose => not @is_lost()
+    :offer(_) => not @has_lapsed(now)
+    else => true
+  }
 }
 
 // What a client asks of this feed, if it's a subscriber.

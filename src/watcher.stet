@@ -1,4 +1,4 @@
-// The background task that reports a missed deadline when no command happens to.
+// The background task that reports a missed deadline, or ends a grace, when no command happens to.
 import shared_state
 import tasks
 import ./broker { Shared, alarm_set }
