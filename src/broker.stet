@@ -80,12 +80,20 @@ pub fn Broker.has_hung_up(self, name: Name) -> Bool { not @outboxes.has(name) }
 
 pub fn Broker.topics_of(self, name: Name) -> List<Topic> { @topics_used.at(name).keys() }
 
-pub fn Broker.leave_topic(edit self, edit tx: Tx, name: Name, topic: Topic, now: MonotonicTime) {
+// The client's offer is lost if it has a grace, unless the broker is shutting down.
+pub fn Broker.leave_topic(
+  edit self,
+  edit tx: Tx,
+  name: Name,
+  topic: Topic,
+  now: MonotonicTime,
+  is_stopping: Bool,
+) {
   claim not @is_offering(name, topic) and @request_of(topic, name) is none
   claim before Feed.apply(_, _, time) { time == now }
 
   if @is_offering(name, topic) {
-    if @feeds.at((topic, name)).offered.grace == no_grace {
+    if is_stopping or @feeds.at((topic, name)).offered.grace == no_grace {
       @withdraw(edit tx, name, topic, now)
     } else {
       @lose(edit tx, name, topic, now)

@@ -265,7 +265,9 @@ fn Bench.free_expired(edit self) {
 fn Bench.leave(edit self, name: Text) {
   @broker.hang_up(name)
   expect not @broker.join(name)
-  for topic in @broker.topics_of(name) { @broker.leave_topic(edit @tx, name, topic, @now()) }
+  for topic in @broker.topics_of(name) {
+    @broker.leave_topic(edit @tx, name, topic, @now(), is_stopping: false)
+  }
 
   @broker.release_name(name)
 }

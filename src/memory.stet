@@ -3,6 +3,7 @@
 import shared_state
 import tasks
 import server/config
+import server/listener
 import ./broker { Shared }
 import ./history { History }
 
@@ -82,10 +83,11 @@ fn cut_off_slowest() -> Bool {
 // Their own connections can't see to this, since a write may hold them up for a minute. It doesn't
 // wait, so none of the names can pass to a newcomer meanwhile.
 fn part_from_cut_off_clients() {
+  is_stopping = listener.is_stopping()
   for name in shared_state.read(Shared, state => state.cut_off_clients()) {
     for topic in shared_state.read(Shared, state => state.topics_of(name)) {
       shared_state.change(Shared, (state, tx) => {
-        state.leave_topic(edit tx, name, topic, Clock.monotonic())
+        state.leave_topic(edit tx, name, topic, Clock.monotonic(), is_stopping)
       })
     }
   }
