@@ -1,6 +1,6 @@
 // The state that all connections share. A change runs on a draft, so if it fails or panics, the
 // state stays as it was and the other connections carry on.
-import shared_state { SharedState, Table, Tx, Visitor }
+import shared_state { KeyQueue, SharedState, Table, Tx, Visitor }
 import tasks
 import ./alarms { Alarms }
 import ./commands { Command }
@@ -33,6 +33,7 @@ pub type Broker {
   rosters: Table<Topic, Roster> = Table(),
   // the rosters that each client is on, lost offers aside
   topics_used: Table<Name, Set<Topic>> = Table(),
+  lost_offers: KeyQueue<FeedKey> = KeyQueue(),  // with the longest lost first
   alarms: Alarms = Alarms.new(),
   pub readonly total_backlog: Int = 0,  // the messages that are waiting in all the outboxes
 }
@@ -55,6 +56,7 @@ fn Broker.visit_tables(edit self, edit visitor: Visitor) {
   @feeds.visit_with_rows(edit visitor, Feed.visit_tables)
   @rosters.visit(edit visitor)
   @topics_used.visit(edit visitor)
+  @lost_offers.visit(edit visitor)
   @alarms.visit_tables(edit visitor)
 }
 
@@ -182,12 +184,12 @@ pub fn Broker.run(
 }
 
 // A command that only gives memory back needs no room, except for its notices. Nor does one that
-// will be ignored.
+// will be ignored, or one that takes back a lost offer, since making room could end that offer.
 pub fn Broker.needs_room(self, name: Name, command: Command) -> Bool {
   if @outboxes.at(name).is_closed { return false }
   match command {
-    :offer(topic, offered) =>
-      not (@feeds.get((topic, name)) is some(feed) and only_lowers_history(feed.offered, offered))
+    :offer(topic, offered) => not (@feeds.get((topic, name)) is some(feed)
+      and (feed.is_lost() or only_lowers_history(feed.offered, offered)))
     :request(_, _) | :publish(_, _) => true
     :withdraw(_) | :unsubscribe(_) => false
   }
@@ -212,7 +214,11 @@ fn Broker.offer(
   claim if succeeds { @sets_offer(topic, name, offered, old self) }
 
   if @feeds.get((topic, name)) is some(feed) {
-    if feed.is_lost() { @use_topic(name, topic) }
+    if feed.is_lost() {
+      @use_topic(name, topic)
+      @lost_offers.remove((topic, name))
+    }
+
     return @change_feed(edit tx, (topic, name), :offer(offered), now)
   }
 
@@ -269,6 +275,7 @@ fn Broker.withdraw(edit self, edit tx: Tx, name: Name, topic: Topic, now: Monoto
 
   @change_feed(edit tx, (topic, name), :withdraw, now)
   @feeds.remove((topic, name))
+  @lost_offers.remove((topic, name))
   @rosters.at_to_edit(topic).publishers.swap_remove(name)
   @forget_if_unused(name, topic)
 }
@@ -278,6 +285,7 @@ fn Broker.lose(edit self, edit tx: Tx, name: Name, topic: Topic, now: MonotonicT
   proved require @is_offering(name, topic)
 
   @change_feed(edit tx, (topic, name), :lose, now)
+  @lost_offers.push_back((topic, name))
   @forget_if_unused(name, topic)
 }
 
@@ -470,6 +478,14 @@ pub fn Broker.cut_off_slowest(edit self, edit tx: Tx) -> Bool {
 // The clients that have been cut off, and are still connected.
 pub fn Broker.cut_off_clients(self) -> List<Name> {
   @outboxes.keys_where((_, outbox) => outbox.is_cut_off)
+}
+
+// Ends an offer before its grace has run out. Returns false if none is lost.
+pub fn Broker.end_longest_lost(edit self, edit tx: Tx, now: MonotonicTime) -> Bool {
+  (topic, name) = @lost_offers.first() else return false
+  if not @feeds.at((topic, name)).is_lost() { panic("only lost offers are in the queue") }
+  @withdraw(edit tx, name, topic, now)
+  true
 }
 
 // The rest is only for the claims above.

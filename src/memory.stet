@@ -34,19 +34,28 @@ pub fn find_room_for_reports() -> Bool {
 fn total_backlog() -> Int { shared_state.read(Shared, state => state.total_backlog) }
 
 // Frees all the history that has expired. Then, while memory is short, it cuts off the clients that
-// are furthest behind. Returns false if memory is still short.
+// are furthest behind, and after those it ends lost offers. Returns false if memory is still short.
 pub fn make_room() -> Bool {
-  // It only gives up when there's nobody left to cut off, or that change was stopped.
-  claim result or last cut_off_slowest returned false
+  // It only gives up when there's nobody left to cut off and no offer is lost, or a change was
+  // stopped.
+  claim result
+    or last cut_off_slowest returned none
+    or (last cut_off_slowest returned false and last end_lost_offers returned false)
 
   // A client is only cut off if memory is short with the expired history gone.
   claim before cut_off_slowest() { free_all_expired called and last is_short returned true }
+
+  // The same goes for ending lost offers, and then only once there's nobody left to cut off.
+  claim before end_lost_offers() {
+    free_all_expired called and last is_short returned true and last cut_off_slowest returned false
+  }
 
   loop {
     free_all_expired()
     attempt(part_from_cut_off_clients)
     if not is_short() { return true }
-    if not cut_off_slowest() { return false }
+    is_anyone_cut_off = cut_off_slowest() else return false
+    if not is_anyone_cut_off and not end_lost_offers() { return false }
   }
 }
 
@@ -72,10 +81,28 @@ fn free_expired_where(test: fn(History, MonotonicTime) -> Bool) {
   }
 }
 
-fn cut_off_slowest() -> Bool {
+// Returns none if the change was stopped.
+fn cut_off_slowest() -> Bool? {
   tasks.isolated(
     () => shared_state.change(Shared, (state, tx) => state.cut_off_slowest(edit tx))
   ) catch _ {
+    return none
+  }
+}
+
+// Ends one lost offer, and more while memory is short. It may take thousands of small ones, which
+// is too many to look for expired history between them. Returns false if it ended none.
+fn end_lost_offers() -> Bool {
+  if not end_longest_lost() { return false }
+  while is_short() and end_longest_lost() {}
+
+  true
+}
+
+fn end_longest_lost() -> Bool {
+  tasks.isolated(() => {
+    shared_state.change(Shared, (state, tx) => state.end_longest_lost(edit tx, Clock.monotonic()))
+  }) catch _ {
     false
   }
 }

@@ -1,0 +1,131 @@
+// Runs the built broker with publishers that crash, for what that does to real memory.
+import net
+import ./clients { Client, join, rejoin, with_broker }
+
+const large = "x".repeat(4096)
+const hoard_terms = "history=1000 grace=600s"
+
+// A client that's cut off loses its offer at once, though it never reads again.
+fn check_cut_off_relay(port: net.Port) {
+  var relay = join(port, "relay"), log = join(port, "log"), cam = join(port, "cam")
+  relay.run("offer out grace=60s")
+  relay.run("request video")
+  log.run("request out")
+  cam.run("offer video")
+  var is_parted = false
+  while not is_parted {
+    cam.send("publish video {large}")
+    while cam.next_line_before("ok") is some(line) {
+      if line != "parted video cam relay" { panic("the camera heard `{line}`") }
+      is_parted = true
+    }
+  }
+
+  heard = log.unread()
+  if heard != ["lost out relay"] { panic("the logger heard {heard}") }
+}
+
+// Has daq fill the memory with history on h0, h1 and so on, and crash. Returns a logger that kept
+// up, and the topics in the order that it heard of their loss.
+fn lose_full_memory(port: net.Port) -> (Client, List<Text>) {
+  var log = join(port, "log"), daq = join(port, "daq"), offers = 0, samples = 0
+  for topic in 0..30 { log.run("request h{topic}") }
+
+  loop {
+    if samples % 1000 == 0 {
+      if daq.reply_to("offer h{offers} {hoard_terms}") == "error out-of-memory" { break }
+      _ = log.expect_start("matched ")
+      offers += 1
+    }
+
+    if daq.reply_to("publish h{offers - 1} {large}") == "error out-of-memory" { break }
+    _ = log.expect_start("sample ")
+    samples += 1
+  }
+
+  _ = take daq
+  var topics = List<Text>()
+  for _ in 0..offers {
+    topics.push(log.expect_start("lost ").trim_prefix("lost ").cut(' ').0)
+  }
+
+  (log, topics)
+}
+
+// Lost offers make way for a live one, the longest lost first, and only as many as it takes.
+fn check_early_ends(port: net.Port) {
+  (logger, topics) = lose_full_memory(port)
+  var log = logger, cam = join(port, "cam")
+  cam.run("offer video history=1000")
+  cam.run("publish video {large}", times: 1000)
+  heard = log.unread()
+  expected = topics.first_items(heard.size).map(topic => "parted {topic} daq log")
+  if heard != expected or not (1 <= heard.size <= topics.size / 2) {
+    panic("{topics} were lost, and then the logger heard {heard}")
+  }
+}
+
+// A publisher's own return doesn't end its offer, though memory is short and it's the longest lost.
+fn check_return_to_full_memory(port: net.Port) {
+  (logger, topics) = lose_full_memory(port)
+  var log = logger, daq = rejoin(port, "daq")
+  daq.run("offer {topics[0]} {hoard_terms}")
+  daq.run("publish {topics[0]} 900")
+  log.expect_line("back {topics[0]} daq")
+  line = log.unread().last() else panic("no sample came")
+  if not line.starts_with("sample {topics[0]} daq 1001 live ") { panic("the logger got `{line}`") }
+}
+
+// As history fills the memory, a client that's far behind goes first, and then the lost offers. A
+// command is only refused after the last of those, and the live offer is never ended.
+fn check_order_of_losses(port: net.Port) {
+  var log = join(port, "log"), daq = join(port, "daq"), viewer = join(port, "viewer")
+  log.run("request status")
+  viewer.run("offer status")
+  viewer.run("request oil")
+  daq.run("offer status grace=600s")
+  daq.run("offer oil")
+  daq.run("publish oil {"x".repeat(500)}", times: 9000)
+  for name in ["first", "second"] {
+    var tool = join(port, name)
+    tool.run("offer status {hoard_terms}")
+    tool.run("publish status {large}", times: 500)
+    _ = take tool
+    while log.next_line_before("lost status {name}") is not none {}
+  }
+
+  for topic in 0..30 { daq.run("offer h{topic} history=1000") }
+
+  var kept = 0
+  while daq.reply_to("publish h{kept / 1000} {large}") == "ok" { kept += 1 }
+
+  heard = log.unread()
+  if heard != ["viewer", "first", "second"].map(name => "parted status {name} log") {
+    panic("before a command was refused, the logger heard {heard}")
+  }
+}
+
+// No quota limits how many offers are lost. Far more than fit get no command refused, and then
+// thousands of small ones make way for large samples.
+fn check_many_lost_offers(port: net.Port) {
+  for round in 0..60 {
+    var tool = join(port, "tool-{round}")
+    tool.send(List.filled_by(1024, i => "offer cell-{round}/{i} grace=3600s").join("\n"))
+    for _ in 0..1024 { tool.expect_line("ok") }
+  }
+
+  var cam = join(port, "cam")
+  cam.run("offer video history=1000")
+  cam.run("publish video {large}", times: 1000)
+  if rejoin(port, "tool-0").reply_to("withdraw cell-0/0") == "ok" {
+    panic("memory never ran short")
+  }
+}
+
+fn main() {
+  with_broker("64M", check_cut_off_relay)
+  with_broker("64M", check_early_ends)
+  with_broker("64M", check_return_to_full_memory)
+  with_broker("64M", check_order_of_losses)
+  with_broker("64M", check_many_lost_offers)
+}
