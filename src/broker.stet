@@ -82,23 +82,23 @@ pub fn Broker.has_hung_up(self, name: Name) -> Bool { not @outboxes.has(name) }
 
 pub fn Broker.topics_of(self, name: Name) -> List<Topic> { @topics_used.at(name).keys() }
 
-// The client's offer is lost if it has a grace, unless the broker is shutting down.
+// The client's offer is lost if it has a grace and may be kept, and otherwise it ends.
 pub fn Broker.leave_topic(
   edit self,
   edit tx: Tx,
   name: Name,
   topic: Topic,
   now: MonotonicTime,
-  is_stopping: Bool,
+  may_keep_offer: Bool,
 ) {
   claim not @is_offering(name, topic) and @request_of(topic, name) is none
   claim before Feed.apply(_, _, time) { time == now }
 
   if @is_offering(name, topic) {
-    if is_stopping or @feeds.at((topic, name)).offered.grace == no_grace {
-      @withdraw(edit tx, name, topic, now)
-    } else {
+    if may_keep_offer and @feeds.at((topic, name)).offered.grace != no_grace {
       @lose(edit tx, name, topic, now)
+    } else {
+      @withdraw(edit tx, name, topic, now)
     }
   }
 
@@ -479,6 +479,12 @@ pub fn Broker.cut_off_slowest(edit self, edit tx: Tx) -> Bool {
 pub fn Broker.cut_off_clients(self) -> List<Name> {
   @outboxes.keys_where((_, outbox) => outbox.is_cut_off)
 }
+
+pub fn Broker.is_anyone_far_behind(self) -> Bool {
+  @outboxes.any((_, outbox) => outbox.backlog() > max_spared_backlog)
+}
+
+pub fn Broker.lost_count(self) -> Size { @lost_offers.size() }
 
 // Ends an offer before its grace has run out. Returns false if none is lost.
 pub fn Broker.end_longest_lost(edit self, edit tx: Tx, now: MonotonicTime) -> Bool {

@@ -1,22 +1,41 @@
 // Decides when the broker has to stop adding to its state, and what it frees first. It stops well
 // short of the limit, since a client can't even be answered or removed once memory has run out.
+import serving
 import shared_state
 import tasks
 import server/config
 import server/listener
 import ./broker { Shared }
 import ./history { History }
+import ./names { Name, Topic }
 
 // A full outbox doubles its room in one step, and those of a topic's subscribers may all do so at
 // once. This is what that adds for each message that's waiting.
 const growth_per_message = 128
+
+// The same goes for the queue of lost offers and for their alarms, and no command comes first that
+// could be refused.
+const growth_per_loss = 256
 
 // With no more messages than this waiting, the outboxes aren't what's using the memory.
 const small_backlog = 1000
 
 // Near the limit, two calls in a row may disagree.
 fn is_short() -> Bool {
-  not config.has_memory_for_growth(total_backlog() * growth_per_message)
+  not config.has_memory_for_growth(
+    total_backlog() * growth_per_message + lost_count() * growth_per_loss
+  )
+}
+
+// Memory is short at 70%. At about 75%, the library stops any change that adds a row, as a hello or
+// a loss does, so this has to come first.
+fn is_full() -> Bool {
+  serving.lasts_past(73, pages: lost_count() * growth_per_loss / 4096)
+}
+
+// Lost offers can't wait for a command to need their room, if nobody could connect to send one.
+pub fn make_room_if_full() {
+  if lost_count() > 0 and is_full() { _ = make_room() }
 }
 
 pub fn find_room_for_commands() -> Bool { not is_short() or make_room() }
@@ -32,6 +51,8 @@ pub fn find_room_for_reports() -> Bool {
 }
 
 fn total_backlog() -> Int { shared_state.read(Shared, state => state.total_backlog) }
+
+fn lost_count() -> Size { shared_state.read(Shared, state => state.lost_count()) }
 
 // Frees all the history that has expired. Then, while memory is short, it cuts off the clients that
 // are furthest behind, and after those it ends lost offers. Returns false if memory is still short.
@@ -66,6 +87,7 @@ pub fn tidy() {
     // Freeing copies the samples that are left, so it waits until that's worth it.
     attempt(() => free_expired_where((history, now) => history.is_half_expired(now)))
     attempt(part_from_cut_off_clients)  // in case that was stopped in make_room
+    make_room_if_full()
   }
 }
 
@@ -110,14 +132,26 @@ fn end_longest_lost() -> Bool {
 // Their own connections can't see to this, since a write may hold them up for a minute. It doesn't
 // wait, so none of the names can pass to a newcomer meanwhile.
 fn part_from_cut_off_clients() {
-  is_stopping = listener.is_stopping()
   for name in shared_state.read(Shared, state => state.cut_off_clients()) {
     for topic in shared_state.read(Shared, state => state.topics_of(name)) {
-      shared_state.change(Shared, (state, tx) => {
-        state.leave_topic(edit tx, name, topic, Clock.monotonic(), is_stopping)
-      })
+      leave_topic(name, topic)
     }
   }
+}
+
+// Takes a client that has gone, or been cut off, off one topic.
+pub fn leave_topic(name: Name, topic: Topic) {
+  may_keep_offer = not listener.is_stopping() and may_have_room_for_loss()
+  shared_state.change(Shared, (state, tx) => {
+    state.leave_topic(edit tx, name, topic, Clock.monotonic(), may_keep_offer)
+  })
+}
+
+// A loss that's stopped is tried again. But with nothing else to free, it would wait for good.
+fn may_have_room_for_loss() -> Bool {
+  not is_full()
+    or lost_count() > 0
+    or shared_state.read(Shared, state => state.is_anyone_far_behind())
 }
 
 // A change may be stopped while memory is short. What it leaves is found again the next time.

@@ -24,10 +24,8 @@ unique type Member { name: Name } cleanup leave(name)
 fn leave(name: Name) {
   keep_trying(() => shared_state.change(Shared, (state, _) => state.hang_up(name)))
   for topic in shared_state.read(Shared, state => state.topics_of(name)) {
-    is_stopping = listener.is_stopping()
-    keep_trying(() => shared_state.change(Shared, (state, tx) => {
-      state.leave_topic(edit tx, name, topic, Clock.monotonic(), is_stopping)
-    }))
+    memory.make_room_if_full()
+    keep_trying(() => memory.leave_topic(name, topic))
   }
 
   keep_trying(() => shared_state.change(Shared, (state, _) => state.release_name(name)))

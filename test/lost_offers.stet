@@ -1,5 +1,6 @@
 // Runs the built broker with publishers that crash, for what that does to real memory.
 import net
+import tasks
 import ./clients { Client, join, rejoin, with_broker }
 
 const large = "x".repeat(4096)
@@ -122,10 +123,35 @@ fn check_many_lost_offers(port: net.Port) {
   }
 }
 
+// Losing an offer takes some memory, even when live ones have used it all. Their names still come
+// free, and others can connect and work.
+fn check_crashes_in_full_memory(port: net.Port) {
+  var tools = List<Client>(), is_full = false
+  while not is_full {
+    var tool = join(port, "tool-{tools.size}")
+    tool.send(List.filled_by(1024, i => "offer cell-{tools.size}/{i} grace=3600s").join("\n"))
+    for _ in 0..1024 {
+      if tool.next_line() != "ok" { is_full = true }
+    }
+
+    tools.push(tool)
+  }
+
+  count = tools.size
+  tools.clear()
+  _ = tasks.sleep(3s)
+  for i in 0..count { _ = rejoin(port, "tool-{i}") }
+
+  var cam = join(port, "cam")
+  cam.run("offer video history=1000")
+  cam.run("publish video {large}", times: 1000)
+}
+
 fn main() {
   with_broker("64M", check_cut_off_relay)
   with_broker("64M", check_early_ends)
   with_broker("64M", check_return_to_full_memory)
   with_broker("64M", check_order_of_losses)
   with_broker("64M", check_many_lost_offers)
+  with_broker("64M", check_crashes_in_full_memory)
 }
