@@ -126,11 +126,11 @@ pub fn Broker.run(
   // A client's terms are those that it last stated, and nobody else can change them.
   claim if succeeds and is_heard {
     match command {
-      :offer(topic, offered) => @sets_offer(topic, name, offered, before)
-      :request(topic, requested) => @sets_request(topic, name, requested, before)
-      :publish(topic, _) => @sets_offer(topic, name, before.offer_of(topic, name), before)
-      :withdraw(topic) => @sets_offer(topic, name, none, before)
-      :unsubscribe(topic) => @sets_request(topic, name, none, before)
+      :offer(topic, offered) => @sets_offer(topic, name, offered, before, now)
+      :request(topic, requested) => @sets_request(topic, name, requested, before, now)
+      :publish(topic, _) => @sets_offer(topic, name, before.offer_of(topic, name), before, now)
+      :withdraw(topic) => @sets_offer(topic, name, none, before, now)
+      :unsubscribe(topic) => @sets_request(topic, name, none, before, now)
     }
   }
 
@@ -199,6 +199,10 @@ fn Broker.is_offering(self, name: Name, topic: Topic) -> Bool {
   @feeds.get((topic, name)) is some(feed) and not feed.is_lost()
 }
 
+fn Broker.has_lapsed(self, key: FeedKey, now: MonotonicTime) -> Bool {
+  @feeds.get(key) is some(feed) and feed.has_lapsed(now)
+}
+
 fn Broker.is_requesting(self, name: Name, topic: Topic) -> Bool {
   @rosters.get(topic) is some(roster) and roster.requests.has(name)
 }
@@ -211,7 +215,8 @@ fn Broker.offer(
   offered: Terms,
   now: MonotonicTime,
 ) {
-  claim if succeeds { @sets_offer(topic, name, offered, old self) }
+  require not @has_lapsed((topic, name), now)
+  claim if succeeds { @sets_offer(topic, name, offered, old self, now) }
 
   if @feeds.get((topic, name)) is some(feed) {
     if feed.is_lost() {
@@ -240,7 +245,7 @@ fn Broker.offer(
       }
     }
 
-    invariant @sets_offer(topic, name, offered, old self)
+    invariant @sets_offer(topic, name, offered, old self, now)
 
     @change_feed(edit tx, (topic, name), :request(subscriber, requested), now)
   }
@@ -254,7 +259,7 @@ fn Broker.request(
   requested: Terms,
   now: MonotonicTime,
 ) {
-  claim if succeeds { @sets_request(topic, name, requested, old self) }
+  claim if succeeds { @sets_request(topic, name, requested, old self, now) }
 
   is_full = @rosters.get(topic)?.requests.size == max_subscribers_per_topic
   if is_full and not @is_requesting(name, topic) { fail Refusal.too_many_subscribers }
@@ -263,14 +268,22 @@ fn Broker.request(
   publishers = @rosters.at(topic).publishers.keys()
   for at, publisher in publishers {
     invariant if (old self).pairs_everyone() { @pairs_all_but(topic, publishers[at..], name) }
-    invariant @sets_request(topic, name, requested, old self)
+    invariant @sets_request(topic, name, requested, old self, now)
 
     @change_feed(edit tx, (topic, publisher), :request(name, requested), now)
   }
 }
 
 fn Broker.withdraw(edit self, edit tx: Tx, name: Name, topic: Topic, now: MonotonicTime) {
-  claim @sets_offer(topic, name, none, old self)
+  claim @sets_offer(topic, name, none, old self, now)
+  claim every other: FeedKey {
+    other == (topic, name) or identical(@feeds.get(other), (old @feeds).get(other))
+  }
+
+  claim every other: FeedKey {
+    other == (topic, name) or @alarms.time_for(other) == (old @alarms).time_for(other)
+  }
+
   claim Broker.change_feed(key: (topic, name), change: :withdraw, now: now) called
 
   @change_feed(edit tx, (topic, name), :withdraw, now)
@@ -283,6 +296,8 @@ fn Broker.withdraw(edit self, edit tx: Tx, name: Name, topic: Topic, now: Monoto
 // The offer stays on the topic's roster, but is no longer one of the client's topics.
 fn Broker.lose(edit self, edit tx: Tx, name: Name, topic: Topic, now: MonotonicTime) {
   proved require @is_offering(name, topic)
+  claim @sets_offer(topic, name, (old self).offer_of(topic, name), old self, now)
+  claim @feeds.get((topic, name)) is some(feed) and feed.loss?.grace_end == now + feed.offered.grace
 
   @change_feed(edit tx, (topic, name), :lose, now)
   @lost_offers.push_back((topic, name))
@@ -290,19 +305,31 @@ fn Broker.lose(edit self, edit tx: Tx, name: Name, topic: Topic, now: MonotonicT
 }
 
 fn Broker.end_lapsed_offers(edit self, edit tx: Tx, topic: Topic, now: MonotonicTime) {
+  claim @ends_only_lapsed(old self, now)
+  claim if (old self).pairs_everyone() {
+    every publisher: Name { not @has_lapsed((topic, publisher), now) }
+  }
+
   roster = @rosters.get(topic) else return
-  lapsed = roster.publishers.filter(publisher => @feeds.at((topic, publisher)).has_lapsed(now))
-  for publisher in lapsed { @withdraw(edit tx, publisher, topic, now) }
+  lapsed = roster.publishers.filter(publisher => @has_lapsed((topic, publisher), now))
+  for publisher in lapsed {
+    invariant @ends_only_lapsed(old self, now)
+    invariant if (old self).pairs_everyone() { @pairs_everyone() }
+    invariant if (old self).watches_every_deadline() { @watches_every_deadline() }
+    invariant every ended in lapsed { _rest.has(ended) or not @feeds.has((topic, ended)) }
+
+    @withdraw(edit tx, publisher, topic, now)
+  }
 }
 
 fn Broker.unsubscribe(edit self, edit tx: Tx, name: Name, topic: Topic, now: MonotonicTime) {
-  claim @sets_request(topic, name, none, old self)
+  claim @sets_request(topic, name, none, old self, now)
 
   @rosters.at_to_edit(topic).requests.swap_remove(name)
   publishers = @rosters.at(topic).publishers.keys()
   for at, publisher in publishers {
     invariant if (old self).pairs_everyone() { @pairs_all_but(topic, publishers[at..], name) }
-    invariant @sets_request(topic, name, none, old self)
+    invariant @sets_request(topic, name, none, old self, now)
 
     @change_feed(edit tx, (topic, publisher), :unsubscribe(name), now)
   }
@@ -317,7 +344,9 @@ fn Broker.use_topic(edit self, name: Name, topic: Topic) {
 }
 
 fn Broker.forget_if_unused(edit self, name: Name, topic: Topic) {
-  claim @sets_offer(topic, name, (old self).offer_of(topic, name), old self)
+  claim every key: FeedKey {
+    @request_of(key.0, key.1) == (old self).request_of(key.0, key.1)
+  }
 
   if @is_offering(name, topic) or @is_requesting(name, topic) { return }
   if edit @topics_used.get_to_edit(name) is some(used) { used.swap_remove(topic) }
@@ -331,6 +360,7 @@ fn Broker.change_feed(edit self, edit tx: Tx, key: FeedKey, change: Change, now:
   claim @feeds.get(key) is some(after)
     and (old @feeds).get(key) is some(before)
     and after.has_terms_after(change, before)
+    and after.has_loss_after(change, before, now)
   claim @watches(key)
   claim every other: FeedKey {
     other == key
@@ -385,6 +415,7 @@ pub fn Broker.ring_alarms(edit self, edit tx: Tx, now: MonotonicTime) {
 
   for _ in 0..max_alarms_per_change {
     invariant if (old self).pairs_everyone() { @pairs_everyone() }
+    invariant if (old self).watches_every_deadline() { @watches_every_deadline() }
 
     key = @alarms.take_passed(now) else return
     feed = @feeds.get(key) else continue
@@ -507,10 +538,17 @@ spec fn Broker.offer_of(self, topic: Topic, name: Name) -> Terms? {
 }
 
 // The client's offer is now this one, and all other terms are as they were.
-spec fn Broker.sets_offer(self, topic: Topic, name: Name, offered: Terms?, before: Broker) -> Bool {
+spec fn Broker.sets_offer(
+  self,
+  topic: Topic,
+  name: Name,
+  offered: Terms?,
+  before: Broker,
+  now: MonotonicTime,
+) -> Bool {
   @offer_of(topic, name) == offered and every key: FeedKey {
     @request_of(key.0, key.1) == before.request_of(key.0, key.1)
-      and (key == (topic, name) or @offer_of(key.0, key.1) == before.offer_of(key.0, key.1))
+      and (key == (topic, name) or @keeps_offer(key, before, now))
   }
 }
 
@@ -521,10 +559,27 @@ spec fn Broker.sets_request(
   name: Name,
   requested: Terms?,
   before: Broker,
+  now: MonotonicTime,
 ) -> Bool {
   @request_of(topic, name) == requested and every key: FeedKey {
-    @offer_of(key.0, key.1) == before.offer_of(key.0, key.1)
+    @keeps_offer(key, before, now)
       and (key == (topic, name) or @request_of(key.0, key.1) == before.request_of(key.0, key.1))
+  }
+}
+
+// The offer and any loss are as they were, unless it has ended because its grace had run out.
+spec fn Broker.keeps_offer(self, key: FeedKey, before: Broker, now: MonotonicTime) -> Bool {
+  (@offer_of(key.0, key.1) == before.offer_of(key.0, key.1)
+      and @feeds.get(key)?.loss == before.feeds.get(key)?.loss)
+    or (before.has_lapsed(key, now) and not @feeds.has(key))
+}
+
+// No offer has changed, except that some have ended whose grace had run out.
+spec fn Broker.ends_only_lapsed(self, before: Broker, now: MonotonicTime) -> Bool {
+  every key: FeedKey {
+    @request_of(key.0, key.1) == before.request_of(key.0, key.1)
+      and (identical(@feeds.get(key), before.feeds.get(key))
+        or (before.has_lapsed(key, now) and not @feeds.has(key)))
   }
 }
 

@@ -106,6 +106,7 @@ pub fn Feed.apply(edit self, change: Change, now: MonotonicTime) -> List<Letter>
   spec before = old self
   spec misses = missed_by(old @watch, before.watched_until(now))
   claim @has_terms_after(change, before)
+  claim @has_loss_after(change, before, now)
   claim @announces_news(result, before)
   claim every subscriber, pair in before.pairs {
     if change is :withdraw or not @pairs.has(subscriber) { pair.is_parted_in(result, @presence()) }
@@ -130,7 +131,8 @@ pub fn Feed.apply(edit self, change: Change, now: MonotonicTime) -> List<Letter>
 
   claim every name: Name {
     mail_to(name, result).filter(is_report)
-      == before.reports_to(name, misses) + before.owed_to(name, change, now)
+      == before.reports_to(name, misses)
+        + if change is :offer(_) { before.owed_to(name, now) } else { [] }
   }
 
   claim every name, pair in @pairs {
@@ -170,10 +172,12 @@ pub fn Feed.apply(edit self, change: Change, now: MonotonicTime) -> List<Letter>
     :time_passed => []
   }
 
-  prove every name: Name {
-    mail_to(name, news).filter(is_report) == before.owed_to(name, change, now)
+  prove if not (before.is_lost() and change is :offer(_)) {
+    every name: Name { mail_to(name, news).filter(is_report).is_empty() }
   } by {
-    if not (before.is_lost() and change is :offer(_)) { no_reports_in(news, name) }
+    prove every name: Name { mail_to(name, news).filter(is_report).is_empty() } by {
+      no_reports_in(news, name)
+    }
   }
 
   letters.append(news)
@@ -181,12 +185,42 @@ pub fn Feed.apply(edit self, change: Change, now: MonotonicTime) -> List<Letter>
 }
 
 fn Feed.lose(edit self, now: MonotonicTime) -> List<Letter> {
+  claim @loss == Loss { grace_end: now + @offered.grace, watch: @watch }
+  claim @tells_subscribers(result, :lost(@topic, @publisher))
+
   @loss = Loss { grace_end: now + @offered.grace, watch: @watch }
   @tell_subscribers(:lost(@topic, @publisher))
 }
 
 fn Feed.take_back(edit self, offered: Terms, now: MonotonicTime) -> List<Letter> {
   proved require now <= @watch.due
+  claim @offered == offered and @has_same_requests(old self) and not @is_lost()
+  claim @watch == with_period(old @watch, offered.deadline, now)
+  claim @history.kept() == within_depth((old @history).kept(), offered.history, @last_number)
+  claim @announces_news(result, old self) and @accounts_for(result, old self)
+  claim every name: Name { samples_to(name, result) == @replay_to(name, old self, now) }
+  claim every name: Name {
+    mail_to(name, result).filter(is_report) == (old self).owed_to(name, now)
+  }
+
+  var letters = @end_loss(now)
+  verdicts = @set_offer(offered, now, :returning)
+  prove every name: Name { mail_to(name, verdicts).filter(is_report).is_empty() } by {
+    no_reports_in(verdicts, name)
+  }
+
+  letters.append(verdicts)
+  letters
+}
+
+fn Feed.end_loss(edit self, now: MonotonicTime) -> List<Letter> {
+  claim identical(self, Feed { ..old self, loss: none })
+  claim every name: Name {
+    mail_to(name, result)
+      == @as_subscriber(name, :back(@topic, @publisher)) + (old self).owed_to(name, now)
+  }
+
+  claim every name: Name { samples_to(name, result).is_empty() }
 
   var unheard = (@loss.take() else panic("the offer is lost")).watch
   count = unheard.count_missed(now)
@@ -195,12 +229,22 @@ fn Feed.take_back(edit self, offered: Terms, now: MonotonicTime) -> List<Letter>
     letters.push(Letter { to: @publisher, message: :overdue(@topic, count) })
   }
 
-  letters.append(@set_offer(offered, now, :returning))
   letters
 }
 
 fn Feed.tell_subscribers(self, message: Message) -> List<Letter> {
-  @pairs.map((subscriber, _) => Letter { to: subscriber, message })
+  claim @tells_subscribers(result, message)
+
+  var letters = List<Letter>()
+  for subscriber, _ in @pairs {
+    invariant every name: Name {
+      mail_to(name, letters) == if _rest.has(name) { [] } else { @as_subscriber(name, message) }
+    }
+
+    letters.push(Letter { to: subscriber, message })
+  }
+
+  letters
 }
 
 fn Feed.set_offer(
@@ -461,6 +505,16 @@ spec fn Feed.accounts_for(self, letters: [Letter], before: Feed) -> Bool {
   }
 }
 
+// The letters bring this message once to each subscriber, matched or not, and bring nothing else.
+spec fn Feed.tells_subscribers(self, letters: [Letter], message: Message) -> Bool {
+  every letter in letters { letter.message == message }
+    and every name: Name { mail_to(name, letters) == @as_subscriber(name, message) }
+}
+
+spec fn Feed.as_subscriber(self, name: Name, message: Message) -> [Message] {
+  if @pairs.has(name) { [message] } else { [] }
+}
+
 spec fn Feed.keeps_pairs_except(self, subscriber: Name, before: Feed) -> Bool {
   every name: Name {
     name == subscriber or identical(@pairs.get(name), before.pairs.get(name))
@@ -514,6 +568,15 @@ pub spec fn Feed.has_terms_after(self, change: Change, before: Feed) -> Bool {
     }
 }
 
+// A grace begins when the offer is lost, and nothing but taking the offer back changes it.
+pub spec fn Feed.has_loss_after(self, change: Change, before: Feed, now: MonotonicTime) -> Bool {
+  match change {
+    :lose => @loss == Loss { grace_end: now + before.offered.grace, watch: @watch }
+    :offer(_) => @loss is none
+    else => @loss == before.loss
+  }
+}
+
 // All that a client is sent when a sample is published: any misses, and then the sample.
 pub spec fn Feed.mail_on_publish(
   self,
@@ -548,14 +611,10 @@ pub spec fn Feed.reports_to(self, name: Name, count: Size) -> [Message] {
 }
 
 // A publisher that takes its offer back is told once of all that it has missed since the loss.
-spec fn Feed.owed_to(self, name: Name, change: Change, now: MonotonicTime) -> [Message] {
+spec fn Feed.owed_to(self, name: Name, now: MonotonicTime) -> [Message] {
   loss = @loss else return []
   count = missed_by(loss.watch, now)
-  if change is :offer(_) and name == @publisher and count > 0 {
-    [:overdue(@topic, count)]
-  } else {
-    []
-  }
+  if name == @publisher and count > 0 { [:overdue(@topic, count)] } else { [] }
 }
 
 spec fn is_report(message: Message) -> Bool { message is :missed(_, _, _) | :overdue(_, _) }
