@@ -94,6 +94,17 @@ pub fn Broker.leave_topic(
   claim not @is_offering(name, topic) and @request_of(topic, name) is none
   claim before Feed.apply(_, _, time) { time == now }
 
+  // A crash begins the grace, and a later holder of the name doesn't begin it again by leaving.
+  claim if (old @feeds).get((topic, name)) is some(was) {
+    if was.is_lost() {
+      @keeps_offer((topic, name), old self, now)
+    } else if may_keep_offer and was.offered.grace > 0s {
+      @feeds.get((topic, name))?.loss?.grace_end == now + was.offered.grace
+    } else {
+      not @feeds.has((topic, name))
+    }
+  }
+
   if @is_offering(name, topic) {
     if may_keep_offer and @feeds.at((topic, name)).offered.grace != no_grace {
       @lose(edit tx, name, topic, now)
@@ -412,10 +423,12 @@ pub fn Broker.next_alarm(self) -> MonotonicTime? { @alarms.next_time() }
 // very many, it leaves some for the next call.
 pub fn Broker.ring_alarms(edit self, edit tx: Tx, now: MonotonicTime) {
   claim before Feed.apply(_, _, time) { time == now }
+  claim every key: FeedKey { @keeps_offer(key, old self, now) }
 
   for _ in 0..max_alarms_per_change {
     invariant if (old self).pairs_everyone() { @pairs_everyone() }
     invariant if (old self).watches_every_deadline() { @watches_every_deadline() }
+    invariant every each: FeedKey { @keeps_offer(each, old self, now) }
 
     key = @alarms.take_passed(now) else return
     feed = @feeds.get(key) else continue

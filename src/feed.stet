@@ -141,6 +141,28 @@ pub fn Feed.apply(edit self, change: Change, now: MonotonicTime) -> List<Letter>
         + if before.is_matched_with(name) { misses } else { 0 }
   }
 
+  // A subscriber hears `lost` or `back` just when what it last heard has stopped being true.
+  claim every name: Name {
+    mail_to(name, result).filter(is_lost_or_back) == @presence_news(name, before)
+  }
+
+  claim if before.is_lost() or @is_lost() {
+    every letter in result { letter.message is not :sample(_, :live) }
+  }
+
+  // The name's holder hears nothing as the publisher until it's back, and then every verdict.
+  claim if before.is_lost() and @is_lost() {
+    every letter in result { is_for_subscriber(letter) }
+  }
+
+  claim if before.is_lost() and not @is_lost() { @tells_publisher_every_verdict(result) }
+
+  // No deadline within a grace is left uncounted once it has passed, and none after it is counted.
+  claim if before.loss is some(loss) and change is not :offer(_) {
+    (now <= @watch.due or loss.grace_end < @watch.due)
+      and (misses == 0 or @watch.due - @watch.period <= loss.grace_end)
+  }
+
   // Only a sample or an offer moves the deadline, or changes the history.
   spec checked = after_look(old @watch, before.watched_until(now))
   claim @watch == match change {
@@ -180,6 +202,14 @@ pub fn Feed.apply(edit self, change: Change, now: MonotonicTime) -> List<Letter>
     }
   }
 
+  prove every name: Name {
+    mail_to(name, news).filter(is_lost_or_back) == @presence_news(name, before)
+  } by {
+    if change is not :request(_, _) | :lose and not (before.is_lost() and change is :offer(_)) {
+      no_lost_or_back_in(news, name)
+    }
+  }
+
   letters.append(news)
   letters
 }
@@ -203,10 +233,21 @@ fn Feed.take_back(edit self, offered: Terms, now: MonotonicTime) -> List<Letter>
     mail_to(name, result).filter(is_report) == (old self).owed_to(name, now)
   }
 
+  claim every name: Name {
+    mail_to(name, result).filter(is_lost_or_back) == @as_subscriber(name, :back(@topic, @publisher))
+  }
+
+  claim every letter in result { letter.message is not :sample(_, :live) }
+  claim @tells_publisher_every_verdict(result)
+
   var letters = @end_loss(now)
   verdicts = @set_offer(offered, now, :returning)
   prove every name: Name { mail_to(name, verdicts).filter(is_report).is_empty() } by {
     no_reports_in(verdicts, name)
+  }
+
+  prove every name: Name { mail_to(name, verdicts).filter(is_lost_or_back).is_empty() } by {
+    no_lost_or_back_in(verdicts, name)
   }
 
   letters.append(verdicts)
@@ -221,6 +262,7 @@ fn Feed.end_loss(edit self, now: MonotonicTime) -> List<Letter> {
   }
 
   claim every name: Name { samples_to(name, result).is_empty() }
+  claim every letter in result { letter.message is :back(_, _) | :overdue(_, _) }
 
   var unheard = (@loss.take() else panic("the offer is lost")).watch
   count = unheard.count_missed(now)
@@ -260,6 +302,7 @@ fn Feed.set_offer(
   claim @announces_news(result, old self) and every letter in result { @may_announce(letter) }
   claim every name: Name { samples_to(name, result) == @replay_to(name, old self, now) }
   claim @accounts_for(result, old self)
+  claim if presence is :returning { @tells_publisher_every_verdict(result) }
 
   @offered = offered
   @watch.set_period(offered.deadline, now)
@@ -279,6 +322,12 @@ fn Feed.set_offer(
         } else {
           []
         }
+    }
+
+    invariant every name, done in @pairs {
+      presence is not :returning
+        or _rest.has(name)
+        or letters.has(Letter { to: @publisher, message: done.verdict() })
     }
 
     invariant every _, each in @pairs { each.last_sent <= @last_number }
@@ -309,14 +358,27 @@ fn Feed.set_request(
   claim every name: Name { samples_to(name, result) == @replay_to(name, old self, now) }
   claim @accounts_for(result, old self)
 
+  claim every name: Name {
+    mail_to(name, result).filter(is_lost_or_back) == @presence_news(name, old self)
+  }
+
   presence = @presence()
   if edit @pairs.get(subscriber) is some(pair) {
-    return pair.set_terms(@offered, requested, @history, presence, now)
+    news = pair.set_terms(@offered, requested, @history, presence, now)
+    prove every name: Name { mail_to(name, news).filter(is_lost_or_back).is_empty() } by {
+      no_lost_or_back_in(news, name)
+    }
+
+    return news
   }
 
   route = Route { topic: @topic, publisher: @publisher, subscriber }
   @pairs[subscriber] = Pair.new(route, @offered, requested)
   var letters = @pairs[subscriber].announce(@history, presence, now)
+  prove every name: Name { mail_to(name, letters).filter(is_lost_or_back).is_empty() } by {
+    no_lost_or_back_in(letters, name)
+  }
+
   if @is_lost() {
     letters.push(Letter { to: subscriber, message: :lost(@topic, @publisher) })
   }
@@ -432,6 +494,10 @@ fn Feed.check_deadline(edit self, now: MonotonicTime) -> List<Letter> {
 
   claim @offered == old @offered and @has_same_requests(old self)
   claim @accounts_for(result, old self) and every name: Name { samples_to(name, result).is_empty() }
+  claim every letter in result {
+    is_report(letter.message) and (not @is_lost() or is_for_subscriber(letter))
+  }
+
   claim now <= @watch.due and @watch == after_look(old @watch, now)
 
   // Nobody hears of a publisher whose latest sample is within the deadline that it offers.
@@ -466,7 +532,9 @@ fn Feed.check_deadline(edit self, now: MonotonicTime) -> List<Letter> {
 fn Feed.farewells(self) -> List<Letter> {
   claim every _, pair in @pairs { pair.is_parted_in(result, @presence()) }
   claim every letter in result {
-    letter.message is :parted(route) and route.has_end(letter.to)
+    letter.message is :parted(route)
+      and route.has_end(letter.to)
+      and (not @is_lost() or is_for_subscriber(letter))
   }
 
   @pairs.values().flat_map(pair => pair.farewell(@presence()))
@@ -615,6 +683,35 @@ spec fn Feed.owed_to(self, name: Name, now: MonotonicTime) -> [Message] {
   loss = @loss else return []
   count = missed_by(loss.watch, now)
   if name == @publisher and count > 0 { [:overdue(@topic, count)] } else { [] }
+}
+
+// What a subscriber has to be told of its publisher. A newcomer takes it to be there.
+spec fn Feed.presence_news(self, name: Name, before: Feed) -> [Message] {
+  knew_it_lost = before.pairs.has(name) and before.is_lost()
+  if not @pairs.has(name) or knew_it_lost == @is_lost() { return [] }
+  if @is_lost() { [:lost(@topic, @publisher)] } else { [:back(@topic, @publisher)] }
+}
+
+spec fn Feed.tells_publisher_every_verdict(self, letters: [Letter]) -> Bool {
+  every _, pair in @pairs {
+    letters.has(Letter { to: @publisher, message: pair.verdict() })
+  }
+}
+
+// A client may be at both ends of a pair, and then it hears these as the subscriber.
+spec fn is_for_subscriber(letter: Letter) -> Bool {
+  match letter.message {
+    :matched(route) | :mismatched(route, _) | :parted(route) => letter.to == route.subscriber
+    :overdue(_, _) => false
+    else => true
+  }
+}
+
+spec fn is_lost_or_back(message: Message) -> Bool { message is :lost(_, _) | :back(_, _) }
+
+proof fn no_lost_or_back_in(letters: [Letter], name: Name) {
+  require every letter in letters { not is_lost_or_back(letter.message) }
+  claim mail_to(name, letters).filter(is_lost_or_back).is_empty()
 }
 
 spec fn is_report(message: Message) -> Bool { message is :missed(_, _, _) | :overdue(_, _) }
