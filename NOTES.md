@@ -2,7 +2,7 @@
 
 ## Open questions
 
-None.
+- **May a return end its own offer?** Taking back a lost offer makes no room, so that rule 13 holds while memory is short. But if its new terms cause replays that won't fit, and memory is short, lost offers end early before it's refused, the longest lost first. That may be this very offer. Its subscribers then hear `parted`, and its numbers start again. The other choice is to refuse the return while that offer is still lost.
 
 ## Rules that must always hold
 
