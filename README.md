@@ -142,7 +142,7 @@ Nothing is queued for a client that has disconnected, or for one that's 100,000 
 - **Deadlines.** Each deadline falls where NOTES.md says. A publisher is never reported while its latest accepted sample is within the deadline that it offers. A sample that's refused for lack of memory doesn't count.
 - **Misses.** Each passed deadline is counted exactly once, however often or late the broker looks, and before any change takes effect. Each subscriber that's matched is queued the count, and no other subscriber's total changes. So is the publisher, which gets one count when it's back for all that passed while its offer was lost.
 - **Lost and back.** While a pair lasts, `lost` and `back` are queued in turn, beginning with `lost`, each just when it becomes true. No live sample is queued between them, and nothing for the publisher as such. Taking an offer back keeps its sample numbers and each pair's place, so it repeats nothing.
-- **Grace.** It begins when the client leaves the topic, if the broker may keep the offer. A later holder of the name doesn't restart it by leaving. No alarm, and no other client's command, ends the offer before it has run out. Each deadline within it is counted once it has passed, and none after it. Deciding that an offer may be kept, which it isn't in a shutdown or in a memory that's full for good, is only tested.
+- **Grace.** It begins when the client leaves the topic, if the broker may keep the offer. A later holder of the name doesn't restart it by leaving. Apart from making room in memory, no alarm and no other client's command ends the offer before it has run out. Each deadline within it is counted once it has passed, and none after it. Deciding that an offer may be kept, which it isn't in a shutdown or in a memory that's full for good, is only tested.
 - **Alarms.** Each offer that has a deadline or is lost has an alarm, which is set for no later than its next deadline or the end of its grace. Finding the earliest alarm, and waking for it, are only tested.
 
 Of cutting off for memory, it's proved that:

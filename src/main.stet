@@ -18,6 +18,7 @@ claim never uses feed.Feed.apply except [broker.Broker.change_feed]
 claim never uses outbox.Outbox.add except [broker.Broker.tell]
 claim never uses outbox.Outbox.take_batch except [talk.send_backlog]
 claim never uses outbox.Outbox.cut_off except [broker.Broker.cut_off_slowest]
+claim never uses broker.Broker.end_longest_lost except [memory.make_room]
 
 data Options is cli.Cli {
   listen: net.Address,  // where clients connect
