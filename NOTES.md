@@ -2,7 +2,7 @@
 
 ## Open questions
 
-- **May a return end its own offer?** Taking back a lost offer makes no room, so that rule 13 holds while memory is short. But if its new terms cause replays that won't fit, and memory is short, lost offers end early before it's refused, the longest lost first. That may be this very offer. Its subscribers then hear `parted`, and its numbers start again. The other choice is to refuse the return while that offer is still lost.
+- **Should an old reading be able to cause a miss?** The ticket has the next deadline run from when a backdated reading was taken. For one that was taken before the latest sample, the offer or a counted miss, that breaks rule 5: it would count the same silence twice, blame a publisher that's on time, or count deadlines from before the pair was matched. So such a reading leaves the running deadline alone, as does one whose own deadline has already passed. A gateway that only sends readings older than its deadline is reported as if it were silent.
 
 ## Rules that must always hold
 
@@ -19,6 +19,8 @@
 11. I always know whether my publisher is there. While a pair lasts, `lost` and `back` take turns, beginning with `lost`, and no live sample comes between a `lost` and its `back`.
 12. A crash hides no miss. Each deadline that passes while we're matched and the offer is lost is counted for me exactly once, and none that falls after its grace.
 13. A publisher that's back within its grace never makes me get a sample, or a sample number, twice.
+14. A reading never passes for fresher than its publisher said. Its `at` and its expiry go by when it was taken, whether I get it live or from history.
+15. `backdate` with an age of `0ms` does just what `publish` does.
 
 ## Other rules
 
@@ -28,10 +30,12 @@
 - History ends with its offer, and nothing is saved to disk.
 - There's no sign-in. Anyone who can reach the port may use any free name and any topic, and so may take back or withdraw that name's lost offers.
 - The first deadline runs from the offer, and each later one from the latest sample or missed deadline. A sample that's exactly on time meets it.
+- A backdated sample counts as published when it was taken, so the next deadline runs from then, unless the running one began later. If that would put the deadline in the past, the running one stands. A deadline that passed before the broker read the sample is still missed.
 - A new deadline counts from the same point as the running one, so offering again buys no time. If that would put it in the past, the publisher keeps the time that it had left, up to one new period.
 - A subscriber that's matched partway through a period is affected if that deadline is missed.
-- Times are those at which the broker reads a command, on a clock that setting the date doesn't move. So a delay in the network or in the broker counts against the publisher.
-- A sample expires when its age reaches the lifespan that was offered when it was published. Later terms don't change that.
+- Times are those at which the broker reads a command, on a clock that setting the date doesn't move. A reading's age is counted back from then. So a delay in the network or in the broker counts against the publisher's deadline, and isn't added to the age.
+- A sample expires when its age reaches the lifespan that was offered when the broker read it. Later terms don't change that.
+- Samples are sent, kept and replayed by number, even where their times go backward. One that arrives expired takes a number, and counts among the latest that are kept.
 - A replay is the latest of the kept samples that are valid and were published with at least the requested lifespan, as many as were requested, less any that aren't newer than what the pair has already sent. Those left out cause no notice, and are still there for other subscribers. Asking for more history while matched replays nothing.
 - Expired history is freed before any command is refused for lack of memory, even if its publisher has gone quiet. That changes no replay: an expired sample still counts among the latest that are kept.
 - A sample that expires while it's queued for a subscriber isn't history. It holds its memory, and counts as waiting, until its notice is sent.
@@ -45,12 +49,13 @@
 - A client's commands wait while they've queued over 50,000 more messages for it than it has been sent since. They wait at 128 if the queues are close to making memory short.
 - What's already queued for a client is sent before its goodbye, unless it's cut off for memory. In a shutdown it has 5 s to read that, and then it's disconnected without one.
 - Once a client is too slow, its further commands are ignored.
-- Memory is shared, and counts as short once there's no room for the queues, and the list of lost offers, to double. If it's still short after clients have been cut off and lost offers have ended, every client's `offer`, `request` and `publish` is refused. An offer that only lowers its `history`, or takes back a lost one, is carried out without making room, as `withdraw` and `unsubscribe` are, provided that its notices fit.
+- Memory is shared, and counts as short once there's no room for the queues, and the list of lost offers, to double. If it's still short after clients have been cut off and lost offers have ended, every client's `offer`, `request`, `publish` and `backdate` is refused. An offer that only lowers its `history`, or takes back a lost one, is carried out without making room, as `withdraw` and `unsubscribe` are, provided that its notices fit.
 - The limit for being cut off is 2,000 messages, whatever their size. So in 64 MB, about five clients that stall on different topics with the largest samples can get commands refused.
 - Any client may be cut off for memory: the one whose command needed the room, one that's still reading a long replay, or one that's already 100,000 behind. In a tie, either may go.
 - A client that's cut off for memory leaves all its topics, and its peers hear `parted` or `lost` within a second, even if it never reads again. Its name is its own until its connection ends.
 - A client that's 100,000 messages behind keeps what's queued for it, and its topics, until it's disconnected or cut off for memory.
 - A command whose replays or notices won't fit in memory is refused too, even if memory isn't short yet. Its client stays connected. It cuts nobody off, and ends no lost offer, unless memory is short.
+- A return never ends the offer that it's taking back. If it won't fit and memory is short, other lost offers make way. If it's still refused, its offer stays lost and keeps its turn among them, so a later command that needs room may end it, even that client's own.
 - Room is made for reports of misses as it is for a command, so that too can end lost offers early. If memory is still short and over 1,000 messages are waiting, the reports wait. Those misses are reported later, in one count.
 - A client that disconnects leaves its topics one at a time, and its name is free after the last. While memory is short, that may have to wait.
 - A `hello` for a name that's taken waits 50 ms for its holder to disconnect, and then up to 10 s for it to leave its topics.
