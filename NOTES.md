@@ -55,7 +55,7 @@
 - A client that's cut off for memory leaves all its topics, and its peers hear `parted` or `lost` within a second, even if it never reads again. Its name is its own until its connection ends.
 - A client that's 100,000 messages behind keeps what's queued for it, and its topics, until it's disconnected or cut off for memory.
 - A command whose replays or notices won't fit in memory is refused too, even if memory isn't short yet. Its client stays connected. It cuts nobody off, and ends no lost offer, unless memory is short.
-- A return never ends the offer that it's taking back. If it won't fit and memory is short, other lost offers make way. If it's still refused, its offer stays lost and keeps its turn among them, so a later command that needs room may end it, even that client's own.
+- A return never ends the offer that it's taking back. If it won't fit and memory is short, other lost offers make way until memory is no longer short. If it's still refused, its offer stays lost and keeps its turn among them, so a later command that needs room may end it, even that client's own.
 - Room is made for reports of misses as it is for a command, so that too can end lost offers early. If memory is still short and over 1,000 messages are waiting, the reports wait. Those misses are reported later, in one count.
 - A client that disconnects leaves its topics one at a time, and its name is free after the last. While memory is short, that may have to wait.
 - A `hello` for a name that's taken waits 50 ms for its holder to disconnect, and then up to 10 s for it to leave its topics.

@@ -80,7 +80,7 @@ When a client's connection ends, or it's cut off for memory, each of its offers 
 
 - **While it's lost,** deadlines are counted and history is kept, as if the publisher were only silent. A newcomer hears its verdict, any replay and then `lost`. The offer keeps its place among the topic's 32 publishers, but isn't among any client's 1,024 topics.
 - **The name is free.** Its new holder hears nothing as that offer's publisher, and `publish` gets `error not-offered`. It may `withdraw` the offer, which ends it at once.
-- **An `offer` for the topic takes it back,** on any terms, as offering again always does. Sample numbers, history and totals of misses carry on. Subscribers hear `back`, and then any changed verdict and replay. The publisher hears one `overdue` for any deadlines that passed meanwhile, and then every pair's verdict. A refused `offer` leaves it lost.
+- **An `offer` for the topic takes it back,** on any terms, as offering again always does. Sample numbers, history and totals of misses carry on. Subscribers hear `back`, and then any changed verdict and replay. The publisher hears one `overdue` for any deadlines that passed meanwhile, and then every pair's verdict. A refused `offer` leaves it lost, even if it's refused for lack of memory.
 - **If the grace runs out first,** the offer and its history end. Subscribers hear any last misses and then `parted`, within a second. A later `offer` starts afresh.
 
 **A grace can be cut short when memory is short,** as the next section says.
@@ -122,7 +122,7 @@ The dynamometer's new connection reads this:
 
 ## When memory is short
 
-Before it refuses a command, the broker frees the history that has expired. Then it cuts off the client with the most messages waiting, and then the next, until there's room. **A client with 2,000 or fewer waiting is never cut off for this.** If no other is left, **lost offers end early, the longest lost first,** as if their grace had run out. After the last of those, the command gets `error out-of-memory`. To make room, withdraw an offer or lower its `history`.
+Before it refuses a command, the broker frees the history that has expired. Then it cuts off the client with the most messages waiting, and then the next, until there's room. **A client with 2,000 or fewer waiting is never cut off for this.** If no other is left, **lost offers end early, the longest lost first,** as if their grace had run out. **A return never ends the offer that it's taking back.** After the last of the others, the command gets `error out-of-memory`. To make room, withdraw an offer or lower its `history`.
 
 A client that's cut off leaves all its topics, as if it had disconnected, and what was waiting for it is dropped. If it reads on, it gets what had begun to be written, in whole lines, and then `bye too-slow`.
 

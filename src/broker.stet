@@ -195,7 +195,7 @@ pub fn Broker.run(
 }
 
 // A command that only gives memory back needs no room, except for its notices. Nor does one that
-// will be ignored, or one that takes back a lost offer, since making room could end that offer.
+// will be ignored, or one that takes back a lost offer, which is already in memory.
 pub fn Broker.needs_room(self, name: Name, command: Command) -> Bool {
   if @outboxes.at(name).is_closed { return false }
   match command {
@@ -529,12 +529,27 @@ pub fn Broker.is_anyone_far_behind(self) -> Bool {
 
 pub fn Broker.lost_count(self) -> Size { @lost_offers.size() }
 
-// Ends an offer before its grace has run out. Returns false if none is lost.
-pub fn Broker.end_longest_lost(edit self, edit tx: Tx, now: MonotonicTime) -> Bool {
-  (topic, name) = @lost_offers.first() else return false
+// Ends an offer before its grace has run out. Returns false if none is lost but the spared one.
+pub fn Broker.end_longest_lost(
+  edit self,
+  edit tx: Tx,
+  spared: FeedKey?,
+  now: MonotonicTime,
+) -> Bool {
+  (topic, name) = @longest_lost_except(spared) else return false
   if not @feeds.at((topic, name)).is_lost() { panic("only lost offers are in the queue") }
   @withdraw(edit tx, name, topic, now)
   true
+}
+
+// The queue only shows its first key, so a spared one steps aside and then has its place back.
+fn Broker.longest_lost_except(edit self, spared: FeedKey?) -> FeedKey? {
+  first = try @lost_offers.first()
+  if first != spared { return first }
+  @lost_offers.remove(first)
+  second = @lost_offers.first()
+  @lost_offers.push_front(first)
+  second
 }
 
 // The rest is only for the claims above.

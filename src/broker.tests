@@ -263,13 +263,16 @@ fn Bench.free_expired(edit self) {
 }
 
 // The model only says which offers may go, since in a tie either may.
-fn Bench.end_longest_lost(edit self) {
+fn Bench.end_longest_lost(edit self, spared: FeedKey?) {
   @ring_alarms(@now())
-  earliest = @model.offers.filter_map((_, offer) => offer.lost_at).min()
-  expect @broker.end_longest_lost(edit @tx, @now()) == (earliest is not none)
+  earliest =
+    @model.offers.filter_map((key, offer) => if key == spared { none } else { offer.lost_at }).min()
+  expect @broker.end_longest_lost(edit @tx, spared, @now()) == (earliest is not none)
   ended = @model.offers.keys().filter(key => not @broker.feeds.has(key))
   expect ended.size == if earliest is none { 0 } else { 1 }
-  for key in ended { expect @model.offers.swap_remove(key)?.lost_at == earliest }
+  for key in ended {
+    expect key != spared and @model.offers.swap_remove(key)?.lost_at == earliest
+  }
 
   @model.rematch()
 }
@@ -322,7 +325,7 @@ test "the broker agrees with a plain model" (seed: u32) {
   for _ in 0..200 {
     name = pick(edit rng, clients)
     topic = if rng.below(4) == 0 { topics[1] } else { topics[0] }
-    match rng.below(47) {
+    match rng.below(48) {
       0..=5 => bench.run(name, "offer", topic, random_wish(edit rng, true))
       6..=11 => bench.run(name, "request", topic, random_wish(edit rng, false))
       12..=23 => bench.run(name, "publish", topic, random_wish(edit rng, true))
@@ -332,7 +335,8 @@ test "the broker agrees with a plain model" (seed: u32) {
       30..=33 => bench.read(name)
       34..=35 => bench.compare()
       36..=38 => bench.free_expired()
-      39 => bench.end_longest_lost()
+      39 => bench.end_longest_lost(spared: none)
+      40 => bench.end_longest_lost(spared: (topic, name))
       else => for _ in 0..=rng.below(5) { bench.model.tick() }
     }
   }
@@ -405,6 +409,22 @@ test "a full topic has room as soon as a grace has run out, even if the alarm is
   expect bench.refusal("extra", "offer rpm") == :too_many_publishers
   bench.model.now += 1
   expect bench.refusal("extra", "offer rpm") is none
+}
+
+test "a lost offer that's spared keeps its turn, while the others end in theirs" {
+  var bench = Bench {}
+  for name in ["a", "b", "c", "d"] {
+    expect bench.refusal(name, "offer rpm grace=1s") is none
+    bench.leave(name)
+  }
+
+  for (spared, left) in [("a", "acd"), ("c", "cd"), ("c", "c")] {
+    expect bench.broker.end_longest_lost(edit bench.tx, ("rpm", spared), bench.now())
+    expect bench.broker.lost_offers.keys().map(key => key.1).join("") == left
+  }
+
+  expect not bench.broker.end_longest_lost(edit bench.tx, ("rpm", "c"), bench.now())
+  expect bench.broker.end_longest_lost(edit bench.tx, ("oil", "c"), bench.now())
 }
 
 test "a client that's too slow has its commands ignored, and holds nobody else up" {

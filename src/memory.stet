@@ -6,6 +6,7 @@ import tasks
 import server/config
 import server/listener
 import ./broker { Shared }
+import ./feed { FeedKey }
 import ./history { History }
 import ./names { Name, Topic }
 
@@ -38,7 +39,9 @@ pub fn make_room_if_full() {
   if lost_count() > 0 and is_full() { _ = make_room() }
 }
 
-pub fn find_room_for_commands() -> Bool { not is_short() or make_room() }
+pub fn find_room_for_commands(spared: FeedKey? = none) -> Bool {
+  not is_short() or make_room(spared)
+}
 
 // Replies that nobody is reading stop piling up well before they'd get others' commands refused.
 pub fn has_room_for_unread_replies() -> Bool {
@@ -55,10 +58,11 @@ fn total_backlog() -> Int { shared_state.read(Shared, state => state.total_backl
 fn lost_count() -> Size { shared_state.read(Shared, state => state.lost_count()) }
 
 // Frees all the history that has expired. Then, while memory is short, it cuts off the clients that
-// are furthest behind, and after those it ends lost offers. Returns false if memory is still short.
-pub fn make_room() -> Bool {
-  // It only gives up when there's nobody left to cut off and no offer is lost, or a change was
-  // stopped.
+// are furthest behind, and after those it ends lost offers other than the spared one. Returns false
+// if memory is still short.
+pub fn make_room(spared: FeedKey? = none) -> Bool {
+  // It only gives up when there's nobody left to cut off and no other offer is lost, or a change
+  // was stopped.
   claim result
     or last cut_off_slowest returned none
     or (last cut_off_slowest returned false and last end_lost_offers returned false)
@@ -67,7 +71,7 @@ pub fn make_room() -> Bool {
   claim before cut_off_slowest() { free_all_expired called and last is_short returned true }
 
   // The same goes for ending lost offers, and then only once there's nobody left to cut off.
-  claim before end_lost_offers() {
+  claim before end_lost_offers(_) {
     free_all_expired called and last is_short returned true and last cut_off_slowest returned false
   }
 
@@ -76,7 +80,7 @@ pub fn make_room() -> Bool {
     attempt(part_from_cut_off_clients)
     if not is_short() { return true }
     is_anyone_cut_off = cut_off_slowest() else return false
-    if not is_anyone_cut_off and not end_lost_offers() { return false }
+    if not is_anyone_cut_off and not end_lost_offers(spared) { return false }
   }
 }
 
@@ -114,16 +118,19 @@ fn cut_off_slowest() -> Bool? {
 
 // Ends one lost offer, and more while memory is short. It may take thousands of small ones, which
 // is too many to look for expired history between them. Returns false if it ended none.
-fn end_lost_offers() -> Bool {
-  if not end_longest_lost() { return false }
-  while is_short() and end_longest_lost() {}
+fn end_lost_offers(spared: FeedKey?) -> Bool {
+  if not end_longest_lost(spared) { return false }
+  while is_short() and end_longest_lost(spared) {}
 
   true
 }
 
-fn end_longest_lost() -> Bool {
+fn end_longest_lost(spared: FeedKey?) -> Bool {
   tasks.isolated(() => {
-    shared_state.change(Shared, (state, tx) => state.end_longest_lost(edit tx, Clock.monotonic()))
+    shared_state.change(
+      Shared,
+      (state, tx) => state.end_longest_lost(edit tx, spared, Clock.monotonic()),
+    )
   }) catch _ {
     false
   }

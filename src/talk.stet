@@ -5,6 +5,7 @@ import tasks
 import server/listener
 import ./broker { Shared }
 import ./commands { Command, max_line_size }
+import ./feed { FeedKey }
 import ./memory
 import ./messages { Message, Refusal }
 import ./names { Name }
@@ -118,11 +119,13 @@ fn answer(name: Name, line: [u8], has_next: Bool) -> Bool {
 }
 
 fn run(name: Name, command: Command, has_next: Bool) fails Refusal | listener.EndReason {
+  // The room that's made for an offer never comes from the lost offer that it would take back.
+  spared: FeedKey? = if command is :offer(topic, _) { (topic, name) } else { none }
   needs_room = shared_state.read(Shared, state => state.needs_room(name, command))
-  if needs_room and not memory.find_room_for_commands() { fail Refusal.out_of_memory }
+  if needs_room and not memory.find_room_for_commands(spared) { fail Refusal.out_of_memory }
 
   try_command(name, command, has_next) catch Refusal(:out_of_memory) {
-    _ = memory.make_room()
+    _ = memory.make_room(spared)
     try_command(name, command, has_next)
   }
 }
