@@ -6,7 +6,7 @@ pub type Watch {
   pub readonly period: Span,
   pub readonly due: MonotonicTime,  // the first deadline that's neither met nor counted
   pub readonly began: MonotonicTime,  // the offer, sample or missed deadline before that
-  pub readonly heard: ProofOnly<MonotonicTime>,  // the latest sample, or else the offer
+  pub readonly heard: ProofOnly<MonotonicTime>,  // when the freshest sample was taken, or the offer
 }
   // However the terms have changed, a publisher has a whole period after its latest sample.
   claim @heard <= @began and @began + @period <= @due
@@ -60,13 +60,38 @@ pub spec fn after_look(watch: Watch, now: MonotonicTime) -> Watch {
   looked
 }
 
-// Records a sample. It can't make up for a deadline that has passed, so count those first.
-pub fn Watch.restart(edit self, now: MonotonicTime) {
-  require now <= @due
-  claim @period == old @period and @due == now + @period
-  claim @began == now and @heard == now
+// Records a sample. It can't make up for a deadline that has passed, so count those first. The next
+// period runs from when the sample was taken, unless another has begun since. If that would put the
+// deadline in the past, the running one stands.
+pub fn Watch.record_sample(edit self, taken: MonotonicTime, now: MonotonicTime) {
+  require taken <= now <= @due
+  claim @period == old @period
+  claim if taken == now { @due == now + @period and @began == now and @heard == now }
+  claim if old @began <= taken {
+    @began == taken and @due == if now <= taken + @period { taken + @period } else { old @due }
+  }
 
-  self = Watch.new(@period, now)
+  // However old the sample is, it causes no miss, and no silence is counted a second time.
+  claim now <= @due
+  claim if old @began <= now { old @began <= @began and @heard == max(old @heard, taken) }
+  claim if taken < old @began <= now { @began == old @began and @due == old @due }
+
+  if taken < @began <= now {
+    @heard = proof_only(max(@heard, taken))
+    return
+  }
+
+  @began = taken
+  @heard = proof_only(taken)
+  if now <= taken + @period { @due = taken + @period }
+}
+
+pub spec fn with_sample(watch: Watch, taken: MonotonicTime, now: MonotonicTime) -> Watch {
+  require taken <= now <= watch.due
+
+  var changed = watch
+  changed.record_sample(taken, now)
+  changed
 }
 
 // The new period counts from where the running one began, so stating terms is no substitute for a

@@ -6,7 +6,7 @@ test "each period of silence is one miss, from just after it ends" {
   expect watch.count_missed(start + 100ms + 1us) == 1
   expect watch.count_missed(start + 200ms) == 0
   expect watch.count_missed(start + 550ms) == 4
-  watch.restart(start + 550ms)
+  watch.record_sample(start + 550ms, start + 550ms)
   expect watch.due == start + 650ms
 }
 
@@ -33,4 +33,36 @@ test "a shorter period doesn't reach into the past" {
   var watch = Watch.new(10s, start)
   watch.set_period(100ms, start + 5s)
   expect watch.due == start + 5100ms
+}
+
+test "the next deadline runs from when a sample was taken" {
+  var watch = Watch.new(100ms, start)
+  watch.record_sample(start + 30ms, start + 90ms)
+  expect watch.due == start + 130ms
+  watch.set_period(1s, start + 90ms)
+  expect watch.due == start + 1030ms
+}
+
+test "a sample from before the offer, a later sample or a counted miss moves no deadline" {
+  offered = start + 2h
+  earlier = each(1us, 50ms, 1h)
+  var watch = Watch.new(100ms, offered)
+  watch.record_sample(offered - earlier, offered + 10ms)
+  expect watch.due == offered + 100ms
+
+  watch.record_sample(offered + 80ms, offered + 80ms)
+  watch.record_sample(offered + 80ms - earlier, offered + 90ms)
+  expect watch.due == offered + 180ms
+
+  expect watch.count_missed(offered + 300ms) == 2
+  watch.record_sample(offered + 280ms - earlier, offered + 300ms)
+  expect watch.due == offered + 380ms
+}
+
+test "after a shorter period, a sample's deadline holds unless it's in the past" {
+  (taken, due) = each((4s, 5100ms), (4949ms, 5100ms), (4950ms, 5050ms), (5020ms, 5120ms))
+  var watch = Watch.new(10s, start)
+  watch.set_period(100ms, start + 5s)
+  watch.record_sample(start + taken, start + 5050ms)
+  expect watch.due == start + due
 }

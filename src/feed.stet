@@ -424,7 +424,7 @@ fn Feed.publish(edit self, payload: Payload, now: MonotonicTime, stamp: Moment) 
     == within_depth((old @history).kept() + [published], @offered.history, @last_number)
   claim @offered == old @offered and @has_same_requests(old self)
 
-  @watch.restart(now)
+  @watch.record_sample(now, now)
   sample = @next_sample(payload, now, stamp)
   @last_number = sample.number
   @history.add(sample, @offered.history)
