@@ -139,19 +139,19 @@ pub fn Broker.run(
     match command {
       :offer(topic, offered) => @sets_offer(topic, name, offered, before, now)
       :request(topic, requested) => @sets_request(topic, name, requested, before, now)
-      :publish(topic, _) => @sets_offer(topic, name, before.offer_of(topic, name), before, now)
+      :publish(topic, _, _) => @sets_offer(topic, name, before.offer_of(topic, name), before, now)
       :withdraw(topic) => @sets_offer(topic, name, none, before, now)
       :unsubscribe(topic) => @sets_request(topic, name, none, before, now)
     }
   }
 
   // A publisher's sample is always accepted, and is queued for just the matched subscribers.
-  claim if is_heard and command is :publish(topic, payload) {
+  claim if is_heard and command is :publish(topic, payload, age) {
     if before.feeds.get((topic, name)) is some(publishing) and not publishing.is_lost() {
       succeeds and every client: Name {
         @has_queued(
           client,
-          publishing.mail_on_publish(client, payload, now, stamp)
+          publishing.mail_on_publish(client, payload, age, now, stamp)
             + if client == name { [:ok] } else { [] },
           before,
         )
@@ -177,9 +177,9 @@ pub fn Broker.run(
   match command {
     :offer(topic, offered) => @offer(edit tx, name, topic, offered, now)
     :request(topic, requested) => @request(edit tx, name, topic, requested, now)
-    :publish(topic, payload) => {
+    :publish(topic, payload, age) => {
       if not @is_offering(name, topic) { fail :not_offered }
-      @change_feed(edit tx, (topic, name), :publish(payload, stamp), now)
+      @change_feed(edit tx, (topic, name), :publish(payload, age, stamp), now)
     }
     :withdraw(topic) => {
       if not @feeds.has((topic, name)) { fail :not_offered }
@@ -201,7 +201,7 @@ pub fn Broker.needs_room(self, name: Name, command: Command) -> Bool {
   match command {
     :offer(topic, offered) => not (@feeds.get((topic, name)) is some(feed)
       and (feed.is_lost() or only_lowers_history(feed.offered, offered)))
-    :request(_, _) | :publish(_, _) => true
+    :request(_, _) | :publish(_, _, _) => true
     :withdraw(_) | :unsubscribe(_) => false
   }
 }
@@ -384,9 +384,13 @@ fn Broker.change_feed(edit self, edit tx: Tx, key: FeedKey, change: Change, now:
     every name: Name { @has_queued(name, mail_to(name, letters), old self) }
   }
 
-  claim if change is :publish(payload, stamp) {
+  claim if change is :publish(payload, age, stamp) {
     every name: Name {
-      @has_queued(name, (old @feeds).at(key).mail_on_publish(name, payload, now, stamp), old self)
+      @has_queued(
+        name,
+        (old @feeds).at(key).mail_on_publish(name, payload, age, now, stamp),
+        old self,
+      )
     }
   }
 

@@ -6,6 +6,7 @@ import ./commands
 
 const clients: List<Text> = ["a", "b", "c"]
 const topics: List<Text> = ["rpm", "oil"]
+const ages = [0, 1, 1, 2, 3, 5, 8, 9, 40]  // around the deadlines and lifespans that are drawn
 const no_limit = 1_000_000
 
 data Wish { deadline: Int, lifespan: Int, history: Int, grace: Int }  // Times are in milliseconds.
@@ -144,7 +145,7 @@ fn Model.tick(edit self) {
 }
 
 // Returns the reply.
-fn Model.run(edit self, name: Text, verb: Str, topic: Text, wish: Wish) -> Str {
+fn Model.run(edit self, name: Text, verb: Str, topic: Text, wish: Wish, age: Int) -> Str {
   key = (topic, name)
   now = @now
   match verb {
@@ -162,13 +163,13 @@ fn Model.run(edit self, name: Text, verb: Str, topic: Text, wish: Wish) -> Str {
       offer.lost_at = none
       for _ in 0..replace(edit offer.unheard, 0) { @say(name, topic, "overdue {topic}") }
     }
-    "publish" => {
+    "publish" | "backdate" => {
       edit offer = @offers.get(key) else return "error not-offered"
       if offer.lost_at is not none { return "error not-offered" }
       offer.count += 1
-      offer.began = now
-      offer.due = now + offer.wish.deadline
-      value = Value { number: offer.count, at: now, lifespan: offer.wish.lifespan }
+      offer.began = max(offer.began, now - age)
+      if offer.began + offer.wish.deadline >= now { offer.due = offer.began + offer.wish.deadline }
+      value = Value { number: offer.count, at: now - age, lifespan: offer.wish.lifespan }
       offer.kept = copy (offer.kept + [value]).last_items(offer.wish.history)
       for pair in @matched_with(topic, name) { @say_sample(pair, value, "live") }
     }
@@ -196,14 +197,16 @@ type Bench {
   heard: Map<(Text, Text), List<Text>> = Map(),
 }
 
-fn Bench.now(self) -> MonotonicTime { MonotonicTime.distant_past() + @model.now * 1ms }
+// It leaves room for readings that were taken before the start.
+fn Bench.now(self) -> MonotonicTime { MonotonicTime.distant_past() + 1h + @model.now * 1ms }
 
-fn Bench.run(edit self, name: Text, verb: Str, topic: Text, wish: Wish) {
-  reply = copy @model.run(name, verb, topic, wish)
+fn Bench.run(edit self, name: Text, verb: Str, topic: Text, wish: Wish, age: Int = 0) {
+  reply = copy @model.run(name, verb, topic, wish, age)
   @model.say(name, "", reply)
   rest = match verb {
     "offer" | "request" => wish.words()
     "publish" => "x"
+    "backdate" => "{age}ms x"
     else => ""
   }
 
@@ -325,7 +328,7 @@ test "the broker agrees with a plain model" (seed: u32) {
   for _ in 0..200 {
     name = pick(edit rng, clients)
     topic = if rng.below(4) == 0 { topics[1] } else { topics[0] }
-    match rng.below(48) {
+    match rng.below(56) {
       0..=5 => bench.run(name, "offer", topic, random_wish(edit rng, true))
       6..=11 => bench.run(name, "request", topic, random_wish(edit rng, false))
       12..=23 => bench.run(name, "publish", topic, random_wish(edit rng, true))
@@ -337,6 +340,8 @@ test "the broker agrees with a plain model" (seed: u32) {
       36..=38 => bench.free_expired()
       39 => bench.end_longest_lost(spared: none)
       40 => bench.end_longest_lost(spared: (topic, name))
+      41..=48 =>
+        bench.run(name, "backdate", topic, random_wish(edit rng, true), pick(edit rng, ages))
       else => for _ in 0..=rng.below(5) { bench.model.tick() }
     }
   }

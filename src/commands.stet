@@ -1,6 +1,6 @@
 // Reads the lines that clients send.
 import ./names { Name, Topic }
-import ./sample { Payload, max_payload_size }
+import ./sample { Age, Payload, max_payload_size }
 import ./terms { Depth, Grace, Span, Terms, default_offer, default_request, no_grace }
 
 pub const max_line_size = max_payload_size + 256
@@ -8,13 +8,14 @@ pub const max_line_size = max_payload_size + 256
 pub type Command =
   | offer(topic: Topic, offered: Terms)
   | request(topic: Topic, requested: Terms)
-  | publish(topic: Topic, payload: Payload)
+  | publish(topic: Topic, payload: Payload, age: Age)  // `backdate` too
   | withdraw(topic: Topic)
   | unsubscribe(topic: Topic)
 
 pub type BadLine =
   | unknown_command
   | bad_topic
+  | bad_age
   | bad_payload
   | bad_deadline
   | bad_lifespan
@@ -37,7 +38,8 @@ pub fn parse(line: [u8]) -> Command fails BadLine {
   match verb.utf8_lossy()[..] {
     "offer" => :offer(parse_topic(topic), parse_terms(rest, default_offer))
     "request" => :request(parse_topic(topic), parse_terms(rest, default_request))
-    "publish" => :publish(parse_topic(topic), parse_payload(rest) else fail :bad_payload)
+    "publish" => :publish(parse_topic(topic), parse_payload(rest), 0s)
+    "backdate" => parse_backdate(parse_topic(topic), rest)
     "withdraw" | "unsubscribe" if not rest.trim().is_empty() => fail :extra_words
     "withdraw" => :withdraw(parse_topic(topic))
     "unsubscribe" => :unsubscribe(parse_topic(topic))
@@ -49,7 +51,15 @@ fn parse_topic(word: [u8]) -> Topic fails BadLine {
   Topic.of(word.utf8_lossy()) else fail :bad_topic
 }
 
-fn parse_payload(bytes: [u8]) -> Payload? { Payload.of(try bytes.utf8()) }
+fn parse_backdate(topic: Topic, rest: [u8]) -> Command fails BadLine {
+  (word, payload) = rest.cut(' ')
+  age = parse_age(word.utf8_lossy()) else fail :bad_age
+  :publish(topic, parse_payload(payload else []), age)
+}
+
+fn parse_payload(bytes: [u8]) -> Payload fails BadLine {
+  Payload.of(bytes.utf8() else fail :bad_payload) else fail :bad_payload
+}
 
 // Reads words such as `deadline=100ms`, in any order.
 fn parse_terms(words: [u8], defaults: Terms) -> Terms fails BadLine {
@@ -69,14 +79,18 @@ fn parse_terms(words: [u8], defaults: Terms) -> Terms fails BadLine {
   stated
 }
 
-fn parse_span(word: Str) -> Span? {
+fn parse_duration(word: Str) -> Duration? {
   if word == "forever" { return forever }
   if word.strip_suffix("ms") is some(digits) {
-    return Span.of(Duration.from_ms(try digits.parse_digits(10)))
+    return Duration.from_ms(try digits.parse_digits(10))
   }
 
-  Span.of(Duration.from_seconds(try (try word.strip_suffix("s")).parse_digits(10)))
+  Duration.from_seconds(try (try word.strip_suffix("s")).parse_digits(10))
 }
+
+fn parse_span(word: Str) -> Span? { Span.of(try parse_duration(word)) }
+
+fn parse_age(word: Str) -> Age? { Age.of(try parse_duration(word)) }
 
 fn parse_depth(word: Str) -> Depth? { Depth.of(try word.parse_digits(10)) }
 

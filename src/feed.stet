@@ -1,12 +1,12 @@
 // One publisher's offer on one topic, paired with each of the topic's subscribers. Its methods
 // return the letters that a change causes, in the order that they have to arrive.
 import shared_state { Visitor }
-import ./deadline { Watch, after_look, missed_by, with_period }
+import ./deadline { Watch, after_look, missed_by, with_period, with_sample }
 import ./history { History, unexpired, within_depth }
 import ./messages { Letter, Message, Route, mail_to, samples_to }
 import ./names { Name, Topic }
 import ./pair { Pair, Presence, replay_for }
-import ./sample { Payload, Sample }
+import ./sample { Age, Payload, Sample }
 import ./terms { Terms, meets }
 
 pub type FeedKey = (Topic, Name)
@@ -14,7 +14,7 @@ pub type FeedKey = (Topic, Name)
 pub type Change =
   | offer(offered: Terms)
   | request(subscriber: Name, requested: Terms)
-  | publish(payload: Payload, stamp: Moment)
+  | publish(payload: Payload, age: Age, stamp: Moment)  // The stamp is the date now.
   | unsubscribe(subscriber: Name)
   | withdraw
   | lose
@@ -113,9 +113,9 @@ pub fn Feed.apply(edit self, change: Change, now: MonotonicTime) -> List<Letter>
   }
 
   claim change is :unsubscribe(_) or @accounts_for(result, before)
-  claim if change is :publish(payload, stamp) {
+  claim if change is :publish(payload, age, stamp) {
     every name: Name {
-      mail_to(name, result) == before.mail_on_publish(name, payload, now, stamp)
+      mail_to(name, result) == before.mail_on_publish(name, payload, age, now, stamp)
     }
   } else {
     every name: Name { samples_to(name, result) == @replay_to(name, before, now) }
@@ -167,15 +167,15 @@ pub fn Feed.apply(edit self, change: Change, now: MonotonicTime) -> List<Letter>
   spec checked = after_look(old @watch, before.watched_until(now))
   claim @watch == match change {
     :offer(offered) => with_period(checked, offered.deadline, now)
-    :publish(_, _) => Watch.new(@offered.deadline, now)
+    :publish(_, age, _) => with_sample(checked, now - age, now)
     else => checked
   }
 
-  claim @last_number == before.last_number + if change is :publish(_, _) { 1 } else { 0 }
+  claim @last_number == before.last_number + if change is :publish(_, _, _) { 1 } else { 0 }
   claim @history.kept() == match change {
     :offer(offered) => within_depth(before.history.kept(), offered.history, @last_number)
-    :publish(payload, stamp) => within_depth(
-      before.history.kept() + [before.next_sample(payload, now, stamp)],
+    :publish(payload, age, stamp) => within_depth(
+      before.history.kept() + [before.next_sample(payload, age, now, stamp)],
       @offered.history,
       @last_number,
     )
@@ -187,7 +187,7 @@ pub fn Feed.apply(edit self, change: Change, now: MonotonicTime) -> List<Letter>
     :offer(offered) if @is_lost() => @take_back(offered, now)
     :offer(offered) => @set_offer(offered, now)
     :request(subscriber, requested) => @set_request(subscriber, requested, now)
-    :publish(payload, stamp) => @publish(payload, now, stamp)
+    :publish(payload, age, stamp) => @publish(payload, age, now, stamp)
     :unsubscribe(subscriber) => @remove_subscriber(subscriber)
     :withdraw => @farewells()
     :lose => @lose(now)
@@ -402,9 +402,15 @@ fn Feed.remove_subscriber(edit self, subscriber: Name) -> List<Letter> {
   pair.farewell(@presence())
 }
 
-fn Feed.publish(edit self, payload: Payload, now: MonotonicTime, stamp: Moment) -> List<Letter> {
+fn Feed.publish(
+  edit self,
+  payload: Payload,
+  age: Age,
+  now: MonotonicTime,
+  stamp: Moment,
+) -> List<Letter> {
   proved require now <= @watch.due
-  spec published = (old self).next_sample(payload, now, stamp)
+  spec published = (old self).next_sample(payload, age, now, stamp)
 
   // Each matched subscriber gets it once, and nobody else does.
   claim every name: Name {
@@ -419,13 +425,13 @@ fn Feed.publish(edit self, payload: Payload, now: MonotonicTime, stamp: Moment) 
   claim every name: Name { @all_last_long_enough(name, samples_to(name, result)) }
   claim @accounts_for(result, old self)
   claim @last_number == old @last_number + 1
-  claim @last_number == published.number and @watch == Watch.new(@offered.deadline, now)
+  claim @last_number == published.number and @watch == with_sample(old @watch, now - age, now)
   claim @history.kept()
     == within_depth((old @history).kept() + [published], @offered.history, @last_number)
   claim @offered == old @offered and @has_same_requests(old self)
 
-  @watch.record_sample(now, now)
-  sample = @next_sample(payload, now, stamp)
+  @watch.record_sample(now - age, now)
+  sample = @next_sample(payload, age, now, stamp)
   @last_number = sample.number
   @history.add(sample, @offered.history)
   var letters = List<Letter>()
@@ -450,17 +456,24 @@ fn Feed.publish(edit self, payload: Payload, now: MonotonicTime, stamp: Moment) 
   letters
 }
 
-fn Feed.next_sample(self, payload: Payload, now: MonotonicTime, stamp: Moment) -> Frozen<Sample> {
+fn Feed.next_sample(
+  self,
+  payload: Payload,
+  age: Age,
+  now: MonotonicTime,
+  stamp: Moment,
+) -> Frozen<Sample> {
   claim result.number == @last_number + 1 and result.payload == payload
   claim result.topic == @topic and result.publisher == @publisher
-  claim result.published == now and result.stamp == stamp and result.lifespan == @offered.lifespan
+  claim result.published == now - age and result.stamp == stamp - age
+  claim result.lifespan == @offered.lifespan
 
   Frozen.of(Sample {
     topic: @topic,
     publisher: @publisher,
     number: @last_number + 1,
-    published: now,
-    stamp,
+    published: now - age,
+    stamp: stamp - age,
     lifespan: @offered.lifespan,
     payload,
   })
@@ -546,7 +559,7 @@ fn Feed.farewells(self) -> List<Letter> {
 // it can't be taken back.
 pub spec fn Feed.allows(self, change: Change, now: MonotonicTime) -> Bool {
   match change {
-    :publish(_, _) | :lose => not @is_lost()
+    :publish(_, _, _) | :lose => not @is_lost()
     :offer(_) => not @has_lapsed(now)
     else => true
   }
@@ -650,12 +663,13 @@ pub spec fn Feed.mail_on_publish(
   self,
   name: Name,
   payload: Payload,
+  age: Age,
   now: MonotonicTime,
   stamp: Moment,
 ) -> [Message] {
   reports = @reports_to(name, missed_by(@watch, now))
   if @is_matched_with(name) {
-    reports + [:sample(@next_sample(payload, now, stamp), :live)]
+    reports + [:sample(@next_sample(payload, age, now, stamp), :live)]
   } else {
     reports
   }

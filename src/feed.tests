@@ -36,7 +36,7 @@ test "a client that subscribes to itself hears each thing once" {
 }
 
 fn Feed.publish_at(edit self, elapsed: Duration) -> List<Letter> {
-  @publish("", start + elapsed, Moment.epoch())
+  @publish("", 0s, start + elapsed, Moment.epoch())
 }
 
 fn sample_numbers(letters: [Letter]) -> List<Int> {

@@ -91,7 +91,7 @@ pub fn History.may_have_expired(self, now: MonotonicTime) -> Bool {
   @valid_until <= now
 }
 
-// This is exact unless the lifespan has changed.
+// This is exact unless the lifespan has changed, or samples were backdated out of order.
 pub fn History.is_half_expired(self, now: MonotonicTime) -> Bool {
   @samples.get(@samples.size() / 2) is some(middle) and not middle.is_valid(now)
 }
@@ -109,8 +109,8 @@ pub fn History.free_expired(edit self, now: MonotonicTime) {
   }
 }
 
-// Returns the latest of the samples that meet a request, oldest first. Lifespans can change, so one
-// that has expired or is too short-lived may lie between them.
+// Returns the latest of the samples that meet a request, oldest first. Lifespans and ages differ,
+// so one that has expired or is too short-lived may lie between them.
 pub fn History.latest_usable(self, requested: Terms, now: MonotonicTime) -> List<Frozen<Sample>> {
   claim result == latest(usable(@kept(), requested.lifespan, now), requested.history)
   claim are_in_order(result)
