@@ -34,6 +34,14 @@ fn is_full() -> Bool {
   serving.lasts_past(73, pages: lost_count() * growth_per_loss / 4096)
 }
 
+// When many clients leave at once, memory can still pass 75% for a moment, which would stop a
+// hello.
+pub fn wait_for_room_to_join(until: MonotonicTime) {
+  while serving.lasts_past(75, pages: 1)
+    and Clock.monotonic() < until
+    and tasks.sleep(5ms) is :woke {}
+}
+
 // Lost offers can't wait for a command to need their room, if nobody could connect to send one.
 pub fn make_room_if_full() {
   if lost_count() > 0 and is_full() { _ = make_room() }

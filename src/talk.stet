@@ -47,12 +47,12 @@ fn keep_trying(step: concurrent fn()) {
 // still leaving its topics.
 fn join(name: Name) -> Bool {
   began = Clock.monotonic()
-  while not shared_state.change(Shared, (state, _) => state.join(name)) {
+  loop {
+    memory.wait_for_room_to_join(until: began + 10s)
+    if shared_state.change(Shared, (state, _) => state.join(name)) { return true }
     patience = if shared_state.read(Shared, state => state.has_hung_up(name)) { 10s } else { 50ms }
     if Clock.monotonic() - began > patience or tasks.sleep(5ms) is not :woke { return false }
   }
-
-  true
 }
 
 pub fn handle_connection(edit connection: listener.Connection) {
