@@ -540,6 +540,8 @@ pub fn Broker.end_longest_lost(
   spared: FeedKey?,
   now: MonotonicTime,
 ) -> Bool {
+  claim if spared is some(key) { identical(@feeds.get(key), (old @feeds).get(key)) }
+
   (topic, name) = @longest_lost_except(spared) else return false
   if not @feeds.at((topic, name)).is_lost() { panic("only lost offers are in the queue") }
   @withdraw(edit tx, name, topic, now)
@@ -548,6 +550,8 @@ pub fn Broker.end_longest_lost(
 
 // The queue only shows its first key, so a spared one steps aside and then has its place back.
 fn Broker.longest_lost_except(edit self, spared: FeedKey?) -> FeedKey? {
+  claim result is none or result != spared
+
   first = try @lost_offers.first()
   if first != spared { return first }
   @lost_offers.remove(first)

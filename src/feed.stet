@@ -171,6 +171,11 @@ pub fn Feed.apply(edit self, change: Change, now: MonotonicTime) -> List<Letter>
     else => checked
   }
 
+  // With no age, the deadline starts afresh. With any, the sample leaves none in the past.
+  claim if change is :publish(_, age, _) {
+    now <= @watch.due and (age > 0s or @watch == Watch.new(@offered.deadline, now))
+  }
+
   claim @last_number == before.last_number + if change is :publish(_, _, _) { 1 } else { 0 }
   claim @history.kept() == match change {
     :offer(offered) => within_depth(before.history.kept(), offered.history, @last_number)

@@ -120,6 +120,10 @@ fn answer(name: Name, line: [u8], has_next: Bool) -> Bool {
 
 fn run(name: Name, command: Command, has_next: Bool) fails Refusal | listener.EndReason {
   // The room that's made for an offer never comes from the lost offer that it would take back.
+  claim before broker.Broker.end_longest_lost(_, _, kept, _) {
+    if command is :offer(topic, _) { kept == (topic, name) }
+  }
+
   spared: FeedKey? = if command is :offer(topic, _) { (topic, name) } else { none }
   needs_room = shared_state.read(Shared, state => state.needs_room(name, command))
   if needs_room and not memory.find_room_for_commands(spared) { fail Refusal.out_of_memory }
