@@ -52,6 +52,7 @@ Each message is a line of UTF-8 that ends in LF or CR LF, with one space between
 | `offer TOPIC TERMS` | become a publisher, or replace all of its terms |
 | `request TOPIC TERMS` | become a subscriber, or replace all of its terms |
 | `publish TOPIC PAYLOAD` | send the rest of the line: up to 4,096 bytes, with no tabs or other control characters |
+| `backdate TOPIC AGE PAYLOAD` | publish a reading that was taken `AGE` ago, from `0ms` to `3600s` |
 | `withdraw TOPIC`, `unsubscribe TOPIC` | stop. Disconnecting does both for every topic, except that an offer with a grace is lost |
 
 Each command after `hello` gets one reply, `ok` or `error WHY`, which follows any notices and history that it caused. An error changes nothing. These may arrive at any time, so every client has to keep reading:
@@ -63,23 +64,51 @@ Each command after `hello` gets one reply, `ok` or `error WHY`, which follows an
 | `parted TOPIC PUB SUB` | both | one of them leaves the topic, or a lost offer ends |
 | `lost TOPIC PUB` | subscriber, matched or not | the publisher has gone, and its offer's grace has begun |
 | `back TOPIC PUB` | subscriber, matched or not | the publisher has taken its lost offer back |
-| `sample TOPIC PUB NUMBER ORIGIN at=TIME lifespan=SPAN PAYLOAD` | subscriber | `ORIGIN` is `history` or `live`, and `TIME` is when the broker took it, in Unix milliseconds |
-| `expired TOPIC PUB NUMBER` | subscriber | a sample expired while it waited for this subscriber |
+| `sample TOPIC PUB NUMBER ORIGIN at=TIME lifespan=SPAN PAYLOAD` | subscriber | `ORIGIN` is `history` or `live`, and `TIME` is when the broker read it, less any `AGE`, in Unix milliseconds |
+| `expired TOPIC PUB NUMBER` | subscriber | a sample had expired when it came, or expired while it waited for this subscriber |
 | `missed TOPIC PUB count=N total=T` | subscriber | N more deadlines passed while they were matched |
 | `overdue TOPIC count=N` | publisher | it missed N more deadlines |
 | `bye WHY` | anyone | the broker is closing the connection |
 
-- **Errors:** `bad-topic`, `bad-payload`, `bad-deadline`, `bad-lifespan`, `bad-history`, `bad-grace`, `unknown-term`, `repeated-term`, `extra-words`, `not-offered`, `not-requested`, `too-many-topics` (1,024 for a client), `too-many-publishers` (32 for a topic), `too-many-subscribers` (256 for a topic) and `out-of-memory`.
+- **Errors:** `bad-topic`, `bad-age`, `bad-payload`, `bad-deadline`, `bad-lifespan`, `bad-history`, `bad-grace`, `unknown-term`, `repeated-term`, `extra-words`, `not-offered`, `not-requested`, `too-many-topics` (1,024 for a client), `too-many-publishers` (32 for a topic), `too-many-subscribers` (256 for a topic) and `out-of-memory`.
 - **Goodbyes:** `expected-hello`, `name-taken`, `unknown-command`, `line-too-long`, `timed-out`, `too-slow` (100,000 messages behind, or see below), `broker-full` and `shutting-down`.
 
 A sample that's already in the network's buffers can't be recalled. So a subscriber that may pause should compare `at` plus `lifespan` with its own clock.
+
+## When a reading is old
+
+`backdate` is `publish` for a reading that was taken `AGE` before the broker reads the command. The topic, the age and the payload are checked in that order.
+
+- **It counts as published when it was taken.** Its `at` is that time, and its lifespan runs from then. Time that the command spends on its way isn't added to the age.
+- **It goes out as any sample does,** as `live`, with the next number and the lifespan that's offered now, and joins the history. Samples are sent and kept by number, even where their times go backward.
+- **One that has already expired is accepted,** and each matched subscriber gets `expired` in its place.
+- **The next deadline runs from when it was taken.** But the running deadline stands if the reading is from before the offer, a later sample or a missed deadline, or if its own deadline has already passed. So an old reading never gets a miss counted twice, and never takes one back.
+
+In this session on a fresh broker, a gateway sends three readings that it has kept:
+
+    exec 3<>/dev/tcp/127.0.0.1/7400 4<>/dev/tcp/127.0.0.1/7400
+    printf '%s\n' 'hello log' 'request rpm' >&4
+    sleep 0.1
+    printf '%s\n' 'hello gateway' 'offer rpm lifespan=500ms' >&3
+    printf '%s\n' 'backdate rpm 2s 800' 'backdate rpm 300ms 900' 'backdate rpm 0ms 950' >&3
+    timeout 0.2 cat <&4
+    exec 3>&- 4>&-
+
+The logger reads this, with other times:
+
+    welcome log
+    ok
+    matched rpm gateway log
+    expired rpm gateway 1
+    sample rpm gateway 2 live at=1799498412207 lifespan=500ms 900
+    sample rpm gateway 3 live at=1799498412507 lifespan=500ms 950
 
 ## When a publisher crashes
 
 When a client's connection ends, or it's cut off for memory, each of its offers with a `grace` is **lost**. A shutdown ends every offer.
 
 - **While it's lost,** deadlines are counted and history is kept, as if the publisher were only silent. A newcomer hears its verdict, any replay and then `lost`. The offer keeps its place among the topic's 32 publishers, but isn't among any client's 1,024 topics.
-- **The name is free.** Its new holder hears nothing as that offer's publisher, and `publish` gets `error not-offered`. It may `withdraw` the offer, which ends it at once.
+- **The name is free.** Its new holder hears nothing as that offer's publisher, and `publish` and `backdate` get `error not-offered`. It may `withdraw` the offer, which ends it at once.
 - **An `offer` for the topic takes it back,** on any terms, as offering again always does. Sample numbers, history and totals of misses carry on. Subscribers hear `back`, and then any changed verdict and replay. The publisher hears one `overdue` for any deadlines that passed meanwhile, and then every pair's verdict. A refused `offer` leaves it lost, even if it's refused for lack of memory.
 - **If the grace runs out first,** the offer and its history end. Subscribers hear any last misses and then `parted`, within a second. A later `offer` starts afresh.
 
@@ -135,11 +164,12 @@ Nothing is queued for a client that has disconnected, or for one that's 100,000 
 - **Matching.** A pair matches exactly when the offer meets all four requested terms. Each publisher is paired with just its topic's subscribers, on the terms that each last stated in a command that was accepted. No command changes another client's terms, except to end an offer whose grace has already run out.
 - **Explaining.** When a pair is new, or its verdict changes, a notice with every unmet term is queued for both sides. While the offer is lost that's just the subscriber, and the publisher is queued every verdict when it's back.
 - **Live samples.** A sample that's accepted is queued once for each matched subscriber, and for nobody else.
+- **Ages.** A sample's date, and the time that its expiry goes by, are the command's less its age, both live and in history. `publish` is carried out as an age of 0. Reading the age from the line, and writing the date as `at`, are only tested.
 - **History.** A publisher keeps its latest samples, up to the number that it offers, less any that were freed once they had expired. Freeing those changes no later replay. A new match is queued just the replay that NOTES.md describes, and nothing else causes one.
 - **Lifespans.** A sample is only queued for a subscriber if it was published with at least the lifespan that the subscriber is then requesting.
-- **No repeats.** While a pair lasts, each sample that's queued for it is newer than the one before, whether it's from history, live or after a rematch.
+- **No repeats.** While a pair lasts, each sample that's queued for it has a higher number than the one before, whether it's from history, live or after a rematch.
 - **Queues.** Messages leave a queue in order, with none dropped or repeated, and each in a batch is written once. No sample has expired at the time given for its batch, and only an expired one is replaced by a notice. A batch has at most 128 messages, and goes straight to the socket.
-- **Deadlines.** Each deadline falls where NOTES.md says. A publisher is never reported while its latest accepted sample is within the deadline that it offers. A sample that's refused for lack of memory doesn't count.
+- **Deadlines.** Each deadline falls where NOTES.md says. A publisher is never reported while a sample that has been accepted was taken within the deadline that it offers. However old a reading is, it leaves no deadline in the past, and starts no period before the running one. A sample that's refused for lack of memory doesn't count.
 - **Misses.** Each passed deadline is counted exactly once, however often or late the broker looks, and before any change takes effect. Each subscriber that's matched is queued the count, and no other subscriber's total changes. So is the publisher, which gets one count when it's back for all that passed while its offer was lost.
 - **Lost and back.** While a pair lasts, `lost` and `back` are queued in turn, beginning with `lost`, each just when it becomes true. No live sample is queued between them, and nothing for the publisher as such. Taking an offer back keeps its sample numbers and each pair's place, so it repeats nothing.
 - **Grace.** It begins when the client leaves the topic, if the broker may keep the offer. A later holder of the name doesn't restart it by leaving. Apart from making room in memory, no alarm and no other client's command ends the offer before it has run out. Each deadline within it is counted once it has passed, and none after it. Deciding that an offer may be kept, which it isn't in a shutdown or in a memory that's full for good, is only tested.
@@ -151,7 +181,7 @@ Of cutting off for memory, it's proved that:
 - Its queue never holds anything after that but the goodbye.
 - Memory was just found to be short, after an attempt to free the expired history.
 
-It's also proved that the broker only starts to end lost offers early when it has found memory short in the same way, and nobody to cut off. That the longest lost goes first, and that it stops once there's room, are only tested.
+It's also proved that the broker only starts to end lost offers early when it has found memory short in the same way, and nobody to cut off, and that the room made for an `offer` never comes from ending that same offer. That the longest lost goes first, and that it stops once there's room, are only tested.
 
 The proofs rely on the `shared_state` library to commit a change as it was made, or to drop it whole. They say nothing of a change that panics or runs out of memory.
 
@@ -159,7 +189,7 @@ Checked on every call: a name is only released once its client has left every to
 
 Only tested:
 
-- Against a plain model, on random sessions: that commands other than `publish` are accepted and answered, that a disconnection leaves every topic, that an alarm leads to a report or to the end of a grace, the order of `lost` and `back` among a pair's verdicts and replays, that all expired history is found, and the count of all waiting messages. The model also checks the proved rules again, through whole sessions.
+- Against a plain model, on random sessions: that commands other than `publish` and `backdate` are accepted and answered, that a disconnection leaves every topic, that an alarm leads to a report or to the end of a grace, the order of `lost` and `back` among a pair's verdicts and replays, that all expired history is found, and the count of all waiting messages. The model also checks the proved rules again, through whole sessions.
 - On random alarms: that the earliest is found first. The library's priority queue has no claims.
 - By examples and on a simulated network: parsing, wording, quotas, timeouts, reconnecting, shutdown and clients that act at once. Also that a connection wakes for its messages, takes each batch at the current time and writes it, that a miss and the end of a grace are reported promptly, that a stalled subscriber holds nobody up, and that a client's commands don't wait for it to catch up.
-- On the built program: the largest replay, the widest rematch, a subscriber that stops reading, a relay that's behind, many replays at once, misses on the real clock, a full broker, memory that's used up by history or by stalled clients, that expired history gets no command refused and nobody cut off, that cutting off a slow client spares the others and parts it from its topics, and that a command which won't fit is refused with no effect. Also the largest replay of lost offers, the widest return, that a client that's cut off loses its offers, and that lost offers, large or very many, make way before a command is refused.
+- On the built program: the largest replay, the largest `backdate`, the widest rematch, a subscriber that stops reading, a relay that's behind, many replays at once, misses on the real clock, a full broker, memory that's used up by history or by stalled clients, that expired history gets no command refused and nobody cut off, that cutting off a slow client spares the others and parts it from its topics, and that a command which won't fit is refused with no effect. Also the largest replay of lost offers, the widest return, a return to a full memory, that a client that's cut off loses its offers, and that lost offers, large or very many, make way before a command is refused.
