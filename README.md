@@ -157,33 +157,29 @@ A client that's cut off leaves all its topics, as if it had disconnected, and wh
 
 ## What's proved and what's tested
 
-The proofs hold for all terms and times. They begin with a parsed command and the time that it's given, and follow it into each client's queue. They also cover taking a batch from a queue, and writing it.
+The proofs hold for all terms and times. They follow a command from when it has been parsed to each client's queue, and messages out of that queue. The rules below share these limits:
 
-Nothing is queued for a client that has disconnected, or for one that's 100,000 messages behind or has been cut off, whose queue is proved to end with a goodbye. For all others, these are proved:
+- **Reading a line, reading the clock and wording a message are only tested.**
+- **So is judging whether memory is short.** When it is, any command may be refused, or may get another client cut off or a lost offer ended early. Nothing is proved of a step that panics or runs out of memory. The proofs rely on the `shared_state` library to commit a change as it was made, or to drop it whole.
+- **Some clients are sent no more.** Nothing is queued for one that has disconnected, is 100,000 messages behind or has been cut off. In the last two cases, its queue is proved to end with a goodbye.
 
-- **Matching.** A pair matches exactly when the offer meets all four requested terms. Each publisher is paired with just its topic's subscribers, on the terms that each last stated in a command that was accepted. No command changes another client's terms, except to end an offer whose grace has already run out.
-- **Explaining.** When a pair is new, or its verdict changes, a notice with every unmet term is queued for both sides. While the offer is lost that's just the subscriber, and the publisher is queued every verdict when it's back.
+Within those limits, these are proved:
+
+- **Matching.** A pair matches exactly when the offer meets all four requested terms. Each publisher is paired with just its topic's subscribers, on the terms that each last had accepted. A command changes no other client's terms, except to end a lost offer whose grace is over.
+- **Explaining.** When a pair is new, or its verdict changes, a notice with every unmet term is queued for both sides. While the offer is lost that's just the subscriber, and the publisher gets every verdict when it's back.
 - **Live samples.** A sample that's accepted is queued once for each matched subscriber, and for nobody else.
-- **Ages.** A sample's date, and the time that its expiry goes by, are the command's less its age, both live and in history. `publish` is carried out as an age of 0. Reading the age from the line, and writing the date as `at`, are only tested.
-- **History.** A publisher keeps its latest samples, up to the number that it offers, less any that were freed once they had expired. Freeing those changes no later replay. A new match is queued just the replay that NOTES.md describes, and nothing else causes one.
+- **Ages.** A sample is dated, and expires, by when it was taken, both live and in history. That the age is read correctly, that `publish` has an age of 0, and that the date is written as `at`, are only tested.
+- **History.** A publisher keeps its latest samples, up to the number that it offers. Freeing those that have expired changes no later replay. Only a new match causes a replay. It has the latest kept samples that are valid and have the requested lifespan, up to the number requested, less any that aren't newer than what the pair has already sent.
 - **Lifespans.** A sample is only queued for a subscriber if it was published with at least the lifespan that the subscriber is then requesting.
-- **No repeats.** While a pair lasts, each sample that's queued for it has a higher number than the one before, whether it's from history, live or after a rematch.
-- **Queues.** Messages leave a queue in order, with none dropped or repeated, and each in a batch is written once. No sample has expired at the time given for its batch, and only an expired one is replaced by a notice. A batch has at most 128 messages, and goes straight to the socket.
-- **Deadlines.** Each deadline falls where NOTES.md says. A publisher is never reported while a sample that has been accepted was taken within the deadline that it offers. However old a reading is, it leaves no deadline in the past, and starts no period before the running one. A sample that's refused for lack of memory doesn't count.
-- **Misses.** Each passed deadline is counted exactly once, however often or late the broker looks, and before any change takes effect. Each subscriber that's matched is queued the count, and no other subscriber's total changes. So is the publisher, which gets one count when it's back for all that passed while its offer was lost.
-- **Lost and back.** While a pair lasts, `lost` and `back` are queued in turn, beginning with `lost`, each just when it becomes true. No live sample is queued between them, and nothing for the publisher as such. Taking an offer back keeps its sample numbers and each pair's place, so it repeats nothing.
-- **Grace.** It begins when the client leaves the topic, if the broker may keep the offer. A later holder of the name doesn't restart it by leaving. Apart from making room in memory, no alarm and no other client's command ends the offer before it has run out. Each deadline within it is counted once it has passed, and none after it. Deciding that an offer may be kept, which it isn't in a shutdown or in a memory that's full for good, is only tested.
+- **No repeats.** Until a pair parts, each sample that's queued for it has a higher number than the one before, whether it's from history, live or after a rematch.
+- **Queues.** Messages leave a queue in order, up to 128 at a time, with none dropped or repeated. A sample is replaced by `expired` just when it has expired as it leaves. That it's then written to the socket without delay is only tested, and it can still expire on its way.
+- **Deadlines.** Each deadline falls where NOTES.md says. A publisher is never reported while its freshest accepted sample was taken within the deadline that it offers. However old a reading is, it puts no deadline in the past, and gets no silence counted twice. A publisher whose samples are refused for lack of memory can be reported, as if it were silent.
+- **Misses.** Each passed deadline is counted exactly once, however often or late the broker looks, and before any change takes effect. The count is queued for the publisher and each matched subscriber, and no other subscriber's total changes. A publisher that's back gets one count for all that passed while its offer was lost.
+- **Lost and back.** Until a pair parts, `lost` and `back` are queued in turn, beginning with `lost`, each just when it becomes true. Between them, no live sample is queued, and the name's holder hears nothing as that offer's publisher. Taking an offer back keeps its sample numbers and each pair's place, so it repeats nothing.
+- **Grace.** It begins when the client leaves the topic, and a later holder of the name doesn't restart it by leaving. Each deadline within it is counted once it has passed, and none after it. Unless memory is short, no alarm and no other client's command ends the offer until the broker finds that its grace is over. **That it never finds so too soon is only tested.** So is deciding whether to keep the offer at all, which it doesn't in a shutdown, or in a full memory with nothing to free.
 - **Alarms.** Each offer that has a deadline or is lost has an alarm, which is set for no later than its next deadline or the end of its grace. Finding the earliest alarm, and waking for it, are only tested.
-
-Of cutting off for memory, it's proved that:
-
-- The client had over 2,000 messages waiting, and nobody had more. No other client's queue changes.
-- Its queue never holds anything after that but the goodbye.
-- Memory was just found to be short, after an attempt to free the expired history.
-
-It's also proved that the broker only starts to end lost offers early when it has found memory short in the same way, and nobody to cut off, and that the room made for an `offer` never comes from ending that same offer. That the longest lost goes first, and that it stops once there's room, are only tested.
-
-The proofs rely on the `shared_state` library to commit a change as it was made, or to drop it whole. They say nothing of a change that panics or runs out of memory.
+- **Cutting off for memory.** The broker had just found memory short, after trying to free the expired history. The client had over 2,000 messages waiting, and nobody had more. Its queue then holds nothing but the goodbye, and no other client's messages are dropped. A connection can still be reset in a full memory, as REVIEWS.md shows.
+- **Ending lost offers early.** The broker only starts on that when it has found memory short in the same way, and nobody to cut off. The room made for an `offer` never comes from ending that same offer. That the longest lost goes first, and that it stops once there's room, are only tested.
 
 Checked on every call: a name is only released once its client has left every topic, only a lost offer is ended early, and no offer is taken back after its grace.
 
