@@ -1,9 +1,5 @@
 # Notes
 
-## Open questions
-
-- **Should an old reading be able to cause a miss?** The ticket has the next deadline run from when a backdated reading was taken. For one that was taken before the latest sample, the offer or a counted miss, that breaks rule 5: it would count the same silence twice, blame a publisher that's on time, or count deadlines from before the pair was matched. So such a reading leaves the running deadline alone, as does one whose own deadline has already passed. A gateway that only sends readings older than its deadline is reported as if it were silent.
-
 ## Rules that must always hold
 
 1. I get a publisher's samples only while its offer meets every one of my terms, and then I get them all, unless I'm told otherwise.
@@ -30,7 +26,7 @@
 - History ends with its offer, and nothing is saved to disk.
 - There's no sign-in. Anyone who can reach the port may use any free name and any topic, and so may take back or withdraw that name's lost offers.
 - The first deadline runs from the offer, and each later one from the latest sample or missed deadline. A sample that's exactly on time meets it.
-- A backdated sample counts as published when it was taken, so the next deadline runs from then, unless the running one began later. If that would put the deadline in the past, the running one stands. A deadline that passed before the broker read the sample is still missed.
+- A backdated sample counts as published when it was taken, so the next deadline runs from then, unless the running one began later. If that would put the deadline in the past, the running one stands. So an old reading never causes a miss, and a gateway that only sends readings older than its deadline is reported as if it were silent. A deadline that passed before the broker read the sample is still missed.
 - A new deadline counts from the same point as the running one, so offering again buys no time. If that would put it in the past, the publisher keeps the time that it had left, up to one new period.
 - A subscriber that's matched partway through a period is affected if that deadline is missed.
 - Times are those at which the broker reads a command, on a clock that setting the date doesn't move. A reading's age is counted back from then. So a delay in the network or in the broker counts against the publisher's deadline, and isn't added to the age.
