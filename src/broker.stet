@@ -64,6 +64,8 @@ pub fn new() -> SharedState<Broker> { shared_state.new(Broker {}, Broker.visit_t
 
 // Returns false if another client has the name.
 pub fn Broker.join(edit self, name: Name) -> Bool {
+  claim result == not (old @topics_used).has(name) and @topics_used.has(name)
+
   if @topics_used.has(name) { return false }
   @outboxes.put(name, Outbox.new())
   @topics_used.put(name, Set())

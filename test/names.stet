@@ -1,6 +1,7 @@
 // Runs the built broker with tools that close and come straight back. In a simulation, commands
 // take no time, so a connection is never still at work after its client has gone.
 import net
+import random
 import tasks
 import ./clients { Client, join, say_hello, with_broker }
 
@@ -79,7 +80,50 @@ fn check_real_duplicate(port: net.Port) {
   )
 }
 
+// A tool makes one connection after another. Each sends a drawn backlog and drawn last words, and
+// closes without reading the replies. Returns the payloads that it sent.
+fn come_and_go(port: net.Port, name: Str, seed: Int) -> List<Text> {
+  var rng = random.new(seed), sent = List<Text>()
+  for visit in 0..6 {
+    var tool = join(port, name)
+    tool.run("offer rpm grace=60s")
+    if rng.below(4) == 0 {
+      var duplicate = say_hello(port, name)
+      duplicate.expect_line("bye name-taken")
+    }
+
+    payloads = List.filled_by([1, 10, 300, 1500][rng.below(4)], i => "{visit}/{i}")
+    last_words = ["", "publish rpm unfinis", "dance\n", "request oil\n"][rng.below(4)]
+    tool.socket.add(payloads.map(payload => "publish rpm {payload}\n").join("") + last_words)
+    sent.append(payloads)
+  }
+
+  sent
+}
+
+// However busy its last connection and the broker are, a tool that has closed is welcome, and one
+// that hasn't keeps its name. Each connection's samples all come before the next one's.
+fn check_any_returns(port: net.Port, seed: Int) {
+  _audience = join_subscribers(port, [0, 20, 60][seed % 3])
+  var log = join(port, "log"), heard = Map<Text, List<Text>>()
+  log.run("request rpm")
+  sent = tasks.map_index(3, i => come_and_go(port, "tool-{i}", seed * 3 + i))
+  for i in 0..3 { _ = join(port, "tool-{i}") }
+
+  for line in log.unread() {
+    if line.words().list() is ["sample", _, name, _, _, _, _, payload] {
+      heard.get_or_insert(name, []).push(payload)
+    }
+  }
+
+  for i, payloads in sent {
+    if heard.get("tool-{i}") != payloads { panic("tool-{i}'s samples were lost or mixed") }
+  }
+}
+
 fn main() {
+  for seed in 0..3 { with_broker("1G", port => check_any_returns(port, seed)) }
+
   with_broker("1G", check_real_duplicate)
   with_broker("1G", check_return_after_backlog)
   with_broker("1G", check_connection_for_each_reading)
