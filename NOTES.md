@@ -17,6 +17,7 @@
 13. A publisher that's back within its grace never makes me get a sample, or a sample number, twice.
 14. A reading never passes for fresher than its publisher said. Its `at` and its expiry go by when it was taken, whether I get it live or from history.
 15. `backdate` with an age of `0ms` does just what `publish` does.
+16. Once I've closed my connection, I can have my name back. Two connections never hold one name at once.
 
 ## Other rules
 
@@ -54,7 +55,7 @@
 - A return never ends the offer that it's taking back. If it won't fit and memory is short, other lost offers make way until memory is no longer short. If it's still refused, its offer stays lost and keeps its turn among them, so a later command that needs room may end it, even that client's own.
 - Room is made for reports of misses as it is for a command, so that too can end lost offers early. If memory is still short and over 1,000 messages are waiting, the reports wait. Those misses are reported later, in one count.
 - A client that disconnects leaves its topics one at a time, and its name is free after the last. While memory is short, that may have to wait.
-- A `hello` for a name that's taken waits 50 ms for its holder to disconnect, and then up to 10 s for it to leave its topics.
+- A `hello` for a name that's taken is refused once the holder is seen to be connected, with all its input read, 300 ms after that `hello` and after its own. Several that wait for one name get it in any order. A holder that has only closed its sending side keeps the name until it has been sent what was queued.
 - A grace begins when the broker takes the client off that topic, and has the length that was last offered. Only taking the offer back and losing it again starts another.
 - An `offer` exactly at the end of the grace is in time, and so is a `withdraw`. After that the offer is gone for every command, even if `parted` has yet to be sent.
 - A deadline that falls exactly at the end of the grace is counted, unless the publisher is back and meets it.

@@ -73,6 +73,8 @@ Each command after `hello` gets one reply, `ok` or `error WHY`, which follows an
 - **Errors:** `bad-topic`, `bad-age`, `bad-payload`, `bad-deadline`, `bad-lifespan`, `bad-history`, `bad-grace`, `unknown-term`, `repeated-term`, `extra-words`, `not-offered`, `not-requested`, `too-many-topics` (1,024 for a client), `too-many-publishers` (32 for a topic), `too-many-subscribers` (256 for a topic) and `out-of-memory`.
 - **Goodbyes:** `expected-hello`, `name-taken`, `unknown-command`, `line-too-long`, `timed-out`, `too-slow` (100,000 messages behind, or see below), `broker-full` and `shutting-down`.
 
+**A tool that has closed can have its name back at once.** Its `hello` is answered when the old connection's commands have been carried out. It waits up to 10 s for that, and then gets `bye name-taken`. If the holder is still connected and keeping up, the refusal comes within a second, and the holder isn't disturbed. **Readings on separate connections may change places,** unless the sender waits for each `ok` before it connects again.
+
 A sample that's already in the network's buffers can't be recalled. So a subscriber that may pause should compare `at` plus `lifespan` with its own clock.
 
 ## When a reading is old

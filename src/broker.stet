@@ -80,8 +80,6 @@ pub fn Broker.hang_up(edit self, name: Name) {
   @outboxes.remove(name)
 }
 
-pub fn Broker.has_hung_up(self, name: Name) -> Bool { not @outboxes.has(name) }
-
 pub fn Broker.topics_of(self, name: Name) -> List<Topic> { @topics_used.at(name).keys() }
 
 // The client's offer is lost if it has a grace and may be kept, and otherwise it ends.

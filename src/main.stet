@@ -8,6 +8,7 @@ import tasks
 import server/listener
 import ./broker { Shared }
 import ./feed
+import ./holders { Holders }
 import ./memory
 import ./outbox
 import ./talk
@@ -27,7 +28,7 @@ data Options is cli.Cli {
 // The exit code is 2 for a bad option, and 1 for any other failure.
 fn main() {
   Options { listen: address } = cli.read<Options>("broker")
-  with Shared = broker.new() {
+  with Shared = broker.new(), Holders = holders.new() {
     has_listened = listener.serve(
       address.host,
       address.port,

@@ -6,6 +6,7 @@ import server/listener
 import ./broker { Shared }
 import ./commands { Command, max_line_size }
 import ./feed { FeedKey }
+import ./holders { Holders }
 import ./memory
 import ./messages { Message, Refusal }
 import ./names { Name }
@@ -18,11 +19,17 @@ pub const options: listener.Options = listener.Options {
   memory_per_connection: 128 << 10,
 }
 
+const max_wait_for_name = 10s
+
+// A close that was sent before a hello can arrive after it. This allows for one lost packet.
+const max_close_delay = 300ms
+
 // However the connection ends, even in a panic, its Member is dropped, and that runs the cleanup.
 unique type Member { name: Name } cleanup leave(name)
 
 // A change copies each feed that it edits, so one for all the topics might never fit in memory.
 fn leave(name: Name) {
+  Holders.remove(name)
   keep_trying(() => shared_state.change(Shared, (state, _) => state.hang_up(name)))
   for topic in shared_state.read(Shared, state => state.topics_of(name)) {
     memory.make_room_if_full()
@@ -43,15 +50,17 @@ fn keep_trying(step: concurrent fn()) {
   }
 }
 
-// A client that reconnects can arrive before its old connection is seen to end, or while that's
-// still leaving its topics.
+// A client that reconnects can arrive while its old connection still has commands to carry out, or
+// topics to leave. So it waits, unless the holder is seen to be still there.
 fn join(name: Name) -> Bool {
   began = Clock.monotonic()
   loop {
     memory.wait_for_room_to_join(until: began + 10s)
     if shared_state.change(Shared, (state, _) => state.join(name)) { return true }
-    patience = if shared_state.read(Shared, state => state.has_hung_up(name)) { 10s } else { 50ms }
-    if Clock.monotonic() - began > patience or tasks.sleep(5ms) is not :woke { return false }
+    if Holders.time_seen_after(name, began) > max_close_delay { return false }
+    if Clock.monotonic() - began > max_wait_for_name or tasks.sleep(5ms) is not :woke {
+      return false
+    }
   }
 }
 
@@ -62,6 +71,7 @@ pub fn handle_connection(edit connection: listener.Connection) {
   if not join(name) { return connection.send("bye name-taken\n") }
 
   member = Member { name }
+  Holders.add(name, connection.socket, Clock.monotonic())
   connection.send("welcome {member.name}\n")
   connection.flush()
   connection.idle_timeout = forever  // A member may only listen. TCP keepalive drops a dead one.
@@ -100,6 +110,7 @@ fn run_commands(edit connection: listener.Connection, name: Name) -> Reading {
     connection.mark_idle()
     line =
       connection.read_line_or(max_line_size, Session.turn(), () => Session.is_ending()) else break
+    Holders.note_command(name)
     if not answer(name, line, has_next: connection.buffered().has('\n')) { return :unknown_command }
   }
 
