@@ -95,6 +95,22 @@ pub fn Client.unread(edit self) -> List<Text> {
   lines
 }
 
+// Keeps history on the topics h0, h1 and so on, until a command is refused. Returns how many
+// samples were accepted.
+pub fn Client.fill_memory(edit self) -> Int {
+  payload = "x".repeat(4096)
+  for kept in 0..30_000 {
+    topic = "h{kept / 1000}"
+    if kept % 1000 == 0 and @reply_to("offer {topic} history=1000") == "error out-of-memory" {
+      return kept
+    }
+
+    if @reply_to("publish {topic} {payload}") == "error out-of-memory" { return kept }
+  }
+
+  panic("memory never ran short")
+}
+
 pub fn with_broker(memory: Setting, checks: fn(net.Port) fails error.Error) {
   program = Env.get("PROGRAM") else panic("PROGRAM isn't set")
   port = settings.port("PORT") else panic("PORT isn't set")
