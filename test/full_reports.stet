@@ -1,5 +1,6 @@
 // Runs the built broker in 64 MB, to see that reports of misses go on when memory is full.
 import net
+import random
 import tasks
 import ./clients { Client, join, with_broker }
 
@@ -16,26 +17,34 @@ fn subscribe(port: net.Port, name: Str, topics: [Text]) -> Reader {
   Reader { client, topics: copy topics }
 }
 
-// The replies are left among the lines that it reads later.
 fn offer_silence(port: net.Port, name: Str, topics: [Text], deadline: Duration) -> Reader {
-  client = join(port, name)
-  for topic in topics { client.send("offer {topic} deadline={deadline.ms()}ms") }
+  var client = join(port, name)
+  for topic in topics { client.run("offer {topic} deadline={deadline.ms()}ms") }
 
   Reader { client }
 }
 
+fn Reader.read_line(edit self) {
+  line = @client.next_line()
+  match line.words().list() {
+    ["missed", topic, _, count, total] => @count(topic, count, total)
+    ["matched" | "overdue", ..] => {}
+    else => panic("a reader heard `{line}`")
+  }
+}
+
 fn Reader.read_until_canceled(edit self) {
   loop {
-    line = @client.next_line() catch e {
+    @read_line() catch e {
       if tasks.is_canceled() { return }
       panic("a reader was disconnected: {e}")
     }
+  }
+}
 
-    match line.words().list() {
-      ["missed", topic, _, count, total] => @count(topic, count, total)
-      ["ok" | "matched" | "overdue", ..] => {}
-      else => panic("a reader heard `{line}`")
-    }
+fn Reader.read_to_total(edit self, total: Int) {
+  for topic in copy @topics {
+    while (@heard.get(topic)?.total else 0) < total { @read_line() }
   }
 }
 
@@ -89,4 +98,49 @@ fn check_silent_rig(port: net.Port) {
   if not (passed - 4 <= heard.total <= passed) { panic("{heard.total} of {passed} were counted") }
 }
 
-fn main() { with_broker("64M", check_silent_rig) }
+// Returns a viewer that's 1,900 large samples behind, which is too few to be cut off.
+fn fall_behind(port: net.Port) -> Client {
+  var cam = join(port, "cam"), viewer = join(port, "viewer")
+  viewer.run("request video")
+  cam.run("offer video")
+  cam.run("publish video {"x".repeat(4096)}", times: 1900)
+  viewer
+}
+
+fn read_slowly(viewer: Client) {
+  var input = List<u8>()
+  while tasks.sleep(100ms) is :woke { _ = Net.read(viewer.socket, edit input, 4096) }
+}
+
+// However wide or long the rig is, and however slowly another client reads, each miss reaches each
+// subscriber within 10 s.
+fn check_any_silent_rig(port: net.Port, seed: Int) {
+  var rng = random.new(seed)
+  (gauges, topics, padding) = [(250, 30, 120), (30, 1000, 0), (120, 100, 40)][seed % 3]
+  prefix = "x".repeat(padding)
+  channels = List.filled_by(topics - rng.below(topics / 2), i => "{prefix}c{i}")
+  var readers =
+    List.filled_by(gauges - rng.below(20), i => subscribe(port, "{prefix}g{i}", channels))
+  viewer = if seed % 2 == 1 { fall_behind(port) } else { join(port, "viewer") }
+  readers.push(offer_silence(port, "{prefix}rig", channels, 1s))
+  began = Clock.monotonic()
+  var daq = join(port, "daq")
+  _ = daq.fill_memory()
+
+  total = (Clock.monotonic() - began).seconds() + 3
+  tasks.limit_waits(
+    began + total * 1s + 10s - Clock.monotonic(),
+    () => tasks.cancel_when(
+      () => tasks.each(edit readers, (_, reader) => reader.read_to_total(total)),
+      () => read_slowly(viewer),
+    ),
+  ) catch e {
+    panic("miss {total} didn't reach everyone: {e}")
+  }
+}
+
+fn main() {
+  for seed in 0..4 { with_broker("64M", port => check_any_silent_rig(port, seed)) }
+
+  with_broker("64M", check_silent_rig)
+}
