@@ -18,6 +18,7 @@
 14. A reading never passes for fresher than its publisher said. Its `at` and its expiry go by when it was taken, whether I get it live or from history.
 15. `backdate` with an age of `0ms` does just what `publish` does.
 16. Once I've closed my connection, I can have my name back. Two connections never hold one name at once.
+17. While every client keeps reading, a full memory never stops my reports of misses.
 
 ## Other rules
 
@@ -53,7 +54,7 @@
 - A client that's 100,000 messages behind keeps what's queued for it, and its topics, until it's disconnected or cut off for memory.
 - A command whose replays or notices won't fit in memory is refused too, even if memory isn't short yet. Its client stays connected. It cuts nobody off, and ends no lost offer, unless memory is short.
 - A return never ends the offer that it's taking back. If it won't fit and memory is short, other lost offers make way until memory is no longer short. If it's still refused, its offer stays lost and keeps its turn among them, so a later command that needs room may end it, even that client's own.
-- Room is made for reports of misses as it is for a command, so that too can end lost offers early. If memory is still short and over 1,000 messages are waiting, the reports wait. Those misses are reported later, in one count.
+- Room is made for reports of misses as it is for a command, so that too can end lost offers early. While memory is short and over 1,000 messages are waiting, the reports wait for 2 s, and the misses then share a count. They only wait longer if messages that aren't being read have taken memory to 73%.
 - A client that disconnects leaves its topics one at a time, and its name is free after the last. While memory is short, that may have to wait.
 - A `hello` for a name that's taken is refused once the holder is seen to be connected, with all its input read, 300 ms after that `hello` and after its own. Several that wait for one name get it in any order. A holder that has only closed its sending side keeps the name until it has been sent what was queued.
 - A grace begins when the broker takes the client off that topic, and has the length that was last offered. Only taking the offer back and losing it again starts another.

@@ -16,7 +16,6 @@ const max_publishers_per_topic = 32
 const max_subscribers_per_topic = 256
 
 const max_spared_backlog = 2000  // No client is cut off for memory with so few messages waiting.
-const max_alarms_per_change = 8  // so that connections get their turns, and a change stays small
 const mail_added = tasks.Notify.new()
 pub const alarm_set = tasks.Notify.new()
 
@@ -422,24 +421,24 @@ fn Broker.set_alarm(edit self, edit tx: Tx, key: FeedKey, now: MonotonicTime) {
 
 pub fn Broker.next_alarm(self) -> MonotonicTime? { @alarms.next_time() }
 
-// Reports the deadlines that have passed, and ends the offers whose grace has run out. If there are
-// very many, it leaves some for the next call.
-pub fn Broker.ring_alarms(edit self, edit tx: Tx, now: MonotonicTime) {
+// How long the earliest alarm has been waiting to ring, if its time has passed.
+pub fn Broker.alarm_delay(self, now: MonotonicTime) -> Duration? {
+  time = try @next_alarm()
+  if time < now { now - time } else { none }
+}
+
+// Reports one feed's deadlines that have passed, or ends it if its grace has run out. A full memory
+// may have no room for a change to several wide feeds, and then none would ever be reported.
+pub fn Broker.ring_alarm(edit self, edit tx: Tx, now: MonotonicTime) {
   claim before Feed.apply(_, _, time) { time == now }
   claim every key: FeedKey { @keeps_offer(key, old self, now) }
 
-  for _ in 0..max_alarms_per_change {
-    invariant if (old self).pairs_everyone() { @pairs_everyone() }
-    invariant if (old self).watches_every_deadline() { @watches_every_deadline() }
-    invariant every each: FeedKey { @keeps_offer(each, old self, now) }
-
-    key = @alarms.take_passed(now) else return
-    feed = @feeds.get(key) else continue
-    if feed.has_lapsed(now) {
-      @withdraw(edit tx, key.1, key.0, now)
-    } else {
-      @change_feed(edit tx, key, :time_passed, now)
-    }
+  key = @alarms.take_passed(now) else return
+  feed = @feeds.get(key) else return
+  if feed.has_lapsed(now) {
+    @withdraw(edit tx, key.1, key.0, now)
+  } else {
+    @change_feed(edit tx, key, :time_passed, now)
   }
 }
 

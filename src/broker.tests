@@ -240,9 +240,8 @@ fn Bench.read(edit self, name: Text) {
   }
 }
 
-// One call may leave some alarms for the next.
 fn Bench.ring_alarms(edit self, now: MonotonicTime) {
-  while @broker.next_alarm() is some(time) and time < now { @broker.ring_alarms(edit @tx, now) }
+  while @broker.alarm_delay(now) is not none { @broker.ring_alarm(edit @tx, now) }
 }
 
 fn Bench.compare(edit self) {

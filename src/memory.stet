@@ -21,6 +21,12 @@ const growth_per_loss = 256
 // With no more messages than this waiting, the outboxes aren't what's using the memory.
 const small_backlog = 1000
 
+const max_report_delay = 2s
+
+// Memory is short at 70%. At about 75%, the library stops any change that adds a row, as a hello, a
+// loss or a report does, so this has to come first.
+const full_percent = 73
+
 // Near the limit, two calls in a row may disagree.
 fn is_short() -> Bool {
   not config.has_memory_for_growth(
@@ -28,10 +34,8 @@ fn is_short() -> Bool {
   )
 }
 
-// Memory is short at 70%. At about 75%, the library stops any change that adds a row, as a hello or
-// a loss does, so this has to come first.
 fn is_full() -> Bool {
-  serving.lasts_past(73, pages: lost_count() * growth_per_loss / 4096)
+  serving.lasts_past(full_percent, pages: lost_count() * growth_per_loss / 4096)
 }
 
 // When many clients leave at once, memory can still pass 75% for a moment, which would stop a
@@ -56,9 +60,22 @@ pub fn has_room_for_unread_replies() -> Bool {
   config.has_memory_for_growth(total_backlog() * growth_per_message * 4)
 }
 
-// Reports of misses go on while memory is short, as long as they're being read.
-pub fn find_room_for_reports() -> Bool {
-  total_backlog() <= small_backlog or find_room_for_commands()
+// While memory is short, reports of misses wait for the queues to be read, and so share counts. But
+// one slow reader mustn't hold up everyone's, so they soon go ahead in the room that's left.
+pub fn has_room_for_reports() -> Bool {
+  total_backlog() <= small_backlog
+    or not is_short()
+    or ((alarm_delay() else 0s) > max_report_delay
+      and not serving.lasts_past(full_percent, pages: total_backlog() * growth_per_message / 4096))
+}
+
+// Making room can take many seconds while clients are crashing, so the reports don't wait for it.
+fn make_room_for_reports() {
+  if total_backlog() > small_backlog and alarm_delay() is not none { _ = find_room_for_commands() }
+}
+
+fn alarm_delay() -> Duration? {
+  shared_state.read(Shared, state => state.alarm_delay(Clock.monotonic()))
 }
 
 fn total_backlog() -> Int { shared_state.read(Shared, state => state.total_backlog) }
@@ -100,6 +117,7 @@ pub fn tidy() {
     attempt(() => free_expired_where((history, now) => history.is_half_expired(now)))
     attempt(part_from_cut_off_clients)  // in case that was stopped in make_room
     make_room_if_full()
+    make_room_for_reports()
   }
 }
 

@@ -4,13 +4,15 @@ import tasks
 import ./broker { Shared, alarm_set }
 import ./memory
 
+const max_alarms_per_turn = 8  // so that connections get their turns
+
 pub fn watch_deadlines() {
   var pause = 0s
   while tasks.sleep(pause) is :woke {
     wait_for_alarm()
 
     // A later check counts the misses that this one leaves, so none is lost by waiting.
-    if not memory.find_room_for_reports() {
+    if not memory.has_room_for_reports() {
       pause = 100ms
       continue
     }
@@ -34,5 +36,9 @@ fn wait_for_alarm() {
 fn next_alarm() -> MonotonicTime? { shared_state.read(Shared, state => state.next_alarm()) }
 
 fn ring_alarms() {
-  shared_state.change(Shared, (state, tx) => state.ring_alarms(edit tx, Clock.monotonic()))
+  for _ in 0..max_alarms_per_turn {
+    now = Clock.monotonic()
+    if shared_state.read(Shared, state => state.alarm_delay(now)) is none { return }
+    shared_state.change(Shared, (state, tx) => state.ring_alarm(edit tx, now))
+  }
 }
