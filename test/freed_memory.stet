@@ -1,11 +1,13 @@
 // Runs the built broker in 64 MB, to see that the memory of offers that have ended can be used
 // again.
 import net
+import random
 import tasks
 import ./clients { Client, join, with_broker }
 
-fn offer_cells(edit tool: Client, cell: Int, first: Int, count: Int, terms: Str) {
-  tool.send(List.filled_by(count, i => "offer cell-{cell}/{first + i} {terms}").join("\n"))
+// Sends a command for each of a run of topics. The command has * in the place of the topic.
+fn run_on_cells(edit tool: Client, command: Str, cell: Int, first: Int = 0, count: Int = 1024) {
+  tool.send(List.filled_by(count, i => command.replace("*", "cell-{cell}/{first + i}")).join("\n"))
   for _ in 0..count { tool.expect_line("ok") }
 }
 
@@ -19,7 +21,7 @@ fn crash(port: net.Port, edit tools: List<Client>) {
 
 fn check_samples_after_crashes(port: net.Port) {
   var tools = List.filled_by(46, i => join(port, "tool-{i}"))
-  for i, edit tool in tools { offer_cells(edit tool, i, 0, 1024, "grace=3600s") }
+  for i, edit tool in tools { run_on_cells(edit tool, "offer * grace=3600s", i) }
 
   crash(port, edit tools)
   var cam = join(port, "cam")
@@ -27,6 +29,43 @@ fn check_samples_after_crashes(port: net.Port) {
   cam.run("publish video {"x".repeat(4096)}", times: 1000)
 }
 
+fn samples_that_fit(port: net.Port) -> Int {
+  var daq = join(port, "daq")
+  daq.fill_memory()
+}
+
+// Tools use most of the memory for topics, and then give them up in some way. A keeper's few offers
+// are scattered among them. Afterwards the broker holds nearly as many samples as a fresh one.
+fn check_any_past_use(port: net.Port, seed: Int) {
+  var rng = random.new(seed), keeper = join(port, "keeper")
+  var tools = List.filled_by(36 + rng.below(6), i => join(port, "tool-{i}"))
+  command = ["offer * grace=3600s", "offer *", "request *", "offer * grace=1s"][seed % 4]
+  spacing = [64, 128, 1024][rng.below(3)]
+  for i, edit tool in tools {
+    for first in 0..1024 by spacing {
+      run_on_cells(edit tool, command, i, first, spacing)
+      keeper.run("offer kept-{i}/{first} deadline=600s")
+    }
+  }
+
+  if command == "offer *" {
+    for i, edit tool in tools { run_on_cells(edit tool, "withdraw *", i) }
+  } else {
+    crash(port, edit tools)
+  }
+
+  kept = samples_that_fit(port)
+  if kept < 7500 { panic("after `{command}`, only {kept} samples fit") }
+  keeper.run("withdraw kept-0/0")
+}
+
 fn main() {
+  // This is the measure for the others, and says how much sooner a command may be refused.
+  with_broker("64M", port => if samples_that_fit(port) < 9000 {
+    panic("a fresh broker holds less")
+  })
+
+  for seed in 0..4 { with_broker("64M", port => check_any_past_use(port, seed)) }
+
   for _ in 0..2 { with_broker("64M", check_samples_after_crashes) }
 }
