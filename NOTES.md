@@ -36,6 +36,7 @@
 - Samples are sent, kept and replayed by number, even where their times go backward. One that arrives expired takes a number, and counts among the latest that are kept.
 - A replay is the latest of the kept samples that are valid and were published with at least the requested lifespan, as many as were requested, less any that aren't newer than what the pair has already sent. Those left out cause no notice, and are still there for other subscribers. Asking for more history while matched replays nothing.
 - Expired history is freed before any command is refused for lack of memory, even if its publisher has gone quiet. That changes no replay: an expired sample still counts among the latest that are kept.
+- The memory of offers and requests that have ended can be used for samples again. Some of it is held until only a sixteenth as many are left as there once were.
 - A sample that expires while it's queued for a subscriber isn't history. It holds its memory, and counts as waiting, until its notice is sent.
 - Offering less history drops the oldest samples for good.
 - A pair's place in the samples and its total of misses outlast a mismatch. They start afresh once it has parted, so a subscriber that comes back is a newcomer.

@@ -16,6 +16,8 @@ const max_publishers_per_topic = 32
 const max_subscribers_per_topic = 256
 
 const max_spared_backlog = 2000  // No client is cut off for memory with so few messages waiting.
+const min_sparse_peak = 1024     // Tables that never had more rows aren't worth rebuilding.
+const sparse_ratio = 16          // Rebuilding copies what's left, so that has to be small.
 const mail_added = tasks.Notify.new()
 pub const alarm_set = tasks.Notify.new()
 
@@ -25,16 +27,18 @@ claim max_publishers_per_topic * (max_history + 2) < max_backlog / 2
 pub shared port Shared = SharedState<Broker>
 
 // A change copies each row that it edits. So the rows that every sample edits, the feed and the
-// outboxes, are apart from those that only change with the terms.
+// outboxes, are apart from those that only change with the terms. A table keeps the room that it
+// once had, so the large rows are boxed, and most of their memory is freed when they're removed.
 pub type Broker {
   outboxes: Table<Name, Outbox> = Table(),
-  feeds: Table<FeedKey, Feed> = Table(),
-  rosters: Table<Topic, Roster> = Table(),
+  feeds: Table<FeedKey, Box<Feed>> = Table(),
+  rosters: Table<Topic, Box<Roster>> = Table(),
   // the rosters that each client is on, lost offers aside
   topics_used: Table<Name, Set<Topic>> = Table(),
   lost_offers: KeyQueue<FeedKey> = KeyQueue(),  // with the longest lost first
   alarms: Alarms = Alarms.new(),
   pub readonly total_backlog: Int = 0,  // the messages that are waiting in all the outboxes
+  peak_row_count: Int = 0,              // since the tables were last rebuilt
 }
   // A change that fails is dropped, so what's true of a new broker stays true.
   claim every method except [visit_tables] {
@@ -52,7 +56,7 @@ type Roster { publishers: Set<Name> = Set(), requests: Map<Name, Terms> = Map() 
 
 fn Broker.visit_tables(edit self, edit visitor: Visitor) {
   @outboxes.visit_with_rows(edit visitor, Outbox.visit_tables)
-  @feeds.visit_with_rows(edit visitor, Feed.visit_tables)
+  @feeds.visit_with_rows(edit visitor, (edit feed, edit inner) => feed.visit_tables(edit inner))
   @rosters.visit(edit visitor)
   @topics_used.visit(edit visitor)
   @lost_offers.visit(edit visitor)
@@ -242,8 +246,8 @@ fn Broker.offer(
   }
 
   @use_topic(name, topic)
-  @rosters.get_or_insert(topic, Roster {}).publishers.add(name)
-  @feeds.put((topic, name), Feed.new(topic, name, offered, now))
+  @rosters.get_or_insert(topic, Box.of(Roster {})).publishers.add(name)
+  @feeds.put((topic, name), Box.of(Feed.new(topic, name, offered, now)))
   @set_alarm(edit tx, (topic, name), now)
   requests = copy @rosters.at(topic).requests
   for subscriber, requested in requests {
@@ -274,7 +278,7 @@ fn Broker.request(
   is_full = @rosters.get(topic)?.requests.size == max_subscribers_per_topic
   if is_full and not @is_requesting(name, topic) { fail Refusal.too_many_subscribers }
   @use_topic(name, topic)
-  @rosters.get_or_insert(topic, Roster {}).requests[name] = requested
+  @rosters.get_or_insert(topic, Box.of(Roster {})).requests[name] = requested
   publishers = @rosters.at(topic).publishers.keys()
   for at, publisher in publishers {
     invariant if (old self).pairs_everyone() { @pairs_all_but(topic, publishers[at..], name) }
@@ -350,6 +354,7 @@ fn Broker.use_topic(edit self, name: Name, topic: Topic) {
   edit used = @topics_used.at_to_edit(name)
   if used.size == max_topics_per_client and not used.has(topic) { fail Refusal.too_many_topics }
   used.add(topic)
+  @peak_row_count = max(@peak_row_count, @row_count())
 }
 
 fn Broker.forget_if_unused(edit self, name: Name, topic: Topic) {
@@ -455,6 +460,66 @@ pub fn Broker.free_expired(edit self, key: FeedKey, now: MonotonicTime) {
   claim identical(self, Broker { ..old self, feeds: @feeds })
 
   @feeds.at_to_edit(key).free_expired(now)
+}
+
+pub fn Broker.row_count(self) -> Int { @feeds.size() + @rosters.size() }
+
+// Whether nearly all the rows that the tables have held are gone. A pair weighs as much as a row.
+pub fn Broker.is_sparse(self) -> Bool {
+  var weight = @row_count()
+  if @peak_row_count < max(min_sparse_peak, weight * sparse_ratio) { return false }
+  @rosters.each((_, roster) => weight += roster.requests.size * (roster.publishers.size + 1))
+  weight * sparse_ratio <= @peak_row_count
+}
+
+// Frees the room that the tables once needed, the alarms of offers that have ended, and the pages
+// that only a scattered row was keeping.
+pub fn Broker.rebuild_tables(edit self, edit tx: Tx, now: MonotonicTime) {
+  claim every key: FeedKey { identical(@feeds.get(key), (old @feeds).get(key)) }
+  claim every topic: Topic { identical(@rosters.get(topic), (old @rosters).get(topic)) }
+  claim every name: Name {
+    identical(@topics_used.get(name), (old @topics_used).get(name))
+  }
+
+  claim identical(@outboxes, old @outboxes)
+
+  @feeds = rebuilt(@feeds)
+  @rosters = rebuilt(@rosters)
+  @topics_used = rebuilt(@topics_used)
+  for key in replace(edit @lost_offers, KeyQueue()).keys() { @lost_offers.push_back(key) }
+
+  @alarms = Alarms.new()
+  keys = all_keys(@feeds)
+  for at, key in keys {
+    invariant every done in keys[..at] { @watches(done) }
+
+    @set_alarm(edit tx, key, now)
+  }
+
+  @peak_row_count = @row_count()
+}
+
+fn rebuilt<K: Key + Copy + Owned, V: Copy + Owned>(rows: Table<K, V>) -> Table<K, V> {
+  claim every key: K { identical(result.get(key), rows.get(key)) }
+
+  var copied = Table<K, V>()
+  keys = all_keys(rows)
+  for at, key in keys {
+    invariant every other: K {
+      identical(copied.get(other), if keys[..at].has(other) { rows.get(other) } else { none })
+    }
+
+    copied.put(key, rows.at(key))
+  }
+
+  copied
+}
+
+// `Table.keys`, in a form that the prover can follow.
+fn all_keys<K: Key + Copy + Owned, V: Copy + Owned>(rows: Table<K, V>) -> List<K> {
+  claim every key: K { result.has(key) == rows.has(key) }
+
+  rows.keys_where((_, _) => true)
 }
 
 pub fn Broker.tell(edit self, edit tx: Tx, name: Name, take message: Message) {

@@ -327,7 +327,7 @@ test "the broker agrees with a plain model" (seed: u32) {
   for _ in 0..200 {
     name = pick(edit rng, clients)
     topic = if rng.below(4) == 0 { topics[1] } else { topics[0] }
-    match rng.below(56) {
+    match rng.below(58) {
       0..=5 => bench.run(name, "offer", topic, random_wish(edit rng, true))
       6..=11 => bench.run(name, "request", topic, random_wish(edit rng, false))
       12..=23 => bench.run(name, "publish", topic, random_wish(edit rng, true))
@@ -341,6 +341,7 @@ test "the broker agrees with a plain model" (seed: u32) {
       40 => bench.end_longest_lost(spared: (topic, name))
       41..=48 =>
         bench.run(name, "backdate", topic, random_wish(edit rng, true), pick(edit rng, ages))
+      49..=50 => bench.broker.rebuild_tables(edit bench.tx, bench.now())
       else => for _ in 0..=rng.below(5) { bench.model.tick() }
     }
   }
@@ -350,8 +351,17 @@ test "the broker agrees with a plain model" (seed: u32) {
   for name in clients { bench.leave(name) }
 
   bench.ring_alarms(bench.now() + 2s)
-  Broker { outboxes, feeds, rosters, topics_used, lost_offers, alarms, total_backlog } =
-    bench.broker
+  Broker {
+    outboxes,
+    feeds,
+    rosters,
+    topics_used,
+    lost_offers,
+    alarms,
+    total_backlog,
+    peak_row_count: _,
+  } = bench.broker
+
   expect outboxes.is_empty() and feeds.is_empty() and rosters.is_empty() and topics_used.is_empty()
   expect lost_offers.is_empty() and alarms.next_time() is none and total_backlog == 0
 }
@@ -429,6 +439,23 @@ test "a lost offer that's spared keeps its turn, while the others end in theirs"
 
   expect not bench.broker.end_longest_lost(edit bench.tx, ("rpm", "c"), bench.now())
   expect bench.broker.end_longest_lost(edit bench.tx, ("oil", "c"), bench.now())
+}
+
+test "the tables are rebuilt once nearly all their rows have gone, and lost offers keep their turns" {
+  var bench = Bench {}
+  for i in 0..1024 { expect bench.refusal("rig", "offer c{i}") is none }
+
+  for name in ["b", "c", "a"] {
+    expect bench.refusal(name, "offer rpm grace=1s") is none
+    bench.leave(name)
+  }
+
+  expect not bench.broker.is_sparse()
+  bench.leave("rig")
+  expect bench.broker.is_sparse()
+  bench.broker.rebuild_tables(edit bench.tx, bench.now())
+  expect not bench.broker.is_sparse()
+  expect bench.broker.lost_offers.keys().map(key => key.1) == ["b", "c", "a"]
 }
 
 test "a client that's too slow has its commands ignored, and holds nobody else up" {

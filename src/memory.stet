@@ -82,9 +82,9 @@ fn total_backlog() -> Int { shared_state.read(Shared, state => state.total_backl
 
 fn lost_count() -> Size { shared_state.read(Shared, state => state.lost_count()) }
 
-// Frees all the history that has expired. Then, while memory is short, it cuts off the clients that
-// are furthest behind, and after those it ends lost offers other than the spared one. Returns false
-// if memory is still short.
+// Frees all the history that has expired, and the room of tables that are nearly empty. Then, while
+// memory is short, it cuts off the clients that are furthest behind, and after those it ends lost
+// offers other than the spared one. Returns false if memory is still short.
 pub fn make_room(spared: FeedKey? = none) -> Bool {
   // It only gives up when there's nobody left to cut off and no other offer is lost, or a change
   // was stopped.
@@ -103,6 +103,7 @@ pub fn make_room(spared: FeedKey? = none) -> Bool {
   loop {
     free_all_expired()
     attempt(part_from_cut_off_clients)
+    rebuild_if_sparse()
     if not is_short() { return true }
     is_anyone_cut_off = cut_off_slowest() else return false
     if not is_anyone_cut_off and not end_lost_offers(spared) { return false }
@@ -116,6 +117,7 @@ pub fn tidy() {
     // Freeing copies the samples that are left, so it waits until that's worth it.
     attempt(() => free_expired_where((history, now) => history.is_half_expired(now)))
     attempt(part_from_cut_off_clients)  // in case that was stopped in make_room
+    rebuild_if_sparse()
     make_room_if_full()
     make_room_for_reports()
   }
@@ -131,6 +133,14 @@ fn free_expired_where(test: fn(History, MonotonicTime) -> Bool) {
   for key in shared_state.read(Shared, state => state.feeds_where(history => test(history, now))) {
     shared_state.change(Shared, (state, _) => state.free_expired(key, now))
   }
+}
+
+fn rebuild_if_sparse() {
+  if not shared_state.read(Shared, state => state.is_sparse()) { return }
+  attempt(() => {
+    shared_state.change(Shared, (state, tx) => state.rebuild_tables(edit tx, Clock.monotonic()))
+    shared_state.change(Shared, (_, _) => {})  // What one change replaces is freed by the next.
+  })
 }
 
 // Returns none if the change was stopped.
