@@ -71,6 +71,10 @@ pub fn Client.run(edit self, command: Str, times: Int = 1) {
 // Sends a command, and skips the notices before its reply.
 pub fn Client.reply_to(edit self, command: Str) -> Text {
   @send(command)
+  @next_reply()
+}
+
+pub fn Client.next_reply(edit self) -> Text {
   loop {
     line = @next_line()
     if line == "ok" or line.starts_with("error") { return line }
