@@ -1,5 +1,6 @@
 // Runs the built broker in 64 MB, to see that a full memory costs nobody a reply or a connection.
 import net
+import random
 import tasks
 import ./clients { Client, join, with_broker }
 
@@ -71,4 +72,43 @@ fn check_crashes(port: net.Port) {
   bystanders.work_for(3s)
 }
 
-fn main() { with_broker("64M", check_crashes) }
+// Returns up to 240 subscribers of some topics that a rig offers, and last the rig.
+fn join_wide_rig(port: net.Port, edit rng: random.Rng) -> List<Client> {
+  prefix = "x".repeat([0, 120][rng.below(2)])
+  topics = List.filled_by(20 + rng.below(20), i => "{prefix}c{i}")
+  var clients = List.filled_by(240 - rng.below(20), i => join(port, "{prefix}g{i}"))
+  for edit gauge in clients {
+    _ = count_accepted(edit gauge, topics.map(t => "request {t}"))
+  }
+
+  var rig = join(port, "{prefix}rig")
+  for topic in topics { rig.run("offer {topic}") }
+
+  clients.push(rig)
+  clients
+}
+
+// Memory is filled by offers, by history or by pairs too. Then latecomers take the places that are
+// left, and a drawn share of the crowd crashes. Nobody else loses a reply or a connection.
+fn check_any_crowd(port: net.Port, seed: Int) {
+  var rng = random.new(seed), bystanders = join_bystanders(port), daq = join(port, "daq")
+  var crowd = match seed % 3 {
+    0 => fill_with_offers(port)
+    1 => join_wide_rig(port, edit rng)
+    else => List<Client>()
+  }
+
+  _ = daq.fill_memory()
+  var latecomers = List.filled_by(253 - crowd.size, i => join(port, "late-{i}"))
+  crowd.remove_range(0, crowd.size - rng.below(crowd.size / 4 + 1))
+  bystanders.work_for(2s)
+  for edit client in latecomers { _ = count_accepted(edit client, ["request other"]) }
+
+  _ = daq.unread()
+}
+
+fn main() {
+  for seed in 0..5 { with_broker("64M", port => check_any_crowd(port, seed)) }
+
+  with_broker("64M", check_crashes)
+}

@@ -120,7 +120,7 @@ fn read_slowly(viewer: Client) {
 }
 
 // However wide or long the rig is, and however slowly another client reads, each miss reaches each
-// subscriber within 10 s.
+// subscriber within 10 s. Latecomers take the places that are left once memory is full.
 fn check_any_silent_rig(port: net.Port, seed: Int) {
   var rng = random.new(seed)
   (gauges, topics, padding) = [(250, 30, 120), (30, 1000, 0), (120, 100, 40)][seed % 3]
@@ -133,6 +133,7 @@ fn check_any_silent_rig(port: net.Port, seed: Int) {
   began = Clock.monotonic()
   var daq = join(port, "daq")
   _ = daq.fill_memory()
+  _latecomers = List.filled_by(253 - readers.size, i => join(port, "late-{i}"))
 
   total = (Clock.monotonic() - began).seconds() + 3
   tasks.limit_waits(
