@@ -19,6 +19,7 @@
 15. `backdate` with an age of `0ms` does just what `publish` does.
 16. Once I've closed my connection, I can have my name back. Two connections never hold one name at once.
 17. While every client keeps reading, a full memory never stops my reports of misses.
+18. A full memory may get my command refused, but unless I'm more than 2,000 messages behind, it never costs me a reply or my connection.
 
 ## Other rules
 
@@ -48,7 +49,7 @@
 - A client's commands wait while they've queued over 50,000 more messages for it than it has been sent since. They wait at 128 if the queues are close to making memory short.
 - What's already queued for a client is sent before its goodbye, unless it's cut off for memory. In a shutdown it has 5 s to read that, and then it's disconnected without one.
 - Once a client is too slow, its further commands are ignored.
-- Memory is shared, and counts as short once there's no room for the queues, and the list of lost offers, to double. If it's still short after clients have been cut off and lost offers have ended, every client's `offer`, `request`, `publish` and `backdate` is refused. An offer that only lowers its `history`, or takes back a lost one, is carried out without making room, as `withdraw` and `unsubscribe` are, provided that its notices fit.
+- Memory is shared, and counts as short at 65% of the limit, less the room for the queues and the list of lost offers to double, and for the tables to grow. That leaves room for every client that may still connect. If it's still short after clients have been cut off and lost offers have ended, every client's `offer`, `request`, `publish` and `backdate` is refused. An offer that only lowers its `history`, or takes back a lost one, is carried out without making room, as `withdraw` and `unsubscribe` are, provided that its notices fit.
 - The limit for being cut off is 2,000 messages, whatever their size. So in 64 MB, about five clients that stall on different topics with the largest samples can get commands refused.
 - Any client may be cut off for memory: the one whose command needed the room, one that's still reading a long replay, or one that's already 100,000 behind. In a tie, either may go.
 - A client that's cut off for memory leaves all its topics, and its peers hear `parted` or `lost` within a second, even if it never reads again. Its name is its own until its connection ends.
@@ -63,6 +64,6 @@
 - A deadline that falls exactly at the end of the grace is counted, unless the publisher is back and meets it.
 - The `overdue` that a publisher hears when it's back leaves out the deadlines that passed before the loss, even if it never read of them.
 - Taking back an offer counts toward the client's 1,024 topics, so it can get `error too-many-topics`.
-- Near three quarters of the memory limit nobody can connect, so at 73% lost offers end early even with no command waiting. If none is lost and nobody can be cut off, an offer whose client leaves then ends at once, with `parted` and no `lost`. A `hello` that still finds no room waits up to 10 s for it.
+- Near three quarters of the memory limit nobody can connect, so at 73% lost offers end early even with no command waiting. If none is lost and nobody can be cut off, an offer whose client leaves then ends at once, with `parted` and no `lost`. A `hello` that still finds no room waits until there is some. A command that can't be carried out then gets `error out-of-memory`, whatever it is, and the client's next command waits until that has been sent or there's room again.
 - A shutdown loses no offer. A subscriber that's still reading may hear `parted`, whatever the grace.
 - `forever` is a billion seconds, and a longer span is refused.

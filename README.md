@@ -155,6 +155,8 @@ The dynamometer's new connection reads this:
 
 Before it refuses a command, the broker frees the history that has expired. Then it cuts off the client with the most messages waiting, and then the next, until there's room. **A client with 2,000 or fewer waiting is never cut off for this.** If no other is left, **lost offers end early, the longest lost first,** as if their grace had run out. **A return never ends the offer that it's taking back.** After the last of the others, the command gets `error out-of-memory`. To make room, withdraw an offer or lower its `history`.
 
+**Each command is still answered.** A reply may be late, but a client with 2,000 or fewer waiting keeps its connection and its topics.
+
 **Misses are still reported.** While every client keeps reading, each miss reaches each affected subscriber within 10 s. Several may share a count.
 
 A client that's cut off leaves all its topics, as if it had disconnected, and what was waiting for it is dropped. If it reads on, it gets what had begun to be written, in whole lines, and then `bye too-slow`.

@@ -472,8 +472,7 @@ pub fn Broker.is_sparse(self) -> Bool {
   weight * sparse_ratio <= @peak_row_count
 }
 
-// Frees the room that the tables once needed, the alarms of offers that have ended, and the pages
-// that only a scattered row was keeping.
+// Frees the room that the tables once needed, and the alarms of offers that have ended.
 pub fn Broker.rebuild_tables(edit self, edit tx: Tx, now: MonotonicTime) {
   claim every key: FeedKey { identical(@feeds.get(key), (old @feeds).get(key)) }
   claim every topic: Topic { identical(@rosters.get(topic), (old @rosters).get(topic)) }

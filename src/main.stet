@@ -12,6 +12,7 @@ import ./holders { Holders }
 import ./memory
 import ./outbox
 import ./talk
+import ./turns { Turns }
 import ./watcher
 
 // Each of these has one way in, so new code can't go around what's proved there.
@@ -28,7 +29,7 @@ data Options is cli.Cli {
 // The exit code is 2 for a bad option, and 1 for any other failure.
 fn main() {
   Options { listen: address } = cli.read<Options>("broker")
-  with Shared = broker.new(), Holders = holders.new() {
+  with Shared = broker.new(), Holders = holders.new(), Turns = turns.new() {
     has_listened = listener.serve(
       address.host,
       address.port,

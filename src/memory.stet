@@ -3,12 +3,12 @@
 import serving
 import shared_state
 import tasks
-import server/config
 import server/listener
 import ./broker { Shared }
 import ./feed { FeedKey }
 import ./history { History }
 import ./names { Name, Topic }
+import ./turns
 
 // A full outbox doubles its room in one step, and those of a topic's subscribers may all do so at
 // once. This is what that adds for each message that's waiting.
@@ -18,32 +18,48 @@ const growth_per_message = 128
 // could be refused.
 const growth_per_loss = 256
 
+// The tables of feeds and rosters grow in steps too.
+const growth_per_row = 16
+
 // With no more messages than this waiting, the outboxes aren't what's using the memory.
 const small_backlog = 1000
 
 const max_report_delay = 2s
 
-// Memory is short at 70%. At about 75%, the library stops any change that adds a row, as a hello, a
-// loss or a report does, so this has to come first.
+// These are shares of the limit, for the memory that lasts. At 75%, the library stops any change
+// that adds a row, as a hello, a reply, a loss or a report does.
+const short_percent = 65  // Clients that connect after this take up to 6% more.
 const full_percent = 73
+const no_rows_percent = 75
 
 // Near the limit, two calls in a row may disagree.
+fn is_past(percent: Int, more_bytes: Int) -> Bool {
+  serving.lasts_past(percent, pages: more_bytes / 4096)
+}
+
 fn is_short() -> Bool {
-  not config.has_memory_for_growth(
-    total_backlog() * growth_per_message + lost_count() * growth_per_loss
+  row_count = shared_state.read(Shared, state => state.row_count())
+  is_past(
+    short_percent,
+    total_backlog() * growth_per_message
+      + lost_count() * growth_per_loss
+      + row_count * growth_per_row,
   )
 }
 
-fn is_full() -> Bool {
-  serving.lasts_past(full_percent, pages: lost_count() * growth_per_loss / 4096)
-}
+pub fn is_full() -> Bool { is_past(full_percent, lost_count() * growth_per_loss) }
 
-// When many clients leave at once, memory can still pass 75% for a moment, which would stop a
-// hello.
-pub fn wait_for_room_to_join(until: MonotonicTime) {
-  while serving.lasts_past(75, pages: 1)
-    and Clock.monotonic() < until
-    and tasks.sleep(5ms) is :woke {}
+// Memory can still get this far for a while, as when a replay goes to clients that have stalled.
+// The margin is for the library's own test, which comes a little later.
+pub fn can_add_rows() -> Bool { not is_past(no_rows_percent, 256 << 10) }
+
+// Returns false if the broker shuts down first.
+pub fn wait_for_room_to_join() -> Bool {
+  while not can_add_rows() {
+    if listener.is_stopping() or tasks.sleep(5ms) is not :woke { return false }
+  }
+
+  true
 }
 
 // Lost offers can't wait for a command to need their room, if nobody could connect to send one.
@@ -57,7 +73,7 @@ pub fn find_room_for_commands(spared: FeedKey? = none) -> Bool {
 
 // Replies that nobody is reading stop piling up well before they'd get others' commands refused.
 pub fn has_room_for_unread_replies() -> Bool {
-  config.has_memory_for_growth(total_backlog() * growth_per_message * 4)
+  not is_past(short_percent, total_backlog() * growth_per_message * 4)
 }
 
 // While memory is short, reports of misses wait for the queues to be read, and so share counts. But
@@ -66,7 +82,7 @@ pub fn has_room_for_reports() -> Bool {
   total_backlog() <= small_backlog
     or not is_short()
     or ((alarm_delay() else 0s) > max_report_delay
-      and not serving.lasts_past(full_percent, pages: total_backlog() * growth_per_message / 4096))
+      and not is_past(full_percent, total_backlog() * growth_per_message))
 }
 
 // Making room can take many seconds while clients are crashing, so the reports don't wait for it.
@@ -145,7 +161,7 @@ fn rebuild_if_sparse() {
 
 // Returns none if the change was stopped.
 fn cut_off_slowest() -> Bool? {
-  tasks.isolated(
+  turns.isolated(
     () => shared_state.change(Shared, (state, tx) => state.cut_off_slowest(edit tx))
   ) catch _ {
     return none
@@ -162,7 +178,7 @@ fn end_lost_offers(spared: FeedKey?) -> Bool {
 }
 
 fn end_longest_lost(spared: FeedKey?) -> Bool {
-  tasks.isolated(() => {
+  turns.isolated(() => {
     shared_state.change(
       Shared,
       (state, tx) => state.end_longest_lost(edit tx, spared, Clock.monotonic()),
@@ -199,5 +215,5 @@ fn may_have_room_for_loss() -> Bool {
 
 // A change may be stopped while memory is short. What it leaves is found again the next time.
 fn attempt(work: concurrent fn()) {
-  tasks.isolated(work) catch why { Log.line("couldn't free memory: {why}") }
+  turns.isolated(work) catch why { Log.line("couldn't free memory: {why}") }
 }

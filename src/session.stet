@@ -1,19 +1,32 @@
 // What a connection's two tasks share, so that they keep pace with each other and end together.
 import tasks
 import ./memory
+import ./messages { Message }
 import ./outbox { max_backlog }
 
 // This is more than the largest replay, and with one more replay it still fits in an outbox.
 const max_lead = max_backlog / 2
 const small_lead = 128  // one batch
 
-pub shared port Session = Progress { turn, lead, held, is_ending, count_command, count_sent, end }
+pub shared port Session = Progress {
+  turn,
+  lead,
+  held,
+  is_ending,
+  count_command,
+  count_sent,
+  has_reply,
+  put_reply,
+  take_reply,
+  end,
+}
 
 pub type Progress {
   mail_added: tasks.Notify,  // what the task that sends waits on
   turn_came: tasks.Notify,   // what the task that reads waits on
   lead_size: Int = 0,
   held_size: Int = 0,
+  reply: Message? = none,  // one that there was no room for in the outbox
   has_ended: Bool = false,
 }
 
@@ -45,6 +58,18 @@ pub fn Progress.count_sent(edit self, count: Size) {
   @held_size = 0
 }
 
+pub fn Progress.has_reply(self) -> Bool { @reply is not none }
+
+pub fn Progress.put_reply(edit self, take message: Message) {
+  @reply = message
+  @mail_added.wake_all()
+}
+
+pub fn Progress.take_reply(edit self) -> Message? {
+  if @has_reply() { @turn_came.wake_all() }
+  @reply.take()
+}
+
 pub fn Progress.end(edit self) {
   @has_ended = true
   @turn_came.wake_all()
@@ -55,6 +80,14 @@ pub fn Progress.end(edit self) {
 // otherwise. Returns false if the session ends first.
 pub fn wait_for_turn() -> Bool {
   Session.turn().wait_until(forever, () => has_turn() or Session.is_ending()) and has_turn()
+}
+
+// Gives a reply straight to the task that sends. If that's held up, it takes the reply back and
+// returns false, so that the client's commands only wait for as long as memory is full.
+pub fn hand_over(message: Message) -> Bool {
+  Session.put_reply(message)
+  _ = Session.turn().wait_until(100ms, () => not Session.has_reply() or Session.is_ending())
+  Session.is_ending() or tasks.is_canceled() or Session.take_reply() is none
 }
 
 fn has_turn() -> Bool {

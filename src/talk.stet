@@ -11,6 +11,7 @@ import ./memory
 import ./messages { Message, Refusal }
 import ./names { Name }
 import ./session { Session }
+import ./turns
 
 pub const options: listener.Options = listener.Options {
   shutdown_timeout: 6s,  // This allows for the 5 s that `as_cleanup` gives the last writes.
@@ -42,7 +43,7 @@ fn leave(name: Name) {
 // A change may be stopped while memory is short. Giving up would keep the client's place for good.
 fn keep_trying(step: concurrent fn()) {
   loop {
-    tasks.isolated(step) catch _ {
+    turns.isolated(step) catch _ {
       if tasks.sleep(100ms) is :woke { continue }
     }
 
@@ -55,7 +56,7 @@ fn keep_trying(step: concurrent fn()) {
 fn join(name: Name) -> Bool {
   began = Clock.monotonic()
   loop {
-    memory.wait_for_room_to_join(until: began + 10s)
+    if not memory.wait_for_room_to_join() { fail listener.EndReason.draining }
     if shared_state.change(Shared, (state, _) => state.join(name)) { return true }
     if Holders.time_seen_after(name, began) > max_close_delay { return false }
     if Clock.monotonic() - began > max_wait_for_name or tasks.sleep(5ms) is not :woke {
@@ -147,7 +148,7 @@ fn run(name: Name, command: Command, has_next: Bool) fails Refusal | listener.En
 
 // A replay can need more memory than is left. That stops just this change, which is dropped.
 fn try_command(name: Name, command: Command, has_next: Bool) fails Refusal | listener.EndReason {
-  tasks.isolated(() => {
+  turns.isolated(() => {
     before = backlog(name)
     shared_state.change(Shared, (state, tx) => {
       state.run(edit tx, name, command, Clock.monotonic(), Clock.now())
@@ -158,16 +159,22 @@ fn try_command(name: Name, command: Command, has_next: Bool) fails Refusal | lis
     match stop.reason {
       _ if stop.had_side_effect => fail listener.EndReason.aborted
       :memory => fail Refusal.out_of_memory
+      :panic if memory.is_full() => fail Refusal.out_of_memory  // It couldn't add its rows.
       :canceled | :shutdown => fail listener.EndReason.draining
       :panic | :cpu => fail listener.EndReason.aborted
     }
   }
 }
 
-// Replies go through the outbox too, so that they stay in order with everything else.
+// Replies go through the outbox too, so that they stay in order with everything else. While there's
+// no room for that, the reply waits in the session until the outbox has been emptied.
 fn reply(name: Name, message: Message, has_next: Bool) {
-  shared_state.change(Shared, (state, tx) => state.tell(edit tx, name, message))
   Session.count_command(1, has_next)
+  while not memory.can_add_rows() {
+    if session.hand_over(message) { return }
+  }
+
+  shared_state.change(Shared, (state, tx) => state.tell(edit tx, name, message))
 }
 
 fn backlog(name: Name) -> Size { shared_state.read(Shared, state => state.backlog(name)) }
@@ -180,11 +187,19 @@ fn send_mail(socket: net.ConnId, name: Name) -> Sending {
     is_canceled = not broker.mail_for(name).wait_until(forever, () => should_send(name))
     is_last = Session.is_ending() or is_canceled
     sending = send_backlog(socket, name)
-    if is_last or sending is not :sent { return sending }
+    if sending is not :sent { return sending }
+    if backlog(name) == 0 and Session.take_reply() is some(message) {
+      if not send_batch(socket, [message]) { return :broken }
+      Session.count_sent(1)
+    }
+
+    if is_last { return :sent }
   }
 }
 
-fn should_send(name: Name) -> Bool { backlog(name) > Session.held() or Session.is_ending() }
+fn should_send(name: Name) -> Bool {
+  backlog(name) > Session.held() or Session.has_reply() or Session.is_ending()
+}
 
 // Sends what's waiting now, but not all that arrives meanwhile, so that a flooded session can end.
 fn send_backlog(socket: net.ConnId, name: Name) -> Sending {

@@ -81,6 +81,23 @@ pub fn Client.next_reply(edit self) -> Text {
   }
 }
 
+// Sends some lines at once, and returns how many got `ok`. The others have to get `error
+// out-of-memory`.
+pub fn Client.count_accepted(edit self, lines: [Text]) -> Int {
+  @send(lines.join("\n"))
+  var accepted = 0
+  for line in lines {
+    reply = @next_reply()
+    if reply == "ok" {
+      accepted += 1
+    } else if reply != "error out-of-memory" {
+      panic("`{line.first_bytes(80)}` got `{reply}`")
+    }
+  }
+
+  accepted
+}
+
 // Repeats a command until it gets the expected reply.
 pub fn Client.await_reply(edit self, command: Str, expected: Str) {
   give_up = Clock.monotonic() + 60s

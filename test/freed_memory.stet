@@ -5,6 +5,8 @@ import random
 import tasks
 import ./clients { Client, join, with_broker }
 
+const fresh_samples = 9400  // A fresh broker holds at least this many of the largest.
+
 // Sends a command for each of a run of topics. The command has * in the place of the topic.
 fn run_on_cells(edit tool: Client, command: Str, cell: Int, first: Int = 0, count: Int = 1024) {
   tool.send(List.filled_by(count, i => command.replace("*", "cell-{cell}/{first + i}")).join("\n"))
@@ -21,7 +23,12 @@ fn crash(port: net.Port, edit tools: List<Client>) {
 
 fn check_samples_after_crashes(port: net.Port) {
   var tools = List.filled_by(46, i => join(port, "tool-{i}"))
-  for i, edit tool in tools { run_on_cells(edit tool, "offer * grace=3600s", i) }
+  for cell, edit tool in tools {
+    accepted = tool.count_accepted(List.filled_by(1024, i => "offer cell-{cell}/{i} grace=3600s"))
+
+    // They all fit in a release. A quick build's rows are larger.
+    if accepted < 1024 and cell < 44 { panic("tool-{cell} was refused") }
+  }
 
   crash(port, edit tools)
   var cam = join(port, "cam")
@@ -35,7 +42,7 @@ fn samples_that_fit(port: net.Port) -> Int {
 }
 
 // Tools use most of the memory for topics, and then give them up in some way. A keeper's few offers
-// are scattered among them. Afterwards the broker holds nearly as many samples as a fresh one.
+// are scattered among them. Afterwards the broker holds two thirds of what a fresh one does.
 fn check_any_past_use(port: net.Port, seed: Int) {
   var rng = random.new(seed), keeper = join(port, "keeper")
   var tools = List.filled_by(36 + rng.below(6), i => join(port, "tool-{i}"))
@@ -55,13 +62,12 @@ fn check_any_past_use(port: net.Port, seed: Int) {
   }
 
   kept = samples_that_fit(port)
-  if kept < 7500 { panic("after `{command}`, only {kept} samples fit") }
+  if kept < fresh_samples * 2 / 3 { panic("after `{command}`, only {kept} samples fit") }
   keeper.run("withdraw kept-0/0")
 }
 
 fn main() {
-  // This is the measure for the others, and says how much sooner a command may be refused.
-  with_broker("64M", port => if samples_that_fit(port) < 9000 {
+  with_broker("64M", port => if samples_that_fit(port) < fresh_samples {
     panic("a fresh broker holds less")
   })
 

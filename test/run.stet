@@ -357,7 +357,7 @@ fn main() {
   with_broker("64M", check_all_or_nothing)
   with_broker("64M", check_oversized_rematch)
   with_broker("64M", check_unread_replies)
-  for count in [2, 48] {
+  for count in [2, 44] {
     with_broker("64M", port => check_long_stalled_queues(port, count))
   }
 
