@@ -4,6 +4,8 @@ import random
 import tasks
 import ./clients { Client, join, with_broker }
 
+const large = "x".repeat(4096)
+
 // Returns tools that have made offers until one was refused.
 fn fill_with_offers(port: net.Port) -> List<Client> {
   var tools = List<Client>(), accepted = 1024
@@ -88,7 +90,26 @@ fn check_any_crowd(port: net.Port, seed: Int) {
   _ = daq.unread()
 }
 
+fn check_bursts_in_turn(port: net.Port) {
+  var senders = List.filled_by(200, i => join(port, "x{i}")), log = join(port, "log")
+  for i, edit sender in senders {
+    sender.run("offer x{i} grace=600s")
+    log.run("request x{i}")
+  }
+
+  var daq = join(port, "daq")
+  _ = daq.fill_memory()
+  for i, edit sender in senders {
+    accepted = sender.count_accepted(List.filled(50, "publish x{i} {large}"))
+    heard = log.unread()
+    if heard.size != accepted or not heard.all(line => line.starts_with("sample x{i} ")) {
+      panic("{accepted} samples were accepted, and the logger heard {heard.size} lines")
+    }
+  }
+}
+
 fn main() {
+  with_broker("64M", check_bursts_in_turn)
   for seed in 0..5 { with_broker("64M", port => check_any_crowd(port, seed)) }
 
   with_broker("64M", check_crashes)
