@@ -108,7 +108,40 @@ fn check_bursts_in_turn(port: net.Port) {
   }
 }
 
+// The broker's every place is taken, before or after memory is filled. All the clients at once send
+// drawn bursts, with a replay still to read. Each line gets its reply, and nobody is reset.
+fn check_any_bursts(port: net.Port, seed: Int) {
+  var rng = random.new(seed), bystanders = join_bystanders(port)
+  (padding, payload_size) = [(0, 4096), (120, 0), (120, 200)][seed % 3]
+  early_count = [253, 253, 200, 0][seed % 4]
+  topic = "{"x".repeat(padding)}trace"
+  var daq = join(port, "{"x".repeat(padding)}daq")
+  daq.run("offer {topic} history=150")
+  daq.run("publish {topic} {"x".repeat(payload_size)}", times: 150)
+  var crowd = List.filled_by(early_count, i => join(port, "early-{i}"))
+  for client in crowd { client.send("request {topic} history=150") }
+
+  _ = daq.fill_memory()
+  while crowd.size < 253 { crowd.push(join(port, "late-{crowd.size}")) }
+
+  bursts = crowd.map(_ => (20 + rng.below(60), [4000, 4000, 500][rng.below(3)]))
+  tasks.each(edit crowd, (i, client) => {
+    (count, size) = bursts[i]
+    client.send(List.filled(count, "request other-{i}{" ".repeat(size)}").join("\n"))
+    for _ in 0..count + if i < early_count { 1 } else { 0 } {
+      reply = client.next_reply()
+      if reply != "ok" and reply != "error out-of-memory" { panic("a request got `{reply}`") }
+    }
+
+    if client.unread().size > 0 { panic("a reply came twice") }
+  })
+
+  bystanders.work_for(100ms)
+}
+
 fn main() {
+  for seed in 0..4 { with_broker("64M", port => check_any_bursts(port, seed)) }
+
   with_broker("64M", check_bursts_in_turn)
   for seed in 0..5 { with_broker("64M", port => check_any_crowd(port, seed)) }
 
