@@ -84,6 +84,21 @@ pub fn Message.line(self) -> Text {
   }
 }
 
+// About how many bytes its line has, without wording it.
+pub fn Message.rough_size(self) -> Size {
+  match self {
+    :ok | :bad_line(_) | :refused(_) | :too_slow => 32
+    :matched(route) | :parted(route) | :missed(route, _, _) => 64 + route.size()
+    :mismatched(route, reasons) => 64 + route.size() + 64 * reasons.size
+    :lost(topic, publisher) | :back(topic, publisher) => 64 + topic.size + publisher.size
+    :sample(sample, _) | :expired(sample) =>
+      96 + sample.topic.size + sample.publisher.size + sample.payload.size
+    :overdue(topic, _) => 64 + topic.size
+  }
+}
+
+fn Route.size(self) -> Size { @topic.size + @publisher.size + @subscriber.size }
+
 fn error_line(case_name: Str) -> Text { "error {case_name.replace("_", "-")}" }
 
 fn Route.words(self) -> Text { "{@topic} {@publisher} {@subscriber}" }

@@ -5,9 +5,10 @@ import ./messages { Message }
 
 pub const max_backlog = 100_000
 
-// Samples can expire while a write waits, so a batch is kept small.
+// Samples can expire while a write waits, and every connection may be holding a batch when memory
+// is full, so a batch is kept small.
 const max_batch_count = 128
-const full_batch_payload_size = 16 << 10
+const full_batch_size = 8 << 10
 
 pub type Outbox {
   waiting: Fifo<Message> = Fifo.new(),
@@ -85,12 +86,12 @@ pub fn Outbox.take_batch(edit self, now: MonotonicTime) -> List<Message> {
     if message is :sample(sample, _) { now - sample.published < sample.lifespan }
   }
 
-  var batch = List<Message>(), payload_size = 0
-  while batch.size < max_batch_count and payload_size < full_batch_payload_size {
+  var batch = List<Message>(), size = 0
+  while batch.size < max_batch_count and size < full_batch_size {
     invariant is_batch_of(batch, before, now) and @queued() == before[batch.size..]
 
     message = @waiting.pop_front() else break
-    if message is :sample(sample, _) { payload_size += sample.payload.size }
+    size += message.rough_size()
     batch.push(unless_expired(message, now))
   }
 

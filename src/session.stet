@@ -10,6 +10,7 @@ const small_lead = 128  // one batch
 
 pub shared port Session = Progress {
   turn,
+  ended,
   lead,
   held,
   is_ending,
@@ -24,6 +25,7 @@ pub shared port Session = Progress {
 pub type Progress {
   mail_added: tasks.Notify,  // what the task that sends waits on
   turn_came: tasks.Notify,   // what the task that reads waits on
+  end_came: tasks.Notify,    // what interrupts its wait for input
   lead_size: Int = 0,
   held_size: Int = 0,
   reply: Message? = none,  // one that there was no room for in the outbox
@@ -31,10 +33,12 @@ pub type Progress {
 }
 
 pub fn new(mail_added: tasks.Notify) -> Progress {
-  Progress { mail_added, turn_came: tasks.Notify.new() }
+  Progress { mail_added, turn_came: tasks.Notify.new(), end_came: tasks.Notify.new() }
 }
 
 pub fn Progress.turn(self) -> tasks.Notify { @turn_came }
+
+pub fn Progress.ended(self) -> tasks.Notify { @end_came }
 
 // The messages that the client's own commands have queued for it, less those that it has been sent
 // since. What others queue for it isn't counted, so they can't hold up its commands.
@@ -72,6 +76,7 @@ pub fn Progress.take_reply(edit self) -> Message? {
 
 pub fn Progress.end(edit self) {
   @has_ended = true
+  @end_came.wake_all()
   @turn_came.wake_all()
   @mail_added.wake_all()
 }

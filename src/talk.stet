@@ -7,15 +7,18 @@ import ./broker { Shared }
 import ./commands { Command, max_line_size }
 import ./feed { FeedKey }
 import ./holders { Holders }
+import ./inbox { Inbox }
 import ./memory
 import ./messages { Message, Refusal }
 import ./names { Name }
 import ./session { Session }
 import ./turns
 
+const stall_timeout = 60s
+
 pub const options: listener.Options = listener.Options {
   shutdown_timeout: 6s,  // This allows for the 5 s that `as_cleanup` gives the last writes.
-  read_timeout: 60s,
+  read_timeout: stall_timeout,
   files_per_connection: 0,
   memory_per_connection: 128 << 10,
 }
@@ -75,11 +78,12 @@ pub fn handle_connection(edit connection: listener.Connection) {
   Holders.add(name, connection.socket, Clock.monotonic())
   connection.send("welcome {member.name}\n")
   connection.flush()
-  connection.idle_timeout = forever  // A member may only listen. TCP keepalive drops a dead one.
+  connection.mark_idle()
+  var inbox = Inbox(connection, stall_timeout)
   socket = connection.socket
   with Session = session.new(broker.mail_for(name)) {
     (reading, sending) = tasks.all(
-      () => ending(() => run_commands(edit connection, name) catch why { :failed(why) }),
+      () => ending(() => run_commands(edit inbox, name) catch why { :failed(why) }),
       // A shutdown cancels the session, but a client that's behind still has time to catch up.
       () => ending(() => as_cleanup(() => send_mail(socket, name))),
     )
@@ -103,18 +107,17 @@ fn ending<R: Any>(task: fn() -> R) -> R {
 type Reading = stopped | unknown_command | failed(listener.EndReason)
 
 // Returns once the session is ending, and the commands that have already arrived have been run.
-fn run_commands(edit connection: listener.Connection, name: Name) -> Reading {
+fn run_commands(edit inbox: Inbox, name: Name) -> Reading {
   // A command never waits for a write. The client may be waiting to write too.
   claim listener.Connection.send never called and send_batch never called
 
-  while session.wait_for_turn() {
-    connection.mark_idle()
-    line =
-      connection.read_line_or(max_line_size, Session.turn(), () => Session.is_ending()) else break
+  while tasks.yield_now() and session.wait_for_turn() {
+    line = inbox.next_line() else break
     Holders.note_command(name)
-    if not answer(name, line, has_next: connection.buffered().has('\n')) { return :unknown_command }
+    if not answer(name, line, has_next: inbox.has_line()) { return :unknown_command }
   }
 
+  if listener.is_stopping() { tasks.cancel_siblings() }  // The last writes' 5 s run from here.
   :stopped
 }
 
@@ -225,6 +228,7 @@ fn send_batch(socket: net.ConnId, batch: [Message]) -> Bool {
   claim if result { Net.write returned :sent }
 
   var text = ""
+  text.reserve(batch.sum(message => message.rough_size()))
   for message in batch { text.add("{message.line()}\n") }
 
   tasks.idle_write_timeout(options.write_timeout, () => Net.write(socket, text)) is :sent
