@@ -6,22 +6,16 @@ import ./memory
 
 const max_alarms_per_turn = 8  // so that connections get their turns
 
+// A later check counts the misses that one leaves, so none is lost by a pause. The same goes for a
+// change that's stopped, which is dropped.
 pub fn watch_deadlines() {
   var pause = 0s
   while tasks.sleep(pause) is :woke {
     wait_for_alarm()
 
-    // A later check counts the misses that this one leaves, so none is lost by waiting.
-    if not memory.has_room_for_reports() {
-      pause = 100ms
-      continue
-    }
-
-    // The same goes for a change that's stopped, which is dropped.
-    pause = 0s
-    tasks.isolated(ring_alarms) catch why {
+    pause = tasks.isolated(ring_alarms) catch why {
       Log.line("couldn't check the deadlines: {why}")
-      pause = 1s
+      1s
     }
   }
 }
@@ -35,10 +29,14 @@ fn wait_for_alarm() {
 
 fn next_alarm() -> MonotonicTime? { shared_state.read(Shared, state => state.next_alarm()) }
 
-fn ring_alarms() {
+// Returns how long to pause before the next turn.
+fn ring_alarms() -> Duration {
   for _ in 0..max_alarms_per_turn {
     now = Clock.monotonic()
-    if shared_state.read(Shared, state => state.alarm_delay(now)) is none { return }
+    if shared_state.read(Shared, state => state.alarm_delay(now)) is none { break }
+    if not memory.has_room_for_reports() { return 100ms }
     shared_state.change(Shared, (state, tx) => state.ring_alarm(edit tx, now))
   }
+
+  0s
 }
