@@ -64,6 +64,6 @@
 - A deadline that falls exactly at the end of the grace is counted, unless the publisher is back and meets it.
 - The `overdue` that a publisher hears when it's back leaves out the deadlines that passed before the loss, even if it never read of them.
 - Taking back an offer counts toward the client's 1,024 topics, so it can get `error too-many-topics`.
-- Near three quarters of the memory limit nobody can connect, so at 73% lost offers end early even with no command waiting. If none is lost and nobody can be cut off, an offer whose client leaves then ends at once, with `parted` and no `lost`. A `hello` that still finds no room waits until there is some. A command that can't be carried out then gets `error out-of-memory`, whatever it is, and the client's next command waits until that has been sent or there's room again.
+- Near three quarters of the memory limit nobody can connect, so at 73% lost offers end early even with no command waiting. If none is lost and nobody can be cut off, an offer whose client leaves then ends at once, with `parted` and no `lost`. A `hello` that still finds no room waits until there is some. Even a `withdraw` may then get `error out-of-memory`, and after any error the client's next command waits until that has been sent or there's room again.
 - A shutdown loses no offer. A subscriber that's still reading may hear `parted`, whatever the grace.
 - `forever` is a billion seconds, and a longer span is refused.

@@ -5,7 +5,7 @@ A TCP broker for the tools on an engine test bench. Publishers offer service ter
     stet build
     tmp/main --listen 127.0.0.1:7400
 
-It keeps everything in memory, up to a limit that you can set as in `STET_MEMORY=2G`. Allow for the history that's still valid, including that of lost offers, and for about 9 MB more for each subscriber that may fall behind on samples of the largest size. There's no sign-in, so listen only where every caller is trusted.
+It keeps everything in memory, up to a limit that you can set as in `STET_MEMORY=2G`. About two thirds of that is for data. Allow for the history that's still valid, including that of lost offers, and for about 9 MB more for each subscriber that may fall behind on samples of the largest size. There's no sign-in, so listen only where every caller is trusted.
 
 ## Try it
 
@@ -153,7 +153,7 @@ The dynamometer's new connection reads this:
 
 ## When memory is short
 
-Before it refuses a command, the broker frees the history that has expired. Then it cuts off the client with the most messages waiting, and then the next, until there's room. **A client with 2,000 or fewer waiting is never cut off for this.** If no other is left, **lost offers end early, the longest lost first,** as if their grace had run out. **A return never ends the offer that it's taking back.** After the last of the others, the command gets `error out-of-memory`. To make room, withdraw an offer or lower its `history`.
+Before it refuses a command, the broker frees the history that has expired, and the room that ended offers have left. Then it cuts off the client with the most messages waiting, and then the next, until there's room. **A client with 2,000 or fewer waiting is never cut off for this.** If no other is left, **lost offers end early, the longest lost first,** as if their grace had run out. **A return never ends the offer that it's taking back.** After the last of the others, the command gets `error out-of-memory`. To make room, withdraw an offer or lower its `history`.
 
 **Each command is still answered.** A reply may be late, but a client with 2,000 or fewer waiting keeps its connection and its topics.
 
@@ -171,6 +171,7 @@ The proofs hold for all terms and times. They follow a command from when it has 
 
 Within those limits, these are proved:
 
+- **Names.** A `hello` is given a name just when no client holds it. Waiting for a holder that has closed, and telling it from one that's still there, are only tested.
 - **Matching.** A pair matches exactly when the offer meets all four requested terms. Each publisher is paired with just its topic's subscribers, on the terms that each last had accepted. A command changes no other client's terms, except to end a lost offer whose grace is over.
 - **Explaining.** When a pair is new, or its verdict changes, a notice with every unmet term is queued for both sides. While the offer is lost that's just the subscriber, and the publisher gets every verdict when it's back.
 - **Live samples.** A sample that's accepted is queued once for each matched subscriber, and for nobody else.
@@ -184,8 +185,9 @@ Within those limits, these are proved:
 - **Lost and back.** Until a pair parts, `lost` and `back` are queued in turn, beginning with `lost`, each just when it becomes true. Between them, no live sample is queued, and the name's holder hears nothing as that offer's publisher. Taking an offer back keeps its sample numbers and each pair's place, so it repeats nothing.
 - **Grace.** It begins when the client leaves the topic, and a later holder of the name doesn't restart it by leaving. Each deadline within it is counted once it has passed, and none after it. Unless memory is short, no alarm and no other client's command ends the offer until the broker finds that its grace is over. **That it never finds so too soon is only tested.** So is deciding whether to keep the offer at all, which it doesn't in a shutdown, or in a full memory with nothing to free.
 - **Alarms.** Each offer that has a deadline or is lost has an alarm, which is set for no later than its next deadline or the end of its grace. Finding the earliest alarm, and waking for it, are only tested.
-- **Cutting off for memory.** The broker had just found memory short, after trying to free the expired history. The client had over 2,000 messages waiting, and nobody had more. Its queue then holds nothing but the goodbye, and no other client's messages are dropped. A connection can still be reset in a full memory, as REVIEWS.md shows.
+- **Cutting off for memory.** The broker had just found memory short, after trying to free the expired history. The client had over 2,000 messages waiting, and nobody had more. Its queue then holds nothing but the goodbye, and no other client's messages are dropped.
 - **Ending lost offers early.** The broker only starts on that when it has found memory short in the same way, and nobody to cut off. The room made for an `offer` never comes from ending that same offer. That the longest lost goes first, and that it stops once there's room, are only tested.
+- **Freeing the tables' room.** Rebuilding the tables changes no offer, request, history or queue, and leaves each deadline with an alarm. That lost offers keep their order, and that it frees memory, are only tested.
 
 Checked on every call: a name is only released once its client has left every topic, only a lost offer is ended early, and no offer is taken back after its grace.
 
@@ -193,5 +195,6 @@ Only tested:
 
 - Against a plain model, on random sessions: that commands other than `publish` and `backdate` are accepted and answered, that a disconnection leaves every topic, that an alarm leads to a report or to the end of a grace, the order of `lost` and `back` among a pair's verdicts and replays, that all expired history is found, and the count of all waiting messages. The model also checks the proved rules again, through whole sessions.
 - On random alarms: that the earliest is found first. The library's priority queue has no claims.
-- By examples and on a simulated network: parsing, wording, quotas, timeouts, reconnecting, shutdown and clients that act at once. Also that a connection wakes for its messages, takes each batch at the current time and writes it, that a miss and the end of a grace are reported promptly, that a stalled subscriber holds nobody up, and that a client's commands don't wait for it to catch up.
+- By examples and on a simulated network: parsing, wording, quotas, timeouts, reconnecting, shutdown and clients that act at once. Also that a connection wakes for its messages, takes each batch at the current time and writes it, that a miss and the end of a grace are reported promptly, that a stalled subscriber holds nobody up, that a client's commands don't wait for it to catch up, and that each gets one reply, in order, when memory is too full to queue it.
 - On the built program: the largest replay, the largest `backdate`, the widest rematch, a subscriber that stops reading, a relay that's behind, many replays at once, misses on the real clock, a full broker, memory that's used up by history or by stalled clients, that expired history gets no command refused and nobody cut off, that cutting off a slow client spares the others and parts it from its topics, and that a command which won't fit is refused with no effect. Also the largest replay of lost offers, the widest return, a return to a full memory, that a client that's cut off loses its offers, and that lost offers, large or very many, make way before a command is refused.
+- Also on the built program, with drawn loads: that a tool which has closed gets its name back, that misses are reported within 10 s in a full memory, that crashes, latecomers and bursts there cost nobody a reply or a connection, and that the memory of ended offers can be used again.

@@ -1,5 +1,7 @@
 # Reviews
 
+The five bugs below have been fixed, and the scripts in test/ have their inputs. The gaps stay, as the owner has decided.
+
 ## 2027-01-09, at da442c3
 
 I read the code, and ran the built broker against clients of my own. I tried odd ages, terms and payloads, a line cut short, a stranger under a lost name, reconnecting, a shutdown with 90,000 messages waiting, bursts from up to 1,000 publishers, a rematch of a million samples, and a miss and a grace among 20,000 other deadlines. In 64 MB I tried history that expires or is withdrawn between valid samples, returns to a full memory, stalled subscribers and many crashes at once.
