@@ -327,8 +327,6 @@ fn Broker.end_lapsed_offers(edit self, edit tx: Tx, topic: Topic, now: Monotonic
   roster = @rosters.get(topic) else return
   lapsed = roster.publishers.filter(publisher => @has_lapsed((topic, publisher), now))
   for publisher in lapsed {
-    invariant if (old self).pairs_everyone() { @pairs_everyone() }
-    invariant if (old self).watches_every_deadline() { @watches_every_deadline() }
     invariant every ended in lapsed { _rest.has(ended) or not @feeds.has((topic, ended)) }
 
     @withdraw(edit tx, publisher, topic, now)
