@@ -2,24 +2,18 @@
 
 ## Rules that must always hold
 
-1. I get a publisher's samples only while its offer meets every one of my terms, and then I get them all, unless I'm told otherwise.
+1. I get a publisher's samples only while its offer meets every one of my terms, and then I get them all, unless I'm told otherwise. None has a shorter lifespan than I was requesting when it was queued for me.
 2. If we don't match, we're both told every term that's in the way. A publisher whose offer is lost is told when it's back.
-3. I'm never sent a sample that has expired.
-4. I never get a sample twice or out of order, whether it comes from history, live or after a rematch.
-5. Each deadline that a publisher misses while we're matched is counted for me exactly once, and no other is.
-6. A tool that stops reading doesn't hold up the others.
-7. My commands don't wait behind what others have sent me.
-8. I'm never sent a sample whose lifespan is shorter than the one that I was requesting when it was queued for me.
-9. Expired history never costs anyone a command.
-10. A tool that falls far behind never costs another tool a sample, and never has a gap without being cut off. "Far behind" means more than 2,000 messages.
-11. I always know whether my publisher is there. While a pair lasts, `lost` and `back` take turns, beginning with `lost`, and no live sample comes between a `lost` and its `back`.
-12. A crash hides no miss. Each deadline that passes while we're matched and the offer is lost is counted for me exactly once, and none that falls after its grace.
-13. A publisher that's back within its grace never makes me get a sample, or a sample number, twice.
-14. A reading never passes for fresher than its publisher said. Its `at` and its expiry go by when it was taken, whether I get it live or from history.
-15. `backdate` with an age of `0ms` does just what `publish` does.
-16. Once I've closed my connection, I can have my name back. Two connections never hold one name at once.
-17. While every client keeps reading, a full memory never stops my reports of misses.
-18. A full memory may get my command refused, but unless I'm more than 2,000 messages behind, it never costs me a reply or my connection.
+3. I'm never sent a sample that has expired, and none passes for fresher than its publisher said. Its `at` and its expiry go by when it was taken, whether I get it live or from history.
+4. I never get a sample or a sample number twice, or out of order, whether it comes from history, live, after a rematch or from a publisher that's back within its grace.
+5. Each deadline that a publisher misses while we're matched is counted for me exactly once, and no other is. That includes those that pass while its offer is lost, and none that falls after its grace.
+6. A tool that stops reading doesn't hold up the others. One that's more than 2,000 messages behind never costs another tool a sample, and never has a gap without being cut off.
+7. My commands don't wait behind what others have sent me. The exception is a memory that's three quarters full: after an `error`, my next command waits until that reply has been sent to me, or until there's room again.
+8. Expired history never costs anyone a command.
+9. I always know whether my publisher is there. While a pair lasts, `lost` and `back` take turns, beginning with `lost`, and no live sample comes between a `lost` and its `back`.
+10. `backdate` with an age of `0ms` does just what `publish` does.
+11. Once I've closed my connection, I can have my name back. Two connections never hold one name at once.
+12. A full memory may get my command refused. But unless I'm more than 2,000 messages behind, it never costs me a reply or my connection, and while every client keeps reading, it never stops my reports of misses.
 
 ## Other rules
 
@@ -64,6 +58,6 @@
 - A deadline that falls exactly at the end of the grace is counted, unless the publisher is back and meets it.
 - The `overdue` that a publisher hears when it's back leaves out the deadlines that passed before the loss, even if it never read of them.
 - Taking back an offer counts toward the client's 1,024 topics, so it can get `error too-many-topics`.
-- Near three quarters of the memory limit nobody can connect, so at 73% lost offers end early even with no command waiting. If none is lost and nobody can be cut off, an offer whose client leaves then ends at once, with `parted` and no `lost`. A `hello` that still finds no room waits until there is some. Even a `withdraw` may then get `error out-of-memory`, and after any error the client's next command waits until that has been sent or there's room again.
+- Near three quarters of the memory limit nobody can connect, so at 73% lost offers end early even with no command waiting. If none is lost and nobody can be cut off, an offer whose client leaves then ends at once, with `parted` and no `lost`. A `hello` that still finds no room waits until there is some. Even a `withdraw` may then get `error out-of-memory`.
 - A shutdown loses no offer. A subscriber that's still reading may hear `parted`, whatever the grace.
 - `forever` is a billion seconds, and a longer span is refused.
