@@ -132,12 +132,15 @@ pub fn Client.fill_memory(edit self) -> Int {
   panic("memory never ran short")
 }
 
-pub fn with_broker(memory: Setting, checks: fn(net.Port) fails error.Error) {
+pub fn broker_command(port: net.Port) -> exec.Command {
   program = Env.get("PROGRAM") else panic("PROGRAM isn't set")
+  exec.any_program(program, ["--listen", "127.0.0.1:{port}"])
+}
+
+pub fn with_broker(memory: Setting, checks: fn(net.Port) fails error.Error) {
   port = settings.port("PORT") else panic("PORT isn't set")
-  command = exec.any_program(program, ["--listen", "127.0.0.1:{port}"])
   limit = exec.EnvVar { name: "STET_MEMORY", value: memory }
-  :started(broker) = exec.start(command, exec.Start {
+  :started(broker) = exec.start(broker_command(port), exec.Start {
     output: :pipe,
     error: :inherit,
     settings: [limit],
