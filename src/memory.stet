@@ -12,50 +12,60 @@ import ./turns
 
 // A full outbox doubles its room in one step, and those of a topic's subscribers may all do so at
 // once. This is what that adds for each message that's waiting.
-const growth_per_message = 128
+const message_growth = 128
 
 // The same goes for the queue of lost offers and for their alarms, and no command comes first that
 // could be refused.
-const growth_per_loss = 256
+const loss_growth = 256
 
 // The tables of feeds and rosters grow in steps too.
-const growth_per_row = 16
+const row_growth = 16
+
+// A level is reached when the memory that lasts would be past its percent of the limit, with so
+// many more bytes for each waiting message, lost offer and row, and the extra bytes on top.
+pub table Level | percent: Int | per_message: Int   | per_loss: Int | per_row: Int | extra: Int {
+  // A client that isn't reading its replies is slowed down. Messages count four times over here, so
+  // that those replies stop piling up well before they'd make memory short for everyone.
+  tight         | 65           | message_growth * 4 | 0             | 0            | 0
+
+  // A command that adds anything has room made for it first, or else is refused. Clients that
+  // connect after this take up to 6% more.
+  short         | 65           | message_growth     | loss_growth   | row_growth   | 0
+
+  // Reports of misses wait for the queues to be read, however long that takes.
+  clogged       | 73           | message_growth     | 0             | 0            | 0
+
+  // Lost offers end with no command waiting. If there's nothing to free, no more are kept.
+  full          | 73           | 0                  | loss_growth   | 0            | 0
+
+  // The library stops any change that adds a row, so a hello waits, and an error goes around the
+  // outbox. Memory can get this far for a while, as when a replay goes to clients that have
+  // stalled. The extra is for the library's own test, which comes a little later.
+  exhausted     | 75           | 0                  | 0             | 0            | 256 << 10
+}
 
 // With no more messages than this waiting, the outboxes aren't what's using the memory.
 const small_backlog = 1000
 
 const max_report_delay = 2s
 
-// These are shares of the limit, for the memory that lasts. At 75%, the library stops any change
-// that adds a row, as a hello, a reply, a loss or a report does.
-const short_percent = 65  // Clients that connect after this take up to 6% more.
-const full_percent = 73
-const no_rows_percent = 75
+// Near the level, two calls in a row may disagree.
+pub fn has_reached(level: Level) -> Bool {
+  margin = shared_state.read(Shared, state => {
+    state.total_backlog * level.per_message
+      + state.lost_count() * level.per_loss
+      + state.row_count() * level.per_row
+  })
 
-// Near the limit, two calls in a row may disagree.
-fn is_past(percent: Int, more_bytes: Int) -> Bool {
-  serving.lasts_past(percent, pages: more_bytes / 4096)
+  serving.lasts_past(level.percent, pages: (margin + level.extra) / 4096)
 }
 
-fn is_short() -> Bool {
-  row_count = shared_state.read(Shared, state => state.row_count())
-  is_past(
-    short_percent,
-    total_backlog() * growth_per_message
-      + lost_count() * growth_per_loss
-      + row_count * growth_per_row,
-  )
-}
-
-pub fn is_full() -> Bool { is_past(full_percent, lost_count() * growth_per_loss) }
-
-// Memory can still get this far for a while, as when a replay goes to clients that have stalled.
-// The margin is for the library's own test, which comes a little later.
-pub fn can_add_rows() -> Bool { not is_past(no_rows_percent, 256 << 10) }
+// The claims about making room refer to this level by name.
+pub fn is_short() -> Bool { has_reached(:short) }
 
 // Returns false if the broker shuts down first.
 pub fn wait_for_room_to_join() -> Bool {
-  while not can_add_rows() {
+  while has_reached(:exhausted) {
     if listener.is_stopping() or tasks.sleep(5ms) is not :woke { return false }
   }
 
@@ -63,38 +73,24 @@ pub fn wait_for_room_to_join() -> Bool {
 }
 
 // Lost offers can't wait for a command to need their room, if nobody could connect to send one.
-pub fn make_room_if_full() {
-  if lost_count() > 0 and is_full() { _ = make_room() }
-}
-
-pub fn find_room_for_commands(spared: FeedKey? = none) -> Bool {
-  not is_short() or make_room(spared)
-}
-
-// Replies that nobody is reading stop piling up well before they'd get others' commands refused.
-pub fn has_room_for_unread_replies() -> Bool {
-  not is_past(short_percent, total_backlog() * growth_per_message * 4)
-}
+pub fn must_end_lost_offers() -> Bool { lost_count() > 0 and has_reached(:full) }
 
 // While memory is short, reports of misses wait for the queues to be read, and so share counts. But
 // one slow reader mustn't hold up everyone's, so they soon go ahead in the room that's left.
-pub fn has_room_for_reports() -> Bool {
-  total_backlog() <= small_backlog
-    or not is_short()
-    or ((alarm_delay() else 0s) > max_report_delay
-      and not is_past(full_percent, total_backlog() * growth_per_message))
+pub fn may_report() -> Bool {
+  not is_short_with_backlog()
+    or ((alarm_delay() else 0s) > max_report_delay and not has_reached(:clogged))
 }
 
-// Making room can take many seconds while clients are crashing, so the reports don't wait for it.
-fn make_room_for_reports() {
-  if total_backlog() > small_backlog and alarm_delay() is not none { _ = find_room_for_commands() }
+pub fn are_reports_short_of_room() -> Bool { alarm_delay() is not none and is_short_with_backlog() }
+
+fn is_short_with_backlog() -> Bool {
+  shared_state.read(Shared, state => state.total_backlog) > small_backlog and is_short()
 }
 
 fn alarm_delay() -> Duration? {
   shared_state.read(Shared, state => state.alarm_delay(Clock.monotonic()))
 }
-
-fn total_backlog() -> Int { shared_state.read(Shared, state => state.total_backlog) }
 
 fn lost_count() -> Size { shared_state.read(Shared, state => state.lost_count()) }
 
@@ -126,16 +122,25 @@ pub fn make_room(spared: FeedKey? = none) -> Bool {
   }
 }
 
-// The background task that frees most history soon after it expires. If it all waited for memory to
-// be short, the valid samples would be scattered over pages that can't be given back.
+// The background task, which does the five jobs that no command may come to ask for.
 pub fn tidy() {
   while tasks.sleep(100ms) is :woke {
-    // Freeing copies the samples that are left, so it waits until that's worth it.
+    // If expired history all waited for memory to be short, the valid samples would be scattered
+    // over pages that can't be given back. But freeing copies those, so it waits for half to
+    // expire.
     attempt(() => free_expired_where((history, now) => history.is_half_expired(now)))
-    attempt(part_from_cut_off_clients)  // in case that was stopped in make_room
+
+    // Clients that were cut off still have their topics, if make_room was stopped partway.
+    attempt(part_from_cut_off_clients)
+
+    // Offers and requests that have ended leave room behind in the tables.
     rebuild_if_sparse()
-    make_room_if_full()
-    make_room_for_reports()
+
+    // In a full memory, lost offers make way for whoever connects next.
+    if must_end_lost_offers() { _ = make_room() }
+
+    // Making room can take many seconds while clients are crashing, so the watcher doesn't do that.
+    if are_reports_short_of_room() { _ = make_room() }
   }
 }
 
@@ -208,7 +213,7 @@ pub fn leave_topic(name: Name, topic: Topic) {
 
 // A loss that's stopped is tried again. But with nothing else to free, it would wait for good.
 fn may_have_room_for_loss() -> Bool {
-  not is_full()
+  not has_reached(:full)
     or lost_count() > 0
     or shared_state.read(Shared, state => state.is_anyone_far_behind())
 }

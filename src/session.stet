@@ -97,5 +97,5 @@ pub fn hand_over(message: Message) -> Bool {
 
 fn has_turn() -> Bool {
   lead = Session.lead()
-  lead <= small_lead or (lead <= max_lead and memory.has_room_for_unread_replies())
+  lead <= small_lead or (lead <= max_lead and not memory.has_reached(:tight))
 }

@@ -36,7 +36,7 @@ fn leave(name: Name) {
   Holders.remove(name)
   keep_trying(() => shared_state.change(Shared, (state, _) => state.hang_up(name)))
   for topic in shared_state.read(Shared, state => state.topics_of(name)) {
-    memory.make_room_if_full()
+    if memory.must_end_lost_offers() { _ = memory.make_room() }
     keep_trying(() => memory.leave_topic(name, topic))
   }
 
@@ -141,7 +141,9 @@ fn run(name: Name, command: Command, has_next: Bool) fails Refusal | listener.En
 
   spared: FeedKey? = if command is :offer(topic, _) { (topic, name) } else { none }
   needs_room = shared_state.read(Shared, state => state.needs_room(name, command))
-  if needs_room and not memory.find_room_for_commands(spared) { fail Refusal.out_of_memory }
+  if needs_room and memory.is_short() and not memory.make_room(spared) {
+    fail Refusal.out_of_memory
+  }
 
   try_command(name, command, has_next) catch Refusal(:out_of_memory) {
     _ = memory.make_room(spared)
@@ -162,7 +164,8 @@ fn try_command(name: Name, command: Command, has_next: Bool) fails Refusal | lis
     match stop.reason {
       _ if stop.had_side_effect => fail listener.EndReason.aborted
       :memory => fail Refusal.out_of_memory
-      :panic if memory.is_full() => fail Refusal.out_of_memory  // It couldn't add its rows.
+      // It couldn't add its rows.
+      :panic if memory.has_reached(:full) => fail Refusal.out_of_memory
       :canceled | :shutdown => fail listener.EndReason.draining
       :panic | :cpu => fail listener.EndReason.aborted
     }
@@ -173,7 +176,7 @@ fn try_command(name: Name, command: Command, has_next: Bool) fails Refusal | lis
 // no room for that, the reply waits in the session until the outbox has been emptied.
 fn reply(name: Name, message: Message, has_next: Bool) {
   Session.count_command(1, has_next)
-  while not memory.can_add_rows() {
+  while memory.has_reached(:exhausted) {
     if session.hand_over(message) { return }
   }
 

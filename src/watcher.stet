@@ -34,7 +34,7 @@ fn ring_alarms() -> Duration {
   for _ in 0..max_alarms_per_turn {
     now = Clock.monotonic()
     if shared_state.read(Shared, state => state.alarm_delay(now)) is none { break }
-    if not memory.has_room_for_reports() { return 100ms }
+    if not memory.may_report() { return 100ms }
     shared_state.change(Shared, (state, tx) => state.ring_alarm(edit tx, now))
   }
 
