@@ -9,8 +9,8 @@ import server/listener
 import ./broker { Shared }
 import ./feed
 import ./holders { Holders }
-import ./memory
 import ./outbox
+import ./reclaim
 import ./talk
 import ./turns { Turns }
 import ./watcher
@@ -20,7 +20,7 @@ claim never uses feed.Feed.apply except [broker.Broker.change_feed]
 claim never uses outbox.Outbox.add except [broker.Broker.tell]
 claim never uses outbox.Outbox.take_batch except [talk.send_backlog]
 claim never uses outbox.Outbox.cut_off except [broker.Broker.cut_off_slowest]
-claim never uses broker.Broker.end_longest_lost except [memory.make_room]
+claim never uses broker.Broker.end_longest_lost except [reclaim.make_room]
 
 data Options is cli.Cli {
   listen: net.Address,  // where clients connect
@@ -37,7 +37,7 @@ fn main() {
       port => Console.line("listening on {address.line_with_port(port)}"),
       connection => talk.handle_connection(edit connection),
       talk.send_goodbye,
-      background: () => { _ = tasks.all(watcher.watch_deadlines, memory.tidy) },
+      background: () => { _ = tasks.all(watcher.watch_deadlines, reclaim.tidy) },
     )
     if not has_listened { tasks.quit(1) }
   }

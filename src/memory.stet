@@ -1,14 +1,11 @@
-// Decides when the broker has to stop adding to its state, and what it frees first. It stops well
-// short of the limit, since a client can't even be answered or removed once memory has run out.
+// What the broker does as its memory fills. It stops adding to its state well short of the limit,
+// since a client can't even be answered or removed once memory has run out. This module only looks,
+// and reclaim.stet does the freeing.
 import serving
 import shared_state
 import tasks
 import server/listener
 import ./broker { Shared }
-import ./feed { FeedKey }
-import ./history { History }
-import ./names { Name, Topic }
-import ./turns
 
 // A full outbox doubles its room in one step, and those of a topic's subscribers may all do so at
 // once. This is what that adds for each message that's waiting.
@@ -75,6 +72,13 @@ pub fn wait_for_room_to_join() -> Bool {
 // Lost offers can't wait for a command to need their room, if nobody could connect to send one.
 pub fn must_end_lost_offers() -> Bool { lost_count() > 0 and has_reached(:full) }
 
+// A loss that's stopped is tried again. But with nothing else to free, it would wait for good.
+pub fn may_keep_lost_offer() -> Bool {
+  not has_reached(:full)
+    or lost_count() > 0
+    or shared_state.read(Shared, state => state.is_anyone_far_behind())
+}
+
 // While memory is short, reports of misses wait for the queues to be read, and so share counts. But
 // one slow reader mustn't hold up everyone's, so they soon go ahead in the room that's left.
 pub fn may_report() -> Bool {
@@ -93,132 +97,3 @@ fn alarm_delay() -> Duration? {
 }
 
 fn lost_count() -> Size { shared_state.read(Shared, state => state.lost_count()) }
-
-// Frees all the history that has expired, and the room of tables that are nearly empty. Then, while
-// memory is short, it cuts off the clients that are furthest behind, and after those it ends lost
-// offers other than the spared one. Returns false if memory is still short.
-pub fn make_room(spared: FeedKey? = none) -> Bool {
-  // It only gives up when there's nobody left to cut off and no other offer is lost, or a change
-  // was stopped.
-  claim result
-    or last cut_off_slowest returned none
-    or (last cut_off_slowest returned false and last end_lost_offers returned false)
-
-  // A client is only cut off if memory is short with the expired history gone.
-  claim before cut_off_slowest() { free_all_expired called and last is_short returned true }
-
-  // The same goes for ending lost offers, and then only once there's nobody left to cut off.
-  claim before end_lost_offers(_) {
-    free_all_expired called and last is_short returned true and last cut_off_slowest returned false
-  }
-
-  loop {
-    free_all_expired()
-    attempt(part_from_cut_off_clients)
-    rebuild_if_sparse()
-    if not is_short() { return true }
-    is_anyone_cut_off = cut_off_slowest() else return false
-    if not is_anyone_cut_off and not end_lost_offers(spared) { return false }
-  }
-}
-
-// The background task, which does the five jobs that no command may come to ask for.
-pub fn tidy() {
-  while tasks.sleep(100ms) is :woke {
-    // If expired history all waited for memory to be short, the valid samples would be scattered
-    // over pages that can't be given back. But freeing copies those, so it waits for half to
-    // expire.
-    attempt(() => free_expired_where((history, now) => history.is_half_expired(now)))
-
-    // Clients that were cut off still have their topics, if make_room was stopped partway.
-    attempt(part_from_cut_off_clients)
-
-    // Offers and requests that have ended leave room behind in the tables.
-    rebuild_if_sparse()
-
-    // In a full memory, lost offers make way for whoever connects next.
-    if must_end_lost_offers() { _ = make_room() }
-
-    // Making room can take many seconds while clients are crashing, so the watcher doesn't do that.
-    if are_reports_short_of_room() { _ = make_room() }
-  }
-}
-
-fn free_all_expired() {
-  attempt(() => free_expired_where((history, now) => history.may_have_expired(now)))
-}
-
-// A change copies each feed that it edits, so each has its own. No other task runs between them.
-fn free_expired_where(test: fn(History, MonotonicTime) -> Bool) {
-  now = Clock.monotonic()
-  for key in shared_state.read(Shared, state => state.feeds_where(history => test(history, now))) {
-    shared_state.change(Shared, (state, _) => state.free_expired(key, now))
-  }
-}
-
-fn rebuild_if_sparse() {
-  if not shared_state.read(Shared, state => state.is_sparse()) { return }
-  attempt(() => {
-    shared_state.change(Shared, (state, tx) => state.rebuild_tables(edit tx, Clock.monotonic()))
-    shared_state.change(Shared, (_, _) => {})  // What one change replaces is freed by the next.
-  })
-}
-
-// Returns none if the change was stopped.
-fn cut_off_slowest() -> Bool? {
-  turns.isolated(
-    () => shared_state.change(Shared, (state, tx) => state.cut_off_slowest(edit tx))
-  ) catch _ {
-    return none
-  }
-}
-
-// Ends one lost offer, and more while memory is short. It may take thousands of small ones, which
-// is too many to look for expired history between them. Returns false if it ended none.
-fn end_lost_offers(spared: FeedKey?) -> Bool {
-  if not end_longest_lost(spared) { return false }
-  while is_short() and end_longest_lost(spared) {}
-
-  true
-}
-
-fn end_longest_lost(spared: FeedKey?) -> Bool {
-  turns.isolated(() => {
-    shared_state.change(
-      Shared,
-      (state, tx) => state.end_longest_lost(edit tx, spared, Clock.monotonic()),
-    )
-  }) catch _ {
-    false
-  }
-}
-
-// Their own connections can't see to this, since a write may hold them up for a minute. It doesn't
-// wait, so none of the names can pass to a newcomer meanwhile.
-fn part_from_cut_off_clients() {
-  for name in shared_state.read(Shared, state => state.cut_off_clients()) {
-    for topic in shared_state.read(Shared, state => state.topics_of(name)) {
-      leave_topic(name, topic)
-    }
-  }
-}
-
-// Takes a client that has gone, or been cut off, off one topic.
-pub fn leave_topic(name: Name, topic: Topic) {
-  may_keep_offer = not listener.is_stopping() and may_have_room_for_loss()
-  shared_state.change(Shared, (state, tx) => {
-    state.leave_topic(edit tx, name, topic, Clock.monotonic(), may_keep_offer)
-  })
-}
-
-// A loss that's stopped is tried again. But with nothing else to free, it would wait for good.
-fn may_have_room_for_loss() -> Bool {
-  not has_reached(:full)
-    or lost_count() > 0
-    or shared_state.read(Shared, state => state.is_anyone_far_behind())
-}
-
-// A change may be stopped while memory is short. What it leaves is found again the next time.
-fn attempt(work: concurrent fn()) {
-  turns.isolated(work) catch why { Log.line("couldn't free memory: {why}") }
-}

@@ -8,9 +8,11 @@ import ./commands { Command, max_line_size }
 import ./feed { FeedKey }
 import ./holders { Holders }
 import ./inbox { Inbox }
+import ./leaving
 import ./memory
 import ./messages { Message, Refusal }
 import ./names { Name }
+import ./reclaim
 import ./session { Session }
 import ./turns
 
@@ -29,29 +31,11 @@ const max_wait_for_name = 10s
 const max_close_delay = 300ms
 
 // However the connection ends, even in a panic, its Member is dropped, and that runs the cleanup.
-unique type Member { name: Name } cleanup leave(name)
+unique type Member { name: Name } cleanup release(name)
 
-// A change copies each feed that it edits, so one for all the topics might never fit in memory.
-fn leave(name: Name) {
+fn release(name: Name) {
   Holders.remove(name)
-  keep_trying(() => shared_state.change(Shared, (state, _) => state.hang_up(name)))
-  for topic in shared_state.read(Shared, state => state.topics_of(name)) {
-    if memory.must_end_lost_offers() { _ = memory.make_room() }
-    keep_trying(() => memory.leave_topic(name, topic))
-  }
-
-  keep_trying(() => shared_state.change(Shared, (state, _) => state.release_name(name)))
-}
-
-// A change may be stopped while memory is short. Giving up would keep the client's place for good.
-fn keep_trying(step: concurrent fn()) {
-  loop {
-    turns.isolated(step) catch _ {
-      if tasks.sleep(100ms) is :woke { continue }
-    }
-
-    return
-  }
+  leaving.leave(name)
 }
 
 // A client that reconnects can arrive while its old connection still has commands to carry out, or
@@ -141,12 +125,12 @@ fn run(name: Name, command: Command, has_next: Bool) fails Refusal | listener.En
 
   spared: FeedKey? = if command is :offer(topic, _) { (topic, name) } else { none }
   needs_room = shared_state.read(Shared, state => state.needs_room(name, command))
-  if needs_room and memory.is_short() and not memory.make_room(spared) {
+  if needs_room and memory.is_short() and not reclaim.make_room(spared) {
     fail Refusal.out_of_memory
   }
 
   try_command(name, command, has_next) catch Refusal(:out_of_memory) {
-    _ = memory.make_room(spared)
+    _ = reclaim.make_room(spared)
     try_command(name, command, has_next)
   }
 }
