@@ -3,8 +3,6 @@
 // and reclaim.stet does the freeing.
 import serving
 import shared_state
-import tasks
-import server/listener
 import ./broker { Shared }
 
 // A full outbox doubles its room in one step, and those of a topic's subscribers may all do so at
@@ -59,15 +57,6 @@ pub fn has_reached(level: Level) -> Bool {
 
 // The claims about making room refer to this level by name.
 pub fn is_short() -> Bool { has_reached(:short) }
-
-// Returns false if the broker shuts down first.
-pub fn wait_for_room_to_join() -> Bool {
-  while has_reached(:exhausted) {
-    if listener.is_stopping() or tasks.sleep(5ms) is not :woke { return false }
-  }
-
-  true
-}
 
 // Lost offers can't wait for a command to need their room, if nobody could connect to send one.
 pub fn must_end_lost_offers() -> Bool { lost_count() > 0 and has_reached(:full) }

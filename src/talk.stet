@@ -8,7 +8,6 @@ import ./commands { Command, max_line_size }
 import ./feed { FeedKey }
 import ./holders { Holders }
 import ./inbox { Inbox }
-import ./leaving
 import ./memory
 import ./messages { Message, Refusal }
 import ./names { Name }
@@ -25,41 +24,11 @@ pub const options: listener.Options = listener.Options {
   memory_per_connection: 128 << 10,
 }
 
-const max_wait_for_name = 10s
-
-// A close that was sent before a hello can arrive after it. This allows for one lost packet.
-const max_close_delay = 300ms
-
-// However the connection ends, even in a panic, its Member is dropped, and that runs the cleanup.
-unique type Member { name: Name } cleanup release(name)
-
-fn release(name: Name) {
-  Holders.remove(name)
-  leaving.leave(name)
-}
-
-// A client that reconnects can arrive while its old connection still has commands to carry out, or
-// topics to leave. So it waits, unless the holder is seen to be still there.
-fn join(name: Name) -> Bool {
-  began = Clock.monotonic()
-  loop {
-    if not memory.wait_for_room_to_join() { fail listener.EndReason.draining }
-    if shared_state.change(Shared, (state, _) => state.join(name)) { return true }
-    if Holders.time_seen_after(name, began) > max_close_delay { return false }
-    if Clock.monotonic() - began > max_wait_for_name or tasks.sleep(5ms) is not :woke {
-      return false
-    }
-  }
-}
-
 pub fn handle_connection(edit connection: listener.Connection) {
   connection.mark_idle()
   name = commands.parse_hello(connection.read_line(max_line_size))
     else return connection.send("bye expected-hello\n")
-  if not join(name) { return connection.send("bye name-taken\n") }
-
-  member = Member { name }
-  Holders.add(name, connection.socket, Clock.monotonic())
+  member = holders.join(name, connection.socket) else return connection.send("bye name-taken\n")
   connection.send("welcome {member.name}\n")
   connection.flush()
   connection.mark_idle()
