@@ -18,6 +18,17 @@ pub type Refusal =
   | too_many_subscribers
   | out_of_memory
 
+// Why the broker is closing a connection.
+pub type Goodbye =
+  | expected_hello
+  | name_taken
+  | unknown_command
+  | line_too_long
+  | timed_out
+  | too_slow
+  | broker_full
+  | shutting_down
+
 pub type Origin = history | live
 
 pub type Message =
@@ -65,8 +76,8 @@ pub fn Route.tell_both(self, message: Message) -> List<Letter> {
 pub fn Message.line(self) -> Text {
   match self {
     :ok => "ok"
-    :bad_line(why) => error_line(why.name)
-    :refused(why) => error_line(why.name)
+    :bad_line(why) => "error {reason_word(why.name)}"
+    :refused(why) => "error {reason_word(why.name)}"
     :matched(route) => "matched {route.words()}"
     :mismatched(route, reasons) => "mismatched {route.words()} {reasons.map(explain).join("; ")}"
     :parted(route) => "parted {route.words()}"
@@ -80,9 +91,11 @@ pub fn Message.line(self) -> Text {
     :missed(route, count, total) =>
       "missed {route.topic} {route.publisher} count={count} total={total}"
     :overdue(topic, count) => "overdue {topic} count={count}"
-    :too_slow => "bye too-slow"
+    :too_slow => Goodbye.too_slow.line()
   }
 }
+
+pub fn Goodbye.line(self) -> Text { "bye {reason_word(@name)}" }
 
 // About how many bytes its line has, without wording it.
 pub fn Message.rough_size(self) -> Size {
@@ -99,7 +112,7 @@ pub fn Message.rough_size(self) -> Size {
 
 fn Route.size(self) -> Size { @topic.size + @publisher.size + @subscriber.size }
 
-fn error_line(case_name: Str) -> Text { "error {case_name.replace("_", "-")}" }
+fn reason_word(case_name: Str) -> Text { case_name.replace("_", "-") }
 
 fn Route.words(self) -> Text { "{@topic} {@publisher} {@subscriber}" }
 

@@ -9,7 +9,7 @@ import ./feed { FeedKey }
 import ./holders { Holders }
 import ./inbox { Inbox }
 import ./memory
-import ./messages { Message, Refusal }
+import ./messages { Goodbye, Message, Refusal }
 import ./names { Name }
 import ./reclaim
 import ./session { Session }
@@ -27,8 +27,8 @@ pub const options: listener.Options = listener.Options {
 pub fn handle_connection(edit connection: listener.Connection) {
   connection.mark_idle()
   name = commands.parse_hello(connection.read_line(max_line_size))
-    else return connection.send("bye expected-hello\n")
-  member = holders.join(name, connection.socket) else return connection.send("bye name-taken\n")
+    else return dismiss(edit connection, :expected_hello)
+  member = holders.join(name, connection.socket) else return dismiss(edit connection, :name_taken)
   connection.send("welcome {member.name}\n")
   connection.flush()
   connection.mark_idle()
@@ -44,7 +44,7 @@ pub fn handle_connection(edit connection: listener.Connection) {
       (:broken, _) => fail listener.EndReason.aborted
       (:cut_off, _) => {}
       (:sent, :stopped) => fail listener.EndReason.draining
-      (:sent, :unknown_command) => connection.send("bye unknown-command\n")
+      (:sent, :unknown_command) => dismiss(edit connection, :unknown_command)
       (:sent, :failed(why)) => fail why
     }
   }
@@ -190,15 +190,19 @@ fn send_batch(socket: net.ConnId, batch: [Message]) -> Bool {
   tasks.idle_write_timeout(options.write_timeout, () => Net.write(socket, text)) is :sent
 }
 
+fn dismiss(edit connection: listener.Connection, goodbye: Goodbye) {
+  connection.send("{goodbye.line()}\n")
+}
+
 // The listener calls this whenever a connection ends, unless handle_connection returned normally.
 pub fn send_goodbye(socket: net.Conn, reason: listener.EndReason) {
-  why = match reason {
-    :full => "broker-full"
-    :draining => "shutting-down"
-    :idle => "timed-out"
-    :too_long => "line-too-long"
+  goodbye: Goodbye = match reason {
+    :full => :broker_full
+    :draining => :shutting_down
+    :idle => :timed_out
+    :too_long => :line_too_long
     :stopped(_) | :closed | :aborted => return
   }
 
-  _ = Net.write(socket, "bye {why}\n")
+  _ = Net.write(socket, "{goodbye.line()}\n")
 }
