@@ -533,6 +533,8 @@ pub fn Broker.tell(edit self, edit tx: Tx, name: Name, take message: Message) {
 // What a client's connection waits on.
 pub fn mail_for(name: Name) -> tasks.Notify { mail_added.derive_from_text(name) }
 
+pub fn backlog_of(name: Name) -> Size { shared_state.read(Shared, state => state.backlog(name)) }
+
 pub fn Broker.backlog(self, name: Name) -> Size { @outboxes.at(name).backlog() }
 
 pub fn Broker.take_batch(edit self, name: Name, now: MonotonicTime) -> List<Message> {

@@ -5,7 +5,7 @@ import serving
 import tasks
 import server/listener { EndReason }
 import ./commands { max_line_size }
-import ./session { Session }
+import ./session { Session, stall_timeout }
 
 const capacity = 8 << 10
 
@@ -13,14 +13,13 @@ claim max_line_size + "\r\n".size <= capacity
 
 pub type Inbox {
   socket: net.ConnId,
-  stall_timeout: Duration,  // how long the client may be silent in the middle of a line
   bytes: List<u8>,
   at: Size = 0,  // where the next line begins
 }
 
 // Carries on from where the listener's reads stopped.
-pub fn Inbox.new(connection: listener.Connection, stall_timeout: Duration) -> Inbox {
-  Inbox { socket: connection.socket, stall_timeout, bytes: copy connection.buffered() }
+pub fn Inbox.new(connection: listener.Connection) -> Inbox {
+  Inbox { socket: connection.socket, bytes: copy connection.buffered() }
 }
 
 pub fn Inbox.has_line(self) -> Bool { @bytes[@at..].has('\n') }
@@ -51,7 +50,7 @@ fn Inbox.await_more(edit self) -> Bool fails EndReason {
       // Only a shutdown ends this. A member may just listen, and TCP keepalive drops a dead one.
       serving.limit_idle_waits(forever, () => Net.read(@socket, edit @bytes, room))
     } else {
-      tasks.limit_waits(@stall_timeout, () => Net.read(@socket, edit @bytes, room))
+      tasks.limit_waits(stall_timeout, () => Net.read(@socket, edit @bytes, room))
     }
   })
 

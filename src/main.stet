@@ -11,6 +11,7 @@ import ./feed
 import ./holders { Holders }
 import ./outbox
 import ./reclaim
+import ./sender
 import ./talk
 import ./turns { Turns }
 import ./watcher
@@ -18,7 +19,7 @@ import ./watcher
 // Each of these has one way in, so new code can't go around what's proved there.
 claim never uses feed.Feed.apply except [broker.Broker.change_feed]
 claim never uses outbox.Outbox.add except [broker.Broker.tell]
-claim never uses outbox.Outbox.take_batch except [talk.send_backlog]
+claim never uses outbox.Outbox.take_batch except [sender.send_backlog]
 claim never uses outbox.Outbox.cut_off except [broker.Broker.cut_off_slowest]
 claim never uses broker.Broker.end_longest_lost except [reclaim.make_room]
 

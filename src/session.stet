@@ -4,6 +4,9 @@ import ./memory
 import ./messages { Message }
 import ./outbox { max_backlog }
 
+// How long a client may hold up a write, or be silent before its hello or in the middle of a line.
+pub const stall_timeout = 60s
+
 // This is more than the largest replay, and with one more replay it still fits in an outbox.
 const max_lead = max_backlog / 2
 const small_lead = 128  // one batch
@@ -16,9 +19,9 @@ pub shared port Session = Progress {
   is_ending,
   count_command,
   count_sent,
-  has_reply,
-  put_reply,
-  take_reply,
+  has_error,
+  put_error,
+  take_error,
   end,
 }
 
@@ -28,7 +31,7 @@ pub type Progress {
   end_came: tasks.Notify,    // what interrupts its wait for input
   lead_size: Int = 0,
   held_size: Int = 0,
-  reply: Message? = none,  // one that there was no room for in the outbox
+  error: Message? = none,  // one that's going around the outbox, as errors.stet says
   has_ended: Bool = false,
 }
 
@@ -62,16 +65,16 @@ pub fn Progress.count_sent(edit self, count: Size) {
   @held_size = 0
 }
 
-pub fn Progress.has_reply(self) -> Bool { @reply is not none }
+pub fn Progress.has_error(self) -> Bool { @error is not none }
 
-pub fn Progress.put_reply(edit self, take message: Message) {
-  @reply = message
+pub fn Progress.put_error(edit self, take message: Message) {
+  @error = message
   @mail_added.wake_all()
 }
 
-pub fn Progress.take_reply(edit self) -> Message? {
-  if @has_reply() { @turn_came.wake_all() }
-  @reply.take()
+pub fn Progress.take_error(edit self) -> Message? {
+  if @has_error() { @turn_came.wake_all() }
+  @error.take()
 }
 
 pub fn Progress.end(edit self) {
@@ -85,14 +88,6 @@ pub fn Progress.end(edit self) {
 // otherwise. Returns false if the session ends first.
 pub fn wait_for_turn() -> Bool {
   Session.turn().wait_until(forever, () => has_turn() or Session.is_ending()) and has_turn()
-}
-
-// Gives a reply straight to the task that sends. If that's held up, it takes the reply back and
-// returns false, so that the client's commands only wait for as long as memory is full.
-pub fn hand_over(message: Message) -> Bool {
-  Session.put_reply(message)
-  _ = Session.turn().wait_until(100ms, () => not Session.has_reply() or Session.is_ending())
-  Session.is_ending() or tasks.is_canceled() or Session.take_reply() is none
 }
 
 fn has_turn() -> Bool {
