@@ -22,7 +22,8 @@ pub fn send(name: Name, error: Message, has_next: Bool) {
 // been taken back, so that the client's commands only wait for as long as memory is exhausted.
 fn hand_over(error: Message) -> Bool {
   Session.put_error(error)
-  _ = Session.turn().wait_until(100ms, () => not Session.has_error() or Session.is_ending())
+  _ = Session.runner_wakeup()
+    .wait_until(100ms, () => not Session.has_error() or Session.is_ending())
 
   // There's no waiting any longer, so the error is left for the sender's last write.
   if Session.is_ending() or tasks.is_canceled() { return true }

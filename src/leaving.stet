@@ -5,8 +5,8 @@ import server/listener
 import ./broker { Shared }
 import ./memory
 import ./names { Name, Topic }
+import ./permits
 import ./reclaim
-import ./turns
 
 // A change copies each feed that it edits, so one for all the topics might never fit in memory.
 pub fn leave(name: Name) {
@@ -39,7 +39,7 @@ fn leave_topic(name: Name, topic: Topic) {
 // A change may be stopped while memory is short. Giving up would keep the client's place for good.
 fn keep_trying(step: concurrent fn()) {
   loop {
-    turns.isolated(step) catch _ {
+    permits.isolated(step) catch _ {
       if tasks.sleep(100ms) is :woke { continue }
     }
 

@@ -1,7 +1,7 @@
 import sim
-import ./turns { Turns }
+import ./permits { Permits }
 
-test "a step that's stopped is tried again until it goes through" with Turns = turns.new() {
+test "a step that's stopped is tried again until it goes through" with Permits = permits.new() {
   sim.allow_panics(10)
   recovery = Clock.monotonic() + 1s
   keep_trying(() => if Clock.monotonic() < recovery { panic("memory is short") })

@@ -10,10 +10,10 @@ import ./broker { Shared }
 import ./feed
 import ./holders { Holders }
 import ./outbox
+import ./permits { Permits }
 import ./reclaim
 import ./sender
 import ./talk
-import ./turns { Turns }
 import ./watcher
 
 // Each of these has one way in, so new code can't go around what's proved there.
@@ -30,7 +30,7 @@ data Options is cli.Cli {
 // The exit code is 2 for a bad option, and 1 for any other failure.
 fn main() {
   Options { listen: address } = cli.read<Options>("broker")
-  with Shared = broker.new(), Holders = holders.new(), Turns = turns.new() {
+  with Shared = broker.new(), Holders = holders.new(), Permits = permits.new() {
     has_listened = listener.serve(
       address.host,
       address.port,

@@ -7,7 +7,7 @@ pub const max_backlog = 100_000
 
 // Samples can expire while a write waits, and every connection may be holding a batch when memory
 // is full, so a batch is kept small.
-const max_batch_count = 128
+pub const max_batch_count = 128
 const full_batch_size = 8 << 10
 
 pub type Outbox {

@@ -6,7 +6,7 @@ import ./feed { FeedKey }
 import ./history { History }
 import ./leaving
 import ./memory
-import ./turns
+import ./permits
 
 // Frees all the history that has expired, and the room of tables that are nearly empty. Then, while
 // memory is short, it cuts off the clients that are furthest behind, and after those it ends lost
@@ -83,7 +83,7 @@ fn rebuild_if_sparse() {
 
 // Returns none if the change was stopped.
 fn cut_off_slowest() -> Bool? {
-  turns.isolated(
+  permits.isolated(
     () => shared_state.change(Shared, (state, tx) => state.cut_off_slowest(edit tx))
   ) catch _ {
     return none
@@ -100,7 +100,7 @@ fn end_lost_offers(spared: FeedKey?) -> Bool {
 }
 
 fn end_longest_lost(spared: FeedKey?) -> Bool {
-  turns.isolated(() => {
+  permits.isolated(() => {
     shared_state.change(
       Shared,
       (state, tx) => state.end_longest_lost(edit tx, spared, Clock.monotonic()),
@@ -112,5 +112,5 @@ fn end_longest_lost(spared: FeedKey?) -> Bool {
 
 // A change may be stopped while memory is short. What it leaves is found again the next time.
 fn attempt(work: concurrent fn()) {
-  turns.isolated(work) catch why { Log.line("couldn't free memory: {why}") }
+  permits.isolated(work) catch why { Log.line("couldn't free memory: {why}") }
 }

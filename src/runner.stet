@@ -11,10 +11,10 @@ import ./inbox { Inbox }
 import ./memory
 import ./messages { Refusal }
 import ./names { Name }
+import ./permits
 import ./reclaim
 import ./sender
 import ./session { Session }
-import ./turns
 
 pub type Outcome = stopped | unknown_command | failed(listener.EndReason)
 
@@ -23,7 +23,7 @@ pub fn run_commands(edit inbox: Inbox, name: Name) -> Outcome {
   // A command never waits for a write. The client may be waiting to write too.
   claim listener.Connection.send never called and sender.send_batch never called
 
-  while tasks.yield_now() and session.wait_for_turn() {
+  while tasks.yield_now() and session.wait_to_run() {
     line = inbox.next_line() else break
     Holders.note_command(name)
     if not answer(name, line, has_next: inbox.has_line()) { return :unknown_command }
@@ -65,7 +65,7 @@ fn run(name: Name, command: Command, has_next: Bool) fails Refusal | listener.En
 
 // A replay can need more memory than is left. That stops just this change, which is dropped.
 fn try_command(name: Name, command: Command, has_next: Bool) fails Refusal | listener.EndReason {
-  turns.isolated(() => {
+  permits.isolated(() => {
     before = broker.backlog_of(name)
     shared_state.change(Shared, (state, tx) => {
       state.run(edit tx, name, command, Clock.monotonic(), Clock.now())

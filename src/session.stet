@@ -2,17 +2,19 @@
 import tasks
 import ./memory
 import ./messages { Message }
-import ./outbox { max_backlog }
+import ./outbox { max_backlog, max_batch_count }
 
 // How long a client may hold up a write, or be silent before its hello or in the middle of a line.
 pub const stall_timeout = 60s
 
 // This is more than the largest replay, and with one more replay it still fits in an outbox.
 const max_lead = max_backlog / 2
-const small_lead = 128  // one batch
+
+// A client that leads by no more than one batch never has its commands held back.
+const small_lead = max_batch_count
 
 pub shared port Session = Progress {
-  turn,
+  runner_wakeup,
   ended,
   lead,
   held,
@@ -26,9 +28,9 @@ pub shared port Session = Progress {
 }
 
 pub type Progress {
-  mail_added: tasks.Notify,  // what the task that sends waits on
-  turn_came: tasks.Notify,   // what the task that reads waits on
-  end_came: tasks.Notify,    // what interrupts its wait for input
+  mail_added: tasks.Notify,    // what the sender waits on
+  runner_woken: tasks.Notify,  // what the runner waits on
+  end_came: tasks.Notify,      // what interrupts its wait for input
   lead_size: Int = 0,
   held_size: Int = 0,
   error: Message? = none,  // one that's going around the outbox, as errors.stet says
@@ -36,10 +38,10 @@ pub type Progress {
 }
 
 pub fn new(mail_added: tasks.Notify) -> Progress {
-  Progress { mail_added, turn_came: tasks.Notify.new(), end_came: tasks.Notify.new() }
+  Progress { mail_added, runner_woken: tasks.Notify.new(), end_came: tasks.Notify.new() }
 }
 
-pub fn Progress.turn(self) -> tasks.Notify { @turn_came }
+pub fn Progress.runner_wakeup(self) -> tasks.Notify { @runner_woken }
 
 pub fn Progress.ended(self) -> tasks.Notify { @end_came }
 
@@ -60,7 +62,7 @@ pub fn Progress.count_command(edit self, queued: Int, has_next: Bool) {
 }
 
 pub fn Progress.count_sent(edit self, count: Size) {
-  if @lead_size > small_lead { @turn_came.wake_all() }
+  if @lead_size > small_lead { @runner_woken.wake_all() }
   @lead_size = max(@lead_size - count, 0)
   @held_size = 0
 }
@@ -73,24 +75,24 @@ pub fn Progress.put_error(edit self, take message: Message) {
 }
 
 pub fn Progress.take_error(edit self) -> Message? {
-  if @has_error() { @turn_came.wake_all() }
+  if @has_error() { @runner_woken.wake_all() }
   @error.take()
 }
 
 pub fn Progress.end(edit self) {
   @has_ended = true
   @end_came.wake_all()
-  @turn_came.wake_all()
+  @runner_woken.wake_all()
   @mail_added.wake_all()
 }
 
 // Slows down a client that sends faster than it reads the replies, which would be cut off
 // otherwise. Returns false if the session ends first.
-pub fn wait_for_turn() -> Bool {
-  Session.turn().wait_until(forever, () => has_turn() or Session.is_ending()) and has_turn()
+pub fn wait_to_run() -> Bool {
+  Session.runner_wakeup().wait_until(forever, () => may_run() or Session.is_ending()) and may_run()
 }
 
-fn has_turn() -> Bool {
+fn may_run() -> Bool {
   lead = Session.lead()
   lead <= small_lead or (lead <= max_lead and not memory.has_reached(:tight))
 }

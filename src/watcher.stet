@@ -4,7 +4,7 @@ import tasks
 import ./broker { Shared, alarm_set }
 import ./memory
 
-const max_alarms_per_turn = 8  // so that connections get their turns
+const max_alarms_per_round = 8  // Connections get to run between rounds.
 
 // A later check counts the misses that one leaves, so none is lost by a pause. The same goes for a
 // change that's stopped, which is dropped.
@@ -13,6 +13,8 @@ pub fn watch_deadlines() {
   while tasks.sleep(pause) is :woke {
     wait_for_alarm()
 
+    // It takes no permit, so that reports don't wait in line behind every client's changes. There's
+    // only one watcher, so that adds just one change to those that are under way.
     pause = tasks.isolated(ring_alarms) catch why {
       Log.line("couldn't check the deadlines: {why}")
       1s
@@ -29,9 +31,9 @@ fn wait_for_alarm() {
 
 fn next_alarm() -> MonotonicTime? { shared_state.read(Shared, state => state.next_alarm()) }
 
-// Returns how long to pause before the next turn.
+// Returns how long to pause before the next round.
 fn ring_alarms() -> Duration {
-  for _ in 0..max_alarms_per_turn {
+  for _ in 0..max_alarms_per_round {
     now = Clock.monotonic()
     if shared_state.read(Shared, state => state.alarm_delay(now)) is none { break }
     if not memory.may_report() { return 100ms }
