@@ -89,12 +89,12 @@ pub fn Broker.topics_of(self, name: Name) -> List<Topic> { @topics_used.at(name)
 pub fn Broker.leave_topic(
   edit self,
   edit tx: Tx,
-  name: Name,
   topic: Topic,
+  name: Name,
   now: MonotonicTime,
   may_keep_offer: Bool,
 ) {
-  claim not @is_offering(name, topic) and @request_of(topic, name) is none
+  claim not @is_offering(topic, name) and @request_of(topic, name) is none
   claim before Feed.apply(_, _, time) { time == now }
 
   // A crash begins the grace, and a later holder of the name doesn't begin it again by leaving.
@@ -108,15 +108,15 @@ pub fn Broker.leave_topic(
     }
   }
 
-  if @is_offering(name, topic) {
+  if @is_offering(topic, name) {
     if may_keep_offer and @feeds.at((topic, name)).offered.grace != no_grace {
-      @lose(edit tx, name, topic, now)
+      @lose(edit tx, topic, name, now)
     } else {
-      @withdraw(edit tx, name, topic, now)
+      @end_offer(edit tx, (topic, name), now)
     }
   }
 
-  if @is_requesting(name, topic) { @unsubscribe(edit tx, name, topic, now) }
+  if @is_requesting(topic, name) { @unsubscribe(edit tx, topic, name, now) }
 }
 
 pub fn Broker.release_name(edit self, name: Name) {
@@ -178,19 +178,19 @@ pub fn Broker.run(
   }
 
   match command {
-    :offer(topic, offered) => @offer(edit tx, name, topic, offered, now)
-    :request(topic, requested) => @request(edit tx, name, topic, requested, now)
+    :offer(topic, offered) => @offer(edit tx, topic, name, offered, now)
+    :request(topic, requested) => @request(edit tx, topic, name, requested, now)
     :publish(topic, payload, age) => {
-      if not @is_offering(name, topic) { fail :not_offered }
+      if not @is_offering(topic, name) { fail :not_offered }
       @change_feed(edit tx, (topic, name), :publish(payload, age, stamp), now)
     }
     :withdraw(topic) => {
       if not @feeds.has((topic, name)) { fail :not_offered }
-      @withdraw(edit tx, name, topic, now)
+      @end_offer(edit tx, (topic, name), now)
     }
     :unsubscribe(topic) => {
-      if not @is_requesting(name, topic) { fail :not_requested }
-      @unsubscribe(edit tx, name, topic, now)
+      if not @is_requesting(topic, name) { fail :not_requested }
+      @unsubscribe(edit tx, topic, name, now)
     }
   }
 
@@ -209,7 +209,7 @@ pub fn Broker.needs_room(self, name: Name, command: Command) -> Bool {
   }
 }
 
-fn Broker.is_offering(self, name: Name, topic: Topic) -> Bool {
+fn Broker.is_offering(self, topic: Topic, name: Name) -> Bool {
   @feeds.get((topic, name)) is some(feed) and not feed.is_lost()
 }
 
@@ -217,15 +217,15 @@ fn Broker.has_lapsed(self, key: FeedKey, now: MonotonicTime) -> Bool {
   @feeds.get(key) is some(feed) and feed.has_lapsed(now)
 }
 
-fn Broker.is_requesting(self, name: Name, topic: Topic) -> Bool {
+fn Broker.is_requesting(self, topic: Topic, name: Name) -> Bool {
   @rosters.get(topic) is some(roster) and roster.requests.has(name)
 }
 
 fn Broker.offer(
   edit self,
   edit tx: Tx,
-  name: Name,
   topic: Topic,
+  name: Name,
   offered: Terms,
   now: MonotonicTime,
 ) {
@@ -234,7 +234,7 @@ fn Broker.offer(
 
   if @feeds.get((topic, name)) is some(feed) {
     if feed.is_lost() {
-      @use_topic(name, topic)
+      @use_topic(topic, name)
       @lost_offers.remove((topic, name))
     }
 
@@ -245,7 +245,7 @@ fn Broker.offer(
     fail Refusal.too_many_publishers
   }
 
-  @use_topic(name, topic)
+  @use_topic(topic, name)
   @rosters.get_or_insert(topic, Box.of(Roster {})).publishers.add(name)
   @feeds.put((topic, name), Box.of(Feed.new(topic, name, offered, now)))
   @note_rows_added()
@@ -269,16 +269,16 @@ fn Broker.offer(
 fn Broker.request(
   edit self,
   edit tx: Tx,
-  name: Name,
   topic: Topic,
+  name: Name,
   requested: Terms,
   now: MonotonicTime,
 ) {
   claim if succeeds { @sets_request(topic, name, requested, old self, now) }
 
   is_full = @rosters.get(topic)?.requests.size == max_subscribers_per_topic
-  if is_full and not @is_requesting(name, topic) { fail Refusal.too_many_subscribers }
-  @use_topic(name, topic)
+  if is_full and not @is_requesting(topic, name) { fail Refusal.too_many_subscribers }
+  @use_topic(topic, name)
   @rosters.get_or_insert(topic, Box.of(Roster {})).requests[name] = requested
   @note_rows_added()
   publishers = @rosters.at(topic).publishers.keys()
@@ -290,34 +290,37 @@ fn Broker.request(
   }
 }
 
-fn Broker.withdraw(edit self, edit tx: Tx, name: Name, topic: Topic, now: MonotonicTime) {
-  claim @sets_offer(topic, name, none, old self, now)
+// An offer ends this way whether it's withdrawn, its client leaves, its grace runs out or it has to
+// make way in a full memory.
+fn Broker.end_offer(edit self, edit tx: Tx, key: FeedKey, now: MonotonicTime) {
+  claim @sets_offer(key.0, key.1, none, old self, now)
   claim every other: FeedKey {
-    other == (topic, name) or identical(@feeds.get(other), (old @feeds).get(other))
+    other == key or identical(@feeds.get(other), (old @feeds).get(other))
   }
 
   claim every other: FeedKey {
-    other == (topic, name) or @alarms.time_for(other) == (old @alarms).time_for(other)
+    other == key or @alarms.time_for(other) == (old @alarms).time_for(other)
   }
 
-  claim Broker.change_feed(key: (topic, name), change: :withdraw, now: now) called
+  claim Broker.change_feed(key: key, change: :end, now: now) called
 
-  @change_feed(edit tx, (topic, name), :withdraw, now)
-  @feeds.remove((topic, name))
-  @lost_offers.remove((topic, name))
-  @rosters.at_to_edit(topic).publishers.swap_remove(name)
-  @forget_if_unused(name, topic)
+  (topic, publisher) = key
+  @change_feed(edit tx, key, :end, now)
+  @feeds.remove(key)
+  @lost_offers.remove(key)
+  @rosters.at_to_edit(topic).publishers.swap_remove(publisher)
+  @forget_if_unused(topic, publisher)
 }
 
 // The offer stays on the topic's roster, but is no longer one of the client's topics.
-fn Broker.lose(edit self, edit tx: Tx, name: Name, topic: Topic, now: MonotonicTime) {
-  proved require @is_offering(name, topic)
+fn Broker.lose(edit self, edit tx: Tx, topic: Topic, name: Name, now: MonotonicTime) {
+  proved require @is_offering(topic, name)
   claim @sets_offer(topic, name, (old self).offer_of(topic, name), old self, now)
   claim @feeds.get((topic, name)) is some(feed) and feed.loss?.grace_end == now + feed.offered.grace
 
   @change_feed(edit tx, (topic, name), :lose, now)
   @lost_offers.push_back((topic, name))
-  @forget_if_unused(name, topic)
+  @forget_if_unused(topic, name)
 }
 
 fn Broker.end_lapsed_offers(edit self, edit tx: Tx, topic: Topic, now: MonotonicTime) {
@@ -331,11 +334,11 @@ fn Broker.end_lapsed_offers(edit self, edit tx: Tx, topic: Topic, now: Monotonic
   for publisher in lapsed {
     invariant every ended in lapsed { _rest.has(ended) or not @feeds.has((topic, ended)) }
 
-    @withdraw(edit tx, publisher, topic, now)
+    @end_offer(edit tx, (topic, publisher), now)
   }
 }
 
-fn Broker.unsubscribe(edit self, edit tx: Tx, name: Name, topic: Topic, now: MonotonicTime) {
+fn Broker.unsubscribe(edit self, edit tx: Tx, topic: Topic, name: Name, now: MonotonicTime) {
   claim @sets_request(topic, name, none, old self, now)
 
   @rosters.at_to_edit(topic).requests.swap_remove(name)
@@ -347,21 +350,21 @@ fn Broker.unsubscribe(edit self, edit tx: Tx, name: Name, topic: Topic, now: Mon
     @change_feed(edit tx, (topic, publisher), :unsubscribe(name), now)
   }
 
-  @forget_if_unused(name, topic)
+  @forget_if_unused(topic, name)
 }
 
-fn Broker.use_topic(edit self, name: Name, topic: Topic) {
+fn Broker.use_topic(edit self, topic: Topic, name: Name) {
   edit used = @topics_used.at_to_edit(name)
   if used.size == max_topics_per_client and not used.has(topic) { fail Refusal.too_many_topics }
   used.add(topic)
 }
 
-fn Broker.forget_if_unused(edit self, name: Name, topic: Topic) {
+fn Broker.forget_if_unused(edit self, topic: Topic, name: Name) {
   claim every key: FeedKey {
     @request_of(key.0, key.1) == (old self).request_of(key.0, key.1)
   }
 
-  if @is_offering(name, topic) or @is_requesting(name, topic) { return }
+  if @is_offering(topic, name) or @is_requesting(topic, name) { return }
   if edit @topics_used.get_to_edit(name) is some(used) { used.swap_remove(topic) }
   roster = @rosters.at(topic)
   if roster.publishers.is_empty() and roster.requests.is_empty() { @rosters.remove(topic) }
@@ -440,7 +443,7 @@ pub fn Broker.ring_alarm(edit self, edit tx: Tx, now: MonotonicTime) {
   key = @alarms.take_passed(now) else return
   feed = @feeds.get(key) else return
   if feed.has_lapsed(now) {
-    @withdraw(edit tx, key.1, key.0, now)
+    @end_offer(edit tx, key, now)
   } else {
     @change_feed(edit tx, key, :time_passed, now)
   }

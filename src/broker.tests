@@ -283,7 +283,7 @@ fn Bench.leave(edit self, name: Text) {
   @broker.hang_up(name)
   expect not @broker.join(name)
   for topic in @broker.topics_of(name) {
-    @broker.leave_topic(edit @tx, name, topic, @now(), may_keep_offer: true)
+    @broker.leave_topic(edit @tx, topic, name, @now(), may_keep_offer: true)
   }
 
   @broker.release_name(name)

@@ -9,6 +9,7 @@ import ./pair { Pair, Presence, replay_for }
 import ./sample { Age, Payload, Sample }
 import ./terms { Terms, meets }
 
+// A topic and its publisher. Functions that take a topic and a name take them in this order too.
 pub type FeedKey = (Topic, Name)
 
 pub type Change =
@@ -16,7 +17,7 @@ pub type Change =
   | request(subscriber: Name, requested: Terms)
   | publish(payload: Payload, age: Age, stamp: Moment)  // The stamp is the date now.
   | unsubscribe(subscriber: Name)
-  | withdraw
+  | end
   | lose
   | time_passed
 
@@ -109,7 +110,7 @@ pub fn Feed.apply(edit self, change: Change, now: MonotonicTime) -> List<Letter>
   claim @has_loss_after(change, before, now)
   claim @announces_news(result, before)
   claim every subscriber, pair in before.pairs {
-    if change is :withdraw or not @pairs.has(subscriber) { pair.is_parted_in(result, @presence()) }
+    if change is :end or not @pairs.has(subscriber) { pair.is_parted_in(result, @presence()) }
   }
 
   claim change is :unsubscribe(_) or @accounts_for(result, before)
@@ -194,7 +195,7 @@ pub fn Feed.apply(edit self, change: Change, now: MonotonicTime) -> List<Letter>
     :request(subscriber, requested) => @set_request(subscriber, requested, now)
     :publish(payload, age, stamp) => @publish(payload, age, now, stamp)
     :unsubscribe(subscriber) => @remove_subscriber(subscriber)
-    :withdraw => @farewells()
+    :end => @farewells()
     :lose => @lose(now)
     :time_passed => []
   }

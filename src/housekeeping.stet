@@ -116,11 +116,11 @@ pub fn Broker.end_longest_lost(
   spared: FeedKey?,
   now: MonotonicTime,
 ) -> Bool {
-  claim if spared is some(key) { identical(@feeds.get(key), (old @feeds).get(key)) }
+  claim if spared is some(kept) { identical(@feeds.get(kept), (old @feeds).get(kept)) }
 
-  (topic, name) = @longest_lost_except(spared) else return false
-  if not @feeds.at((topic, name)).is_lost() { panic("only lost offers are in the queue") }
-  @withdraw(edit tx, name, topic, now)
+  key = @longest_lost_except(spared) else return false
+  if not @feeds.at(key).is_lost() { panic("only lost offers are in the queue") }
+  @end_offer(edit tx, key, now)
   true
 }
 

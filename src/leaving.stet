@@ -13,7 +13,7 @@ pub fn leave(name: Name) {
   keep_trying(() => shared_state.change(Shared, (state, _) => state.hang_up(name)))
   for topic in shared_state.read(Shared, state => state.topics_of(name)) {
     if memory.must_end_lost_offers() { _ = reclaim.make_room() }
-    keep_trying(() => leave_topic(name, topic))
+    keep_trying(() => leave_topic(topic, name))
   }
 
   keep_trying(() => shared_state.change(Shared, (state, _) => state.release_name(name)))
@@ -24,15 +24,15 @@ pub fn leave(name: Name) {
 pub fn part_from_cut_off_clients() {
   for name in shared_state.read(Shared, state => state.cut_off_clients()) {
     for topic in shared_state.read(Shared, state => state.topics_of(name)) {
-      leave_topic(name, topic)
+      leave_topic(topic, name)
     }
   }
 }
 
-fn leave_topic(name: Name, topic: Topic) {
+fn leave_topic(topic: Topic, name: Name) {
   may_keep_offer = not listener.is_stopping() and memory.may_keep_lost_offer()
   shared_state.change(Shared, (state, tx) => {
-    state.leave_topic(edit tx, name, topic, Clock.monotonic(), may_keep_offer)
+    state.leave_topic(edit tx, topic, name, Clock.monotonic(), may_keep_offer)
   })
 }
 
