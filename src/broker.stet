@@ -132,7 +132,7 @@ pub fn Broker.run(
   name: Name,
   command: Command,
   now: MonotonicTime,
-  stamp: Moment,
+  date_now: Moment,
 ) fails Refusal {
   spec before = old self
   spec is_heard = before.outboxes.get(name)?.is_closed == false
@@ -154,7 +154,7 @@ pub fn Broker.run(
       succeeds and every client: Name {
         @has_queued(
           client,
-          publishing.mail_on_publish(client, payload, age, now, stamp)
+          publishing.mail_on_publish(client, payload, age, now, date_now)
             + if client == name { [:ok] } else { [] },
           before,
         )
@@ -182,7 +182,7 @@ pub fn Broker.run(
     :request(topic, requested) => @request(edit tx, topic, name, requested, now)
     :publish(topic, payload, age) => {
       if not @is_offering(topic, name) { fail :not_offered }
-      @change_feed(edit tx, (topic, name), :publish(payload, age, stamp), now)
+      @change_feed(edit tx, (topic, name), :publish(payload, age, date_now), now)
     }
     :withdraw(topic) => {
       if not @feeds.has((topic, name)) { fail :not_offered }
@@ -390,11 +390,11 @@ fn Broker.change_feed(edit self, edit tx: Tx, key: FeedKey, change: Change, now:
     every name: Name { @has_queued(name, mail_to(name, letters), old self) }
   }
 
-  claim if change is :publish(payload, age, stamp) {
+  claim if change is :publish(payload, age, date_now) {
     every name: Name {
       @has_queued(
         name,
-        (old @feeds).at(key).mail_on_publish(name, payload, age, now, stamp),
+        (old @feeds).at(key).mail_on_publish(name, payload, age, now, date_now),
         old self,
       )
     }

@@ -15,7 +15,7 @@ pub type FeedKey = (Topic, Name)
 pub type Change =
   | offer(offered: Terms)
   | request(subscriber: Name, requested: Terms)
-  | publish(payload: Payload, age: Age, stamp: Moment)  // The stamp is the date now.
+  | publish(payload: Payload, age: Age, date_now: Moment)
   | unsubscribe(subscriber: Name)
   | end
   | lose
@@ -114,9 +114,9 @@ pub fn Feed.apply(edit self, change: Change, now: MonotonicTime) -> List<Letter>
   }
 
   claim change is :unsubscribe(_) or @accounts_for(result, before)
-  claim if change is :publish(payload, age, stamp) {
+  claim if change is :publish(payload, age, date_now) {
     every name: Name {
-      mail_to(name, result) == before.mail_on_publish(name, payload, age, now, stamp)
+      mail_to(name, result) == before.mail_on_publish(name, payload, age, now, date_now)
     }
   } else {
     every name: Name { samples_to(name, result) == @replay_to(name, before, now) }
@@ -180,8 +180,8 @@ pub fn Feed.apply(edit self, change: Change, now: MonotonicTime) -> List<Letter>
   claim @last_number == before.last_number + if change is :publish(_, _, _) { 1 } else { 0 }
   claim @history.kept() == match change {
     :offer(offered) => within_depth(before.history.kept(), offered.history, @last_number)
-    :publish(payload, age, stamp) => within_depth(
-      before.history.kept() + [before.next_sample(payload, age, now, stamp)],
+    :publish(payload, age, date_now) => within_depth(
+      before.history.kept() + [before.next_sample(payload, age, now, date_now)],
       @offered.history,
       @last_number,
     )
@@ -193,7 +193,7 @@ pub fn Feed.apply(edit self, change: Change, now: MonotonicTime) -> List<Letter>
     :offer(offered) if @is_lost() => @take_back(offered, now)
     :offer(offered) => @set_offer(offered, now)
     :request(subscriber, requested) => @set_request(subscriber, requested, now)
-    :publish(payload, age, stamp) => @publish(payload, age, now, stamp)
+    :publish(payload, age, date_now) => @publish(payload, age, now, date_now)
     :unsubscribe(subscriber) => @remove_subscriber(subscriber)
     :end => @farewells()
     :lose => @lose(now)
@@ -413,31 +413,31 @@ fn Feed.publish(
   payload: Payload,
   age: Age,
   now: MonotonicTime,
-  stamp: Moment,
+  date_now: Moment,
 ) -> List<Letter> {
   proved require now <= @watch.due
-  spec published = (old self).next_sample(payload, age, now, stamp)
+  spec added = (old self).next_sample(payload, age, now, date_now)
 
   // Each matched subscriber gets it once, and nobody else does.
   claim every name: Name {
-    mail_to(name, result) == if @is_matched_with(name) { [:sample(published, :live)] } else { [] }
+    mail_to(name, result) == if @is_matched_with(name) { [:sample(added, :live)] } else { [] }
   }
 
   // It goes to no subscriber with a need that the current offer doesn't meet.
   claim every letter in result {
-    @is_matched_with(letter.to) and letter.message == :sample(published, :live)
+    @is_matched_with(letter.to) and letter.message == :sample(added, :live)
   }
 
   claim every name: Name { @all_last_long_enough(name, samples_to(name, result)) }
   claim @accounts_for(result, old self)
   claim @last_number == old @last_number + 1
-  claim @last_number == published.number and @watch == with_sample(old @watch, now - age, now)
+  claim @last_number == added.number and @watch == with_sample(old @watch, now - age, now)
   claim @history.kept()
-    == within_depth((old @history).kept() + [published], @offered.history, @last_number)
+    == within_depth((old @history).kept() + [added], @offered.history, @last_number)
   claim @offered == old @offered and @has_same_requests(old self)
 
   @watch.record_sample(now - age, now)
-  sample = @next_sample(payload, age, now, stamp)
+  sample = @next_sample(payload, age, now, date_now)
   @last_number = sample.number
   @history.add(sample, @offered.history)
   var letters = List<Letter>()
@@ -467,19 +467,19 @@ fn Feed.next_sample(
   payload: Payload,
   age: Age,
   now: MonotonicTime,
-  stamp: Moment,
+  date_now: Moment,
 ) -> Frozen<Sample> {
   claim result.number == @last_number + 1 and result.payload == payload
   claim result.topic == @topic and result.publisher == @publisher
-  claim result.published == now - age and result.stamp == stamp - age
+  claim result.taken == now - age and result.date_taken == date_now - age
   claim result.lifespan == @offered.lifespan
 
   Frozen.of(Sample {
     topic: @topic,
     publisher: @publisher,
     number: @last_number + 1,
-    published: now - age,
-    stamp: stamp - age,
+    taken: now - age,
+    date_taken: date_now - age,
     lifespan: @offered.lifespan,
     payload,
   })
@@ -671,11 +671,11 @@ pub spec fn Feed.mail_on_publish(
   payload: Payload,
   age: Age,
   now: MonotonicTime,
-  stamp: Moment,
+  date_now: Moment,
 ) -> [Message] {
   reports = @reports_to(name, missed_by(@watch, now))
   if @is_matched_with(name) {
-    reports + [:sample(@next_sample(payload, age, now, stamp), :live)]
+    reports + [:sample(@next_sample(payload, age, now, date_now), :live)]
   } else {
     reports
   }

@@ -10,7 +10,7 @@ pub type History {
   valid_until: MonotonicTime = MonotonicTime.distant_future(),  // No sample expires before this.
 }
   claim are_in_order(@samples.items)
-  claim every sample in @samples.items { @valid_until <= sample.published + sample.lifespan }
+  claim every sample in @samples.items { @valid_until <= sample.taken + sample.lifespan }
 
 // The samples that it holds, oldest first.
 pub spec fn History.kept(self) -> [Frozen<Sample>] { @samples.items }
@@ -29,7 +29,7 @@ pub spec fn within_depth(
 }
 
 pub spec fn unexpired(samples: [Frozen<Sample>], now: MonotonicTime) -> [Frozen<Sample>] {
-  samples.filter(sample => now - sample.published < sample.lifespan)
+  samples.filter(sample => now - sample.taken < sample.lifespan)
 }
 
 // The samples that are still valid, and were published with at least this lifespan.
@@ -38,7 +38,7 @@ pub spec fn usable(
   lifespan: Span,
   now: MonotonicTime,
 ) -> [Frozen<Sample>] {
-  samples.filter(sample => now - sample.published < sample.lifespan and sample.lifespan >= lifespan)
+  samples.filter(sample => now - sample.taken < sample.lifespan and sample.lifespan >= lifespan)
 }
 
 pub fn History.new() -> History {
@@ -66,7 +66,7 @@ fn History.push(edit self, sample: Frozen<Sample>) {
   proved require every earlier in @kept() { earlier.number < sample.number }
   claim @kept() == (old self).kept() + [sample]
 
-  @valid_until = min(@valid_until, sample.published + sample.lifespan)
+  @valid_until = min(@valid_until, sample.taken + sample.lifespan)
   @samples.push_back(sample)
 }
 
@@ -86,7 +86,7 @@ pub fn History.trim(edit self, depth: Depth, last_number: Int) {
 }
 
 pub fn History.may_have_expired(self, now: MonotonicTime) -> Bool {
-  claim result or every sample in @kept() { now - sample.published < sample.lifespan }
+  claim result or every sample in @kept() { now - sample.taken < sample.lifespan }
 
   @valid_until <= now
 }

@@ -84,7 +84,8 @@ pub fn Message.line(self) -> Text {
     :lost(topic, publisher) => "lost {topic} {publisher}"
     :back(topic, publisher) => "back {topic} {publisher}"
     :sample(sample, origin) => {
-      validity = "at={(sample.stamp - Moment.epoch()).ms()} lifespan={span_word(sample.lifespan)}"
+      validity =
+        "at={(sample.date_taken - Moment.epoch()).ms()} lifespan={span_word(sample.lifespan)}"
       "sample {identify(sample)} {origin.name} {validity} {sample.payload}"
     }
     :expired(sample) => "expired {identify(sample)}"

@@ -83,7 +83,7 @@ pub fn Outbox.take_batch(edit self, now: MonotonicTime) -> List<Message> {
 
   // No expired sample is sent.
   claim every message in result {
-    if message is :sample(sample, _) { now - sample.published < sample.lifespan }
+    if message is :sample(sample, _) { now - sample.taken < sample.lifespan }
   }
 
   var batch = List<Message>(), size = 0
@@ -101,7 +101,7 @@ pub fn Outbox.take_batch(edit self, now: MonotonicTime) -> List<Message> {
 // The batch is the start of what was queued, with a notice in the place of each expired sample.
 pub spec fn is_batch_of(batch: [Message], queued: [Message], now: MonotonicTime) -> Bool {
   batch.size <= queued.size and every i, message in batch {
-    if queued[i] is :sample(sample, _) and now - sample.published >= sample.lifespan {
+    if queued[i] is :sample(sample, _) and now - sample.taken >= sample.lifespan {
       message == :expired(sample)
     } else {
       message == queued[i]
@@ -113,7 +113,7 @@ fn unless_expired(take message: Message, now: MonotonicTime) -> Message {
   // Nothing else is held back, so dropping every sample wouldn't do.
   claim result == message
     or (message is :sample(sample, _)
-      and now - sample.published >= sample.lifespan
+      and now - sample.taken >= sample.lifespan
       and result == :expired(sample))
 
   if message is :sample(sample, _) and not sample.is_valid(now) {

@@ -14,10 +14,10 @@ pub type Payload = Text
 pub data Sample {
   topic: Topic,
   publisher: Name,
-  number: Int,               // counts from 1 for each offer
-  published: MonotonicTime,  // when it was taken. Expiry goes by this, and not by the date.
-  stamp: Moment,             // the same time, for subscribers to read
-  lifespan: Span,            // as offered when the broker read it
+  number: Int,           // counts from 1 for each offer
+  taken: MonotonicTime,  // when the reading was taken. Expiry goes by this, and not by the date.
+  date_taken: Moment,    // the same time, for subscribers to read
+  lifespan: Span,        // as offered when the broker read it
   payload: Payload,
 }
 
@@ -28,4 +28,4 @@ pub spec fn are_in_order(samples: [Frozen<Sample>]) -> Bool {
   }
 }
 
-pub fn Sample.is_valid(self, now: MonotonicTime) -> Bool { now - @published < @lifespan }
+pub fn Sample.is_valid(self, now: MonotonicTime) -> Bool { now - @taken < @lifespan }
