@@ -200,22 +200,7 @@ pub fn Feed.apply(edit self, change: Change, now: MonotonicTime) -> List<Letter>
     :time_passed => []
   }
 
-  prove if not (before.is_lost() and change is :offer(_)) {
-    every name: Name { mail_to(name, news).filter(is_report).is_empty() }
-  } by {
-    prove every name: Name { mail_to(name, news).filter(is_report).is_empty() } by {
-      no_reports_in(news, name)
-    }
-  }
-
-  prove every name: Name {
-    mail_to(name, news).filter(is_lost_or_back) == @presence_news(name, before)
-  } by {
-    if change is not :request(_, _) | :lose and not (before.is_lost() and change is :offer(_)) {
-      no_lost_or_back_in(news, name)
-    }
-  }
-
+  proof mail_comes_from(news)
   letters.append(news)
   letters
 }
@@ -223,6 +208,7 @@ pub fn Feed.apply(edit self, change: Change, now: MonotonicTime) -> List<Letter>
 fn Feed.lose(edit self, now: MonotonicTime) -> List<Letter> {
   claim @loss == Loss { grace_end: now + @offered.grace, watch: @watch }
   claim @tells_subscribers(result, :lost(@topic, @publisher))
+  claim every name: Name { samples_to(name, result).is_empty() }
 
   @loss = Loss { grace_end: now + @offered.grace, watch: @watch }
   @tell_subscribers(:lost(@topic, @publisher))
@@ -248,14 +234,7 @@ fn Feed.take_back(edit self, offered: Terms, now: MonotonicTime) -> List<Letter>
 
   var letters = @end_loss(now)
   verdicts = @set_offer(offered, now, :returning)
-  prove every name: Name { mail_to(name, verdicts).filter(is_report).is_empty() } by {
-    no_reports_in(verdicts, name)
-  }
-
-  prove every name: Name { mail_to(name, verdicts).filter(is_lost_or_back).is_empty() } by {
-    no_lost_or_back_in(verdicts, name)
-  }
-
+  proof mail_comes_from(verdicts)
   letters.append(verdicts)
   letters
 }
@@ -371,20 +350,14 @@ fn Feed.set_request(
   presence = @presence()
   if edit @pairs.get(subscriber) is some(pair) {
     news = pair.set_terms(@offered, requested, @history, presence, now)
-    prove every name: Name { mail_to(name, news).filter(is_lost_or_back).is_empty() } by {
-      no_lost_or_back_in(news, name)
-    }
-
+    proof mail_comes_from(news)
     return news
   }
 
   route = Route { topic: @topic, publisher: @publisher, subscriber }
   @pairs[subscriber] = Pair.new(route, @offered, requested)
   var letters = @pairs[subscriber].announce(@history, presence, now)
-  prove every name: Name { mail_to(name, letters).filter(is_lost_or_back).is_empty() } by {
-    no_lost_or_back_in(letters, name)
-  }
-
+  proof mail_comes_from(letters)
   if @is_lost() {
     letters.push(Letter { to: subscriber, message: :lost(@topic, @publisher) })
   }
@@ -550,6 +523,7 @@ fn Feed.check_deadline(edit self, now: MonotonicTime) -> List<Letter> {
 // What everyone is told when the offer ends.
 fn Feed.farewells(self) -> List<Letter> {
   claim every _, pair in @pairs { pair.is_parted_in(result, @presence()) }
+  claim every name: Name { samples_to(name, result).is_empty() }
   claim every letter in result {
     letter.message is :parted(route)
       and route.has_end(letter.to)
@@ -729,14 +703,15 @@ spec fn is_for_subscriber(letter: Letter) -> Bool {
 
 spec fn is_lost_or_back(message: Message) -> Bool { message is :lost(_, _) | :back(_, _) }
 
-proof fn no_lost_or_back_in(letters: [Letter], name: Name) {
-  require every letter in letters { not is_lost_or_back(letter.message) }
-  claim mail_to(name, letters).filter(is_lost_or_back).is_empty()
-}
-
 spec fn is_report(message: Message) -> Bool { message is :missed(_, _, _) | :overdue(_, _) }
 
-proof fn no_reports_in(letters: [Letter], name: Name) {
-  require every letter in letters { not is_report(letter.message) }
-  claim mail_to(name, letters).filter(is_report).is_empty()
+// If none of the letters is of some kind, then nobody's mail has a message of that kind.
+proof fn mail_comes_from(letters: [Letter]) {
+  claim if every letter in letters { not is_report(letter.message) } {
+    every name: Name { mail_to(name, letters).filter(is_report).is_empty() }
+  }
+
+  claim if every letter in letters { not is_lost_or_back(letter.message) } {
+    every name: Name { mail_to(name, letters).filter(is_lost_or_back).is_empty() }
+  }
 }
