@@ -7,7 +7,13 @@ import settings
 import streams
 import tasks
 
-pub type Client { pub socket: net.Conn, pub lines: streams.LineReader }
+pub const largest_payload = "x".repeat(4096)
+
+pub type Client {
+  pub socket: net.Conn,
+  pub lines: streams.LineReader,
+  pub readonly skipped_count: Int = 0,  // the notices that were passed over on the way to a reply
+}
 
 pub fn say_hello(port: net.Port, name: Str) -> Client {
   client = Client { socket: net.connect("127.0.0.1", port), lines: streams.LineReader.new(8192) }
@@ -78,6 +84,7 @@ pub fn Client.next_reply(edit self) -> Text {
   loop {
     line = @next_line()
     if line == "ok" or line.starts_with("error") { return line }
+    @skipped_count += 1
   }
 }
 
@@ -116,21 +123,33 @@ pub fn Client.unread(edit self) -> List<Text> {
   lines
 }
 
-// Keeps history on the topics h0, h1 and so on, until a command is refused. Returns how many
-// samples were accepted.
-pub fn Client.fill_memory(edit self) -> Int {
-  payload = "x".repeat(4096)
-  for kept in 0..30_000 {
-    topic = "h{kept / 1000}"
-    if kept % 1000 == 0 and @reply_to("offer {topic} history=1000") == "error out-of-memory" {
-      return kept
-    }
+// The commands that were accepted before memory was full.
+pub data Filled { offers: Int = 0, samples: Int = 0 }
 
-    if @reply_to("publish {topic} {payload}") == "error out-of-memory" { return kept }
+pub type FillStep = offer | publish
+
+// Keeps history on the topics h0, h1 and so on, until a command is refused for lack of memory.
+pub fn Client.fill_memory(
+  edit self,
+  terms: Str = "history=1000",
+  after_each: fn(FillStep) fails error.Error = do_nothing,
+) -> Filled {
+  var filled = Filled {}
+  for topic in 0..30 {
+    if @count_accepted(["offer h{topic} {terms}"]) == 0 { return filled }
+    filled.offers += 1
+    after_each(:offer)
+    for _ in 0..1000 {
+      if @count_accepted(["publish h{topic} {largest_payload}"]) == 0 { return filled }
+      filled.samples += 1
+      after_each(:publish)
+    }
   }
 
   panic("memory never ran short")
 }
+
+pub fn do_nothing(_step: FillStep) {}
 
 pub fn broker_command(port: net.Port) -> exec.Command {
   program = Env.get("PROGRAM") else panic("PROGRAM isn't set")

@@ -3,7 +3,7 @@
 import net
 import random
 import tasks
-import ./clients { Client, join, with_broker }
+import ./clients { Client, join, largest_payload, with_broker }
 
 const fresh_samples = 9400  // A fresh broker holds at least this many of the largest.
 
@@ -33,12 +33,12 @@ fn check_samples_after_crashes(port: net.Port) {
   crash(port, edit tools)
   var cam = join(port, "cam")
   cam.run("offer video history=1000")
-  cam.run("publish video {"x".repeat(4096)}", times: 1000)
+  cam.run("publish video {largest_payload}", times: 1000)
 }
 
 fn samples_that_fit(port: net.Port) -> Int {
   var daq = join(port, "daq")
-  daq.fill_memory()
+  daq.fill_memory().samples
 }
 
 // Tools use most of the memory for topics, and then give them up in some way. A keeper's few offers

@@ -2,9 +2,7 @@
 import net
 import random
 import tasks
-import ./clients { Client, join, with_broker }
-
-const large = "x".repeat(4096)
+import ./clients { Client, join, largest_payload, with_broker }
 
 // Three times the memory passes through history that soon expires.
 fn check_expired_history(port: net.Port) {
@@ -12,7 +10,7 @@ fn check_expired_history(port: net.Port) {
   for topic in 0..30 {
     daq.run("offer h{topic} lifespan=100ms history=1000")
     for _ in 0..10 {
-      daq.run("publish h{topic} {large}", times: 100)
+      daq.run("publish h{topic} {largest_payload}", times: 100)
       _ = tasks.sleep(10ms)
     }
   }
@@ -28,7 +26,7 @@ fn check_expired_on_arrival(port: net.Port) {
     daq.run("offer h{topic} lifespan=3000s history=1000")
     for _ in 0..500 {
       daq.run("backdate h{topic} 1s 900")
-      daq.run("backdate h{topic} 3000s {large}")
+      daq.run("backdate h{topic} 3000s {largest_payload}")
     }
   }
 
@@ -48,7 +46,7 @@ fn leave_expired_history(edit daq: Client, topic: Str, edit rng: random.Rng) {
   daq.run("offer {topic} history=1000")
   daq.run("publish {topic} 1", times: before)
   daq.run("offer {topic} history=1000 lifespan={lifespan}ms")
-  daq.run("publish {topic} {large}", times: count)
+  daq.run("publish {topic} {largest_payload}", times: count)
   daq.run("offer {topic} history=1000")
   daq.run("publish {topic} 1", times: 1000 - count - before)
   _ = tasks.sleep(lifespan * 1ms)

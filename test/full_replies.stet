@@ -2,9 +2,7 @@
 import net
 import random
 import tasks
-import ./clients { Client, join, with_broker }
-
-const large = "x".repeat(4096)
+import ./clients { Client, join, largest_payload, with_broker }
 
 // Returns tools that have made offers until one was refused.
 fn fill_with_offers(port: net.Port) -> List<Client> {
@@ -100,7 +98,7 @@ fn check_bursts_in_turn(port: net.Port) {
   var daq = join(port, "daq")
   _ = daq.fill_memory()
   for i, edit sender in senders {
-    accepted = sender.count_accepted(List.filled(50, "publish x{i} {large}"))
+    accepted = sender.count_accepted(List.filled(50, "publish x{i} {largest_payload}"))
     heard = log.unread()
     if heard.size != accepted or not heard.all(line => line.starts_with("sample x{i} ")) {
       panic("{accepted} samples were accepted, and the logger heard {heard.size} lines")

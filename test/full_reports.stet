@@ -2,7 +2,7 @@
 import net
 import random
 import tasks
-import ./clients { Client, join, with_broker }
+import ./clients { Client, join, largest_payload, with_broker }
 
 // What a client has heard of one topic's misses.
 type Heard { total: Int = 0, last: MonotonicTime, longest_gap: Duration = 0s }
@@ -91,7 +91,7 @@ fn check_silent_rig(port: net.Port) {
   var archive = join(port, "archive")
   for topic in 0..5 {
     archive.run("offer old{topic} history=1000")
-    archive.run("publish old{topic} {"x".repeat(4096)}", times: 1000)
+    archive.run("publish old{topic} {largest_payload}", times: 1000)
   }
 
   began = Clock.monotonic()
@@ -110,7 +110,7 @@ fn fall_behind(port: net.Port) -> Client {
   var cam = join(port, "cam"), viewer = join(port, "viewer")
   viewer.run("request video")
   cam.run("offer video")
-  cam.run("publish video {"x".repeat(4096)}", times: 1900)
+  cam.run("publish video {largest_payload}", times: 1900)
   viewer
 }
 

@@ -2,15 +2,14 @@
 import exec
 import net
 import tasks
-import ./clients { Client, broker_command, join, rejoin, say_hello, with_broker }
+import ./clients { Client, broker_command, join, largest_payload, rejoin, say_hello, with_broker }
 
 // A topic's 32 publishers each keep 1,000 samples of 4,096 bytes.
 fn check_largest_replay(port: net.Port) {
-  payload = "x".repeat(4096)
   var publishers = List.filled_by(32, i => join(port, "probe-{i}"))
   for edit publisher in publishers {
     publisher.run("offer trace history=1000")
-    publisher.run("publish trace {payload}", times: 1001)
+    publisher.run("publish trace {largest_payload}", times: 1001)
   }
 
   var newcomer = join(port, "newcomer")
@@ -19,7 +18,7 @@ fn check_largest_replay(port: net.Port) {
     newcomer.expect_line("matched trace probe-{i} newcomer")
     for number in 2..=1001 {
       line = newcomer.expect_start("sample trace probe-{i} {number} history ")
-      if not line.ends_with(" {payload}") { panic("a payload was changed") }
+      if not line.ends_with(" {largest_payload}") { panic("a payload was changed") }
     }
   }
 
@@ -29,20 +28,19 @@ fn check_largest_replay(port: net.Port) {
 // The longest line fills a history with hour-old readings, for a topic's 256 subscribers.
 fn check_largest_backdate(port: net.Port) {
   topic = "t".repeat(128)
-  payload = "x".repeat(4096)
   var gateway = join(port, "gateway"), panels = List.filled_by(256, i => join(port, "screen-{i}"))
   gateway.run("offer {topic} history=1000")
   for edit panel in panels { panel.run("request {topic}") }
 
   earliest = (Clock.now() - 1h - Moment.epoch()).ms()
-  gateway.run("backdate {topic} 3600000ms {payload}", times: 1000)
+  gateway.run("backdate {topic} 3600000ms {largest_payload}", times: 1000)
   latest = (Clock.now() - 1h - Moment.epoch()).ms()
   for edit panel in panels {
     for number in 1..=1000 {
       line = panel.expect_start("sample {topic} gateway {number} live at=")
       stamp = line.cut('=').1?.cut(' ').0.to_int() else panic("no stamp in `{line}`")
       if not (earliest <= stamp <= latest) { panic("{stamp} isn't an hour before it was sent") }
-      if not line.ends_with(" {payload}") { panic("a payload was changed") }
+      if not line.ends_with(" {largest_payload}") { panic("a payload was changed") }
     }
   }
 }
@@ -92,16 +90,15 @@ fn check_slow_subscriber(port: net.Port) {
 
 // A tool reads a sample and then publishes one, and more is waiting than the network can hold.
 fn check_relay(port: net.Port) {
-  payload = "x".repeat(4096)
   var probe = join(port, "probe"), relay = join(port, "relay")
   probe.run("offer raw")
   relay.run("request raw")
   relay.run("offer filtered")
-  for _ in 0..50 { probe.run("publish raw {payload}", times: 100) }
+  for _ in 0..50 { probe.run("publish raw {largest_payload}", times: 100) }
 
   for number in 1..=5000 {
     _ = relay.expect_start("sample raw probe {number} live ")
-    relay.send("publish filtered {payload}")
+    relay.send("publish filtered {largest_payload}")
   }
 
   for _ in 0..5000 { relay.expect_line("ok") }
@@ -171,22 +168,15 @@ fn check_missed_deadlines(port: net.Port) {
 fn check_lack_of_memory(port: net.Port) {
   var hoarder = join(port, "hoarder"), beacon = join(port, "beacon")
   beacon.run("offer pulse deadline=100ms")
-  for topic in 0..32 { hoarder.run("offer heap-{topic} history=1000") }
-
-  var reply = "ok", count = 0
-  while reply == "ok" and count < 32_000 {
-    hoarder.send("publish heap-{count / 1000} {"x".repeat(4096)}")
-    reply = hoarder.next_line()
-    count += 1
-  }
-
-  if reply != "error out-of-memory" { panic("sample {count} got `{reply}`") }
+  hoarder.run("offer spare history=1000")
+  _ = hoarder.fill_memory()
+  if hoarder.skipped_count > 0 { panic("the hoarder heard more than its replies") }
   _ = beacon.reply_to("withdraw other")
   for _ in 0..3 { _ = beacon.expect_start("overdue pulse ") }
 
-  for topic in 0..4 { hoarder.run("withdraw heap-{topic}") }
+  for topic in 0..4 { hoarder.run("withdraw h{topic}") }
 
-  hoarder.run("publish heap-31 again")
+  hoarder.run("publish spare again")
 }
 
 // A rematch that won't fit in memory is refused, and the publisher keeps its offer and history.
@@ -243,16 +233,10 @@ fn check_all_or_nothing(port: net.Port) {
   }
 
   _ = tools[0].unread()
-  for i in 0..16 { hoarder.run("offer heap-{i} history=1000") }
-
-  var hoarded = 0
-  while hoarder.reply_to("publish heap-{hoarded / 1000} {"x".repeat(4096)}") == "ok" {
-    hoarded += 1
-  }
-
+  filled = hoarder.fill_memory()
   var is_rematched = false, replays = 0
-  for heap in reverse 0..=hoarded / 1000 {
-    hoarder.run("withdraw heap-{heap}")
+  for topic in reverse 0..filled.offers {
+    hoarder.run("withdraw h{topic}")
     if is_done_whole(edit tools, 64, "request oil history=1000", 32 * 1002) {
       replays += 1
       _ = is_done_whole(edit tools, 1, "publish oil 4", 1)

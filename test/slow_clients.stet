@@ -2,9 +2,7 @@
 import net
 import random
 import tasks
-import ./clients { Client, join, with_broker }
-
-const large = "x".repeat(4096)
+import ./clients { Client, join, largest_payload, with_broker }
 
 // A subscriber that may fall behind. Its source is a topic and a publisher.
 type Viewer { client: Client, source: Text, seen: Int = 0, is_cut_off: Bool = false }
@@ -41,7 +39,7 @@ fn check_slow_viewer(port: net.Port, lines_per_second: Int) {
   began = Clock.monotonic()
   var notices = List<Text>(), beats = 0
   for number in 1..=30_000 {
-    cam.send("publish video {large}")
+    cam.send("publish video {largest_payload}")
     while cam.next_line_before("ok") is some(line) {
       if line.starts_with("error") { panic("sample {number} got `{line}`") }
       notices.push(line)
@@ -137,18 +135,15 @@ fn check_order_of_cuts(port: net.Port) {
     viewers.push(Viewer { client, source: "{name} pump" })
   }
 
-  var parted = List<Text>(), kept = 0
-  for topic in 0..30 { daq.run("offer h{topic} history=1000") }
-
-  while daq.reply_to("publish h{kept / 1000} {large}") == "ok" {
-    kept += 1
+  var parted = List<Text>()
+  _ = daq.fill_memory(after_each: _ => {
     notices = pump.unread()
     if notices.size > 1 {
       panic("one cut would have made room, but the pump heard {notices}")
     }
 
     parted.append(notices)
-  }
+  })
 
   if parted + pump.unread() != ["parted first pump first", "parted second pump second"] {
     panic("before a command was refused, the pump heard {parted}")
