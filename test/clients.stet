@@ -74,6 +74,12 @@ pub fn Client.run(edit self, command: Str, times: Int = 1) {
   }
 }
 
+// Sends some lines at once. Each has to get `ok`, with no notice among them.
+pub fn Client.run_quietly(edit self, lines: [Text]) {
+  @send(lines.join("\n"))
+  for _ in lines { @expect_line("ok") }
+}
+
 // Sends a command, and skips the notices before its reply.
 pub fn Client.reply_to(edit self, command: Str) -> Text {
   @send(command)

@@ -2,32 +2,18 @@
 // again.
 import net
 import random
-import tasks
+import ./cells { cell_size, crash, for_cell, join_tool, lasting_offer }
 import ./clients { Client, join, largest_payload, with_broker }
 
 const fresh_samples = 9400  // A fresh broker holds at least this many of the largest.
 
-// Sends a command for each of a run of topics. The command has * in the place of the topic.
-fn run_on_cells(edit tool: Client, command: Str, cell: Int, first: Int = 0, count: Int = 1024) {
-  tool.send(List.filled_by(count, i => command.replace("*", "cell-{cell}/{first + i}")).join("\n"))
-  for _ in 0..count { tool.expect_line("ok") }
-}
-
-// Returns once the tools have left all their topics.
-fn crash(port: net.Port, edit tools: List<Client>) {
-  count = tools.size
-  tools.clear()
-  _ = tasks.sleep(3s)
-  for i in 0..count { _ = join(port, "tool-{i}") }
-}
-
 fn check_samples_after_crashes(port: net.Port) {
-  var tools = List.filled_by(46, i => join(port, "tool-{i}"))
+  var tools = List.filled_by(46, i => join_tool(port, i))
   for cell, edit tool in tools {
-    accepted = tool.count_accepted(List.filled_by(1024, i => "offer cell-{cell}/{i} grace=3600s"))
+    accepted = tool.count_accepted(for_cell(lasting_offer, cell))
 
     // They all fit in a release. A quick build's rows are larger.
-    if accepted < 1024 and cell < 44 { panic("tool-{cell} was refused") }
+    if accepted < cell_size and cell < 44 { panic("tool-{cell} was refused") }
   }
 
   crash(port, edit tools)
@@ -45,18 +31,18 @@ fn samples_that_fit(port: net.Port) -> Int {
 // are scattered among them. Afterwards the broker holds two thirds of what a fresh one does.
 fn check_any_past_use(port: net.Port, seed: Int) {
   var rng = random.new(seed), keeper = join(port, "keeper")
-  var tools = List.filled_by(36 + rng.below(6), i => join(port, "tool-{i}"))
-  command = ["offer * grace=3600s", "offer *", "request *", "offer * grace=1s"][seed % 4]
+  var tools = List.filled_by(36 + rng.below(6), i => join_tool(port, i))
+  command = [lasting_offer, "offer *", "request *", "offer * grace=1s"][seed % 4]
   spacing = [64, 128, 1024][rng.below(3)]
   for i, edit tool in tools {
-    for first in 0..1024 by spacing {
-      run_on_cells(edit tool, command, i, first, spacing)
+    for first in 0..cell_size by spacing {
+      tool.run_quietly(for_cell(command, i, first, spacing))
       keeper.run("offer kept-{i}/{first} deadline=600s")
     }
   }
 
   if command == "offer *" {
-    for i, edit tool in tools { run_on_cells(edit tool, "withdraw *", i) }
+    for i, edit tool in tools { tool.run_quietly(for_cell("withdraw *", i)) }
   } else {
     crash(port, edit tools)
   }

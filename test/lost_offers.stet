@@ -1,6 +1,7 @@
 // Runs the built broker with publishers that crash, for what that does to real memory.
 import net
 import tasks
+import ./cells { crash, fill_with_offers, for_cell, join_tool, lasting_offer }
 import ./clients { Client, join, largest_payload, rejoin, with_broker }
 
 const hoard_terms = "history=1000 grace=600s"
@@ -96,10 +97,9 @@ fn check_order_of_losses(port: net.Port) {
 // No quota limits how many offers are lost. Far more than fit get no command refused, and then
 // thousands of small ones make way for large samples.
 fn check_many_lost_offers(port: net.Port) {
-  for round in 0..60 {
-    var tool = join(port, "tool-{round}")
-    tool.send(List.filled_by(1024, i => "offer cell-{round}/{i} grace=3600s").join("\n"))
-    for _ in 0..1024 { tool.expect_line("ok") }
+  for cell in 0..60 {
+    var tool = join_tool(port, cell)
+    tool.run_quietly(for_cell(lasting_offer, cell))
   }
 
   var cam = join(port, "cam")
@@ -113,22 +113,8 @@ fn check_many_lost_offers(port: net.Port) {
 // Losing an offer takes some memory, even when live ones have used it all. Their names still come
 // free, and others can connect and work.
 fn check_crashes_in_full_memory(port: net.Port) {
-  var tools = List<Client>(), is_full = false
-  while not is_full {
-    var tool = join(port, "tool-{tools.size}")
-    tool.send(List.filled_by(1024, i => "offer cell-{tools.size}/{i} grace=3600s").join("\n"))
-    for _ in 0..1024 {
-      if tool.next_line() != "ok" { is_full = true }
-    }
-
-    tools.push(tool)
-  }
-
-  count = tools.size
-  tools.clear()
-  _ = tasks.sleep(3s)
-  for i in 0..count { _ = rejoin(port, "tool-{i}") }
-
+  var tools = fill_with_offers(port)
+  crash(port, edit tools)
   var cam = join(port, "cam")
   cam.run("offer video history=1000")
   cam.run("publish video {largest_payload}", times: 1000)

@@ -2,6 +2,7 @@
 import exec
 import net
 import tasks
+import ./cells { for_cell, join_tool }
 import ./clients { Client, broker_command, join, largest_payload, rejoin, say_hello, with_broker }
 
 // A topic's 32 publishers each keep 1,000 samples of 4,096 bytes.
@@ -127,15 +128,14 @@ fn check_many_replays(port: net.Port) {
 
 // A client with the most topics takes a while to leave them, and comes straight back.
 fn check_quick_return(port: net.Port) {
-  topics = List.filled_by(1024, i => "cell/{i}")
   var audience = List.filled_by(32, i => join(port, "panel-{i}"))
   for edit panel in audience {
-    for topic in topics { panel.run("request {topic}") }
+    for request in for_cell("request *", 0) { panel.run(request) }
   }
 
   for _ in 0..3 {
-    var cell = join(port, "cell")
-    for topic in topics { cell.run("offer {topic}") }
+    var tool = join_tool(port, 0)
+    for offer in for_cell("offer *", 0) { tool.run(offer) }
   }
 }
 
