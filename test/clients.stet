@@ -28,14 +28,17 @@ pub fn join(port: net.Port, name: Str) -> Client {
   client
 }
 
-// Joins once the broker has let go of a client that has just disconnected.
-pub fn rejoin(port: net.Port, name: Str) -> Client {
+// Joins a broker whose every place was taken, once it has let go of a client that has disconnected.
+pub fn join_when_not_full(port: net.Port, name: Str) -> Client {
   give_up = Clock.monotonic() + 30s
   loop {
     var client = say_hello(port, name)
     reply = client.next_line()
     if reply == "welcome {name}" { return client }
-    if Clock.monotonic() > give_up { panic("`hello {name}` still gets `{reply}`") }
+    if reply != "bye broker-full" or Clock.monotonic() > give_up {
+      panic("`hello {name}` got `{reply}`")
+    }
+
     _ = tasks.sleep(20ms)
   }
 }
@@ -175,7 +178,7 @@ pub fn with_broker(memory: Setting, checks: fn(net.Port) fails error.Error) {
 
   checks(port)
 
-  var client = rejoin(port, "last")
+  var client = join_when_not_full(port, "last")
   if exec.stop(broker, :term, 10s) is not :exited(0) { panic("the broker didn't stop cleanly") }
   client.expect_line("bye shutting-down")
 }

@@ -3,7 +3,9 @@ import exec
 import net
 import tasks
 import ./cells { for_cell, join_tool }
-import ./clients { Client, broker_command, join, largest_payload, rejoin, say_hello, with_broker }
+import ./clients {
+  Client, broker_command, join, join_when_not_full, largest_payload, say_hello, with_broker,
+}
 
 // A topic's 32 publishers each keep 1,000 samples of 4,096 bytes.
 fn check_largest_replay(port: net.Port) {
@@ -282,7 +284,7 @@ fn check_long_stalled_queues(port: net.Port, count: Int) {
   }
 
   stalled.clear()
-  for i in 0..=count { _ = rejoin(port, "stalled-{i}") }
+  for i in 0..=count { _ = join(port, "stalled-{i}") }
 }
 
 // The same, in so many queues that none is long enough to be cut off. Another client is refused,
@@ -298,7 +300,7 @@ fn check_stalled_queues(port: net.Port, count: Int) {
 
   stalled.clear()
   bystander.await_reply("request other", "ok")
-  for i in 0..=count { _ = rejoin(port, "stalled-{i}") }
+  for i in 0..=count { _ = join(port, "stalled-{i}") }
 }
 
 // Clients that send on and on, and read no replies, are slowed down before memory is short.
@@ -322,7 +324,7 @@ fn check_full_broker(port: net.Port) {
   for edit member in members { member.run("request rpm") }
 
   _ = members.pop()
-  _ = rejoin(port, "extra")
+  _ = join_when_not_full(port, "extra")
 }
 
 // A second broker says why it can't listen, and the first carries on.
