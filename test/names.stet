@@ -3,6 +3,7 @@
 import net
 import random
 import tasks
+import ./cells { for_cell, join_tool }
 import ./clients { Client, join, say_hello, with_broker }
 
 fn join_subscribers(port: net.Port, count: Int) -> List<Client> {
@@ -121,10 +122,24 @@ fn check_any_returns(port: net.Port, seed: Int) {
   }
 }
 
+// A client with the most topics takes a while to leave them, and comes straight back.
+fn check_quick_return(port: net.Port) {
+  var audience = List.filled_by(32, i => join(port, "panel-{i}"))
+  for edit panel in audience {
+    for request in for_cell("request *", 0) { panel.run(request) }
+  }
+
+  for _ in 0..3 {
+    var tool = join_tool(port, 0)
+    for offer in for_cell("offer *", 0) { tool.run(offer) }
+  }
+}
+
 fn main() {
   for seed in 0..3 { with_broker("1G", port => check_any_returns(port, seed)) }
 
   with_broker("1G", check_real_duplicate)
   with_broker("1G", check_return_after_backlog)
   with_broker("1G", check_connection_for_each_reading)
+  with_broker("1G", check_quick_return)
 }

@@ -177,6 +177,66 @@ fn check_stalled_reports(port: net.Port) {
   while not beacon.next_line().starts_with("overdue") {}
 }
 
+// Returns subscribers that have stopped reading, and last a publisher that misses every deadline.
+// They all request `status`, so whoever offers that hears when one leaves.
+fn start_stalled_queues(port: net.Port, count: Int) -> List<Client> {
+  topics = List.filled_by(32, i => "{"t".repeat(120)}-{i}")
+  var stalled = List.filled_by(count + 1, i => join(port, "stalled-{i}"))
+  for edit client in stalled { client.run("request status") }
+
+  for i in 0..count {
+    for topic in topics { stalled[i].run("request {topic}") }
+  }
+
+  // Memory may be short before the last of these.
+  for topic in topics { _ = stalled[count].reply_to("offer {topic} deadline=1ms") }
+
+  stalled
+}
+
+// Reports of misses fill the memory, in a few long queues. Another client is never refused.
+fn check_long_stalled_queues(port: net.Port, count: Int) {
+  var bystander = join(port, "bystander"), monitor = join(port, "monitor")
+  monitor.run("offer status")
+  var stalled = start_stalled_queues(port, count)
+  give_up = Clock.monotonic() + 30s
+  while not monitor.unread().any(line => line.starts_with("parted")) {
+    if Clock.monotonic() > give_up { panic("nobody was cut off") }
+    bystander.run("request other")
+  }
+
+  stalled.clear()
+  for i in 0..=count { _ = join(port, "stalled-{i}") }
+}
+
+// The same, in so many queues that none is long enough to be cut off. Another client is refused,
+// but it's still answered, and all is well once they've gone.
+fn check_stalled_queues(port: net.Port, count: Int) {
+  var bystander = join(port, "bystander"), stalled = start_stalled_queues(port, count)
+  bystander.await_reply("request other", "error out-of-memory")
+  for _ in 0..20 {
+    _ = tasks.sleep(100ms)
+    bystander.send("withdraw other")
+    bystander.expect_line("error not-offered")
+  }
+
+  stalled.clear()
+  bystander.await_reply("request other", "ok")
+  for i in 0..=count { _ = join(port, "stalled-{i}") }
+}
+
+// Clients that send on and on, and read no replies, are slowed down before memory is short.
+fn check_unread_replies(port: net.Port) {
+  var bystander = join(port, "bystander")
+  deaf = List.filled_by(16, i => join(port, "deaf-{i}"))
+  flood = "withdraw rpm\n".repeat(2_000_000)  // more than the network holds
+  _ = tasks.map(deaf, client => tasks.limit_waits(3s, () => Net.write(client.socket, flood)))
+  for _ in 0..10 {
+    _ = tasks.sleep(100ms)
+    bystander.run("request rpm")
+  }
+}
+
 fn main() {
   for lines_per_second in [100, 0] {
     with_broker("64M", port => check_slow_viewer(port, lines_per_second))
@@ -186,4 +246,12 @@ fn main() {
 
   with_broker("64M", check_order_of_cuts)
   with_broker("64M", check_stalled_reports)
+  with_broker("64M", check_unread_replies)
+  for count in [2, 44] {
+    with_broker("64M", port => check_long_stalled_queues(port, count))
+  }
+
+  for count in [100, 200] {
+    with_broker("64M", port => check_stalled_queues(port, count))
+  }
 }
