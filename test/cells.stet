@@ -1,7 +1,6 @@
 // Tools that use as many topics as they may, for the scripts beside this file. The tool `tool-N`
 // has the cell N, whose topics are `cell-N/0` to `cell-N/1023`.
 import net
-import tasks
 import ./clients { Client, join }
 
 pub const cell_size = 1024
@@ -24,12 +23,4 @@ pub fn fill_with_offers(port: net.Port) -> List<Client> {
   }
 
   tools
-}
-
-// Disconnects the tools all at once, and returns when they have left all their topics.
-pub fn crash(port: net.Port, edit tools: List<Client>) {
-  count = tools.size
-  tools.clear()
-  _ = tasks.sleep(3s)
-  for cell in 0..count { _ = join_tool(port, cell) }
 }

@@ -2,10 +2,19 @@
 // again.
 import net
 import random
-import ./cells { cell_size, crash, for_cell, join_tool, lasting_offer }
+import tasks
+import ./cells { cell_size, for_cell, join_tool, lasting_offer }
 import ./clients { Client, join, largest_payload, with_broker }
 
 const fresh_samples = 9400  // A fresh broker holds at least this many of the largest.
+
+// Disconnects the tools all at once, and returns when they have left all their topics.
+fn crash(port: net.Port, edit tools: List<Client>) {
+  count = tools.size
+  tools.clear()
+  _ = tasks.sleep(3s)
+  for cell in 0..count { _ = join_tool(port, cell) }
+}
 
 fn check_samples_after_crashes(port: net.Port) {
   var tools = List.filled_by(46, i => join_tool(port, i))

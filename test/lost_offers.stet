@@ -1,7 +1,7 @@
 // Runs the built broker with publishers that crash, for what that does to real memory.
 import net
 import tasks
-import ./cells { crash, fill_with_offers, for_cell, join_tool, lasting_offer }
+import ./cells { fill_with_offers, for_cell, join_tool, lasting_offer }
 import ./clients { Client, join, largest_payload, with_broker }
 
 const hoard_terms = "history=1000 grace=600s"
@@ -112,8 +112,21 @@ fn check_many_lost_offers(port: net.Port) {
 // free, and others can connect and work.
 fn check_crashes_in_full_memory(port: net.Port) {
   var tools = fill_with_offers(port)
-  crash(port, edit tools)
+  for tool in tools { Net.shutdown(tool.socket) }
+
+  _ = tasks.sleep(3s)
   var cam = join(port, "cam")
+
+  // On a busy machine, so many can take longer to leave than a hello waits for its name. The broker
+  // closes its side of each connection when that tool has left.
+  for cell, edit tool in tools {
+    if tasks.limit_waits(30s, () => tool.socket.next_line(edit tool.lines)) {
+      panic("tool-{cell} heard more than its replies")
+    }
+
+    _ = join_tool(port, cell)
+  }
+
   cam.run("offer video history=1000")
   cam.run("publish video {largest_payload}", times: 1000)
 }
