@@ -17,47 +17,51 @@
 
 ## Other rules
 
-- The deadline that's watched is the one that the publisher offered. Every subscriber that's matched when it passes is affected, even one that asked for a looser deadline or for none.
-- A requested lifespan is a minimum: samples have to stay valid for at least that long. It isn't a limit on a sample's age.
-- A sample is delivered when the broker begins to write it to the subscriber's socket, in a batch of up to 128 messages. It isn't recalled after that, even if the write has to wait.
-- History ends with its offer, and nothing is saved to disk.
-- There's no sign-in. Anyone who can reach the port may use any free name and any topic, and so may take back or withdraw that name's lost offers.
+### Deadlines
+
+- The deadline that's watched is the one that the publisher offered. Every subscriber that's matched when it passes is affected, even one that asked for a looser deadline or for none, or was matched partway through the period.
 - The first deadline runs from the offer, and each later one from the latest sample or missed deadline. A sample that's exactly on time meets it.
-- A backdated sample counts as published when it was taken, so the next deadline runs from then, unless the running one began later. If that would put the deadline in the past, the running one stands. So an old reading never causes a miss, and a gateway that only sends readings older than its deadline is reported as if it were silent. A deadline that passed before the broker read the sample is still missed.
 - A new deadline counts from the same point as the running one, so offering again buys no time. If that would put it in the past, the publisher keeps the time that it had left, up to one new period.
-- A subscriber that's matched partway through a period is affected if that deadline is missed.
-- Times are those at which the broker reads a command, on a clock that setting the date doesn't move. A reading's age is counted back from then. So a delay in the network or in the broker counts against the publisher's deadline, and isn't added to the age.
-- A sample expires when its age reaches the lifespan that was offered when the broker read it. Later terms don't change that.
-- Samples are sent, kept and replayed by number, even where their times go backward. One that arrives expired takes a number, and counts among the latest that are kept.
-- A replay is the latest of the kept samples that are valid and were published with at least the requested lifespan, as many as were requested, less any that aren't newer than what the pair has already sent. Those left out cause no notice, and are still there for other subscribers. Asking for more history while matched replays nothing.
-- Expired history is freed before any command is refused for lack of memory, even if its publisher has gone quiet. That changes no replay: an expired sample still counts among the latest that are kept.
-- The memory of offers and requests that have ended can be used for samples again. Some of it is held until only a sixteenth as many are left as there once were.
-- A sample that expires while it's queued for a subscriber isn't history. It holds its memory, and counts as waiting, until its notice is sent.
-- Offering less history drops the oldest samples for good.
+- Times are those at which the broker reads a command, on a clock that setting the date doesn't move. So a delay in the network or in the broker counts against the publisher's deadline.
+- An old reading never causes a miss, but a gateway that only sends readings older than its deadline is reported as if it were silent.
+
+### Samples and history
+
+- A sample expires when its age reaches the lifespan that was offered when the broker read it. Later terms don't change that, and a requested lifespan is no limit on its age.
+- A sample is delivered when the broker begins to write it to the subscriber's socket, in a batch of up to 128 messages. It isn't recalled after that, even if the write has to wait.
+- Samples are numbered from 1. When an offer ends, so does its history, and a new offer starts from 1 again. Order is kept for each publisher, but not among them.
+- An expired sample still counts among the latest that are kept, even if it arrived expired or has been freed. Offering less history drops the oldest samples for good.
+- A sample that's left out of a replay causes no notice. Asking for more history while matched replays nothing.
 - A pair's place in the samples and its total of misses outlast a mismatch. They start afresh once it has parted, so a subscriber that comes back is a newcomer.
-- Samples are numbered from 1, and start again when an offer has ended and its publisher offers anew. Order is kept for each publisher, but not among them.
-- What was queued for a subscriber before a mismatch or a parting is still sent, ahead of that notice, unless it's cut off for memory.
 - A client may subscribe to its own topic, and then gets each notice about that pair once. While its offer is lost, it hears just what any subscriber does.
+
+### Lines and connections
+
+- `forever` is a billion seconds, and a longer span is refused.
 - A payload may be empty. A blank line is an unknown command.
 - A client is disconnected if it stalls for 60 s before its hello, in the middle of a line, or while the broker is writing to it. Otherwise it may stay silent.
 - A client's commands wait while they've queued over 50,000 more messages for it than it has been sent since. They wait at 128 if the queues are close to making memory short.
-- What's already queued for a client is sent before its goodbye, unless it's cut off for memory. In a shutdown it has 5 s to read that, and then it's disconnected without one.
-- Once a client is too slow, its further commands are ignored.
-- Memory is shared, and counts as short at 65% of the limit, less the room for the queues and the list of lost offers to double, and for the tables to grow. That leaves room for every client that may still connect. If it's still short after clients have been cut off and lost offers have ended, every client's `offer`, `request`, `publish` and `backdate` is refused. An offer that only lowers its `history`, or takes back a lost one, is carried out without making room, as `withdraw` and `unsubscribe` are, provided that its notices fit.
-- The limit for being cut off is 2,000 messages, whatever their size. So in 64 MB, about five clients that stall on different topics with the largest samples can get commands refused.
-- Any client may be cut off for memory: the one whose command needed the room, one that's still reading a long replay, or one that's already 100,000 behind. In a tie, either may go.
-- A client that's cut off for memory leaves all its topics, and its peers hear `parted` or `lost` within a second, even if it never reads again. Its name is its own until its connection ends.
-- A client that's 100,000 messages behind keeps what's queued for it, and its topics, until it's disconnected or cut off for memory.
-- A command whose replays or notices won't fit in memory is refused too, even if memory isn't short yet. Its client stays connected. It cuts nobody off, and ends no lost offer, unless memory is short.
-- A return never ends the offer that it's taking back. If it won't fit and memory is short, other lost offers make way until memory is no longer short. If it's still refused, its offer stays lost and keeps its turn among them, so a later command that needs room may end it, even that client's own.
-- Room is made for reports of misses as it is for a command, so that too can end lost offers early. While memory is short and over 1,000 messages are waiting, the reports wait for 2 s, and the misses then share a count. They only wait longer if messages that aren't being read have taken memory to 73%.
+- What's already queued for a client is sent ahead of a mismatch, a parting or its goodbye, unless it's cut off for memory. In a shutdown it has 5 s to read that, and then it's disconnected without a goodbye.
+- Once a client is too slow, its further commands are ignored. One that's 100,000 messages behind keeps what's queued for it, and its topics, until it's disconnected or cut off for memory.
 - A client that disconnects leaves its topics one at a time, and its name is free after the last. While memory is short, that may have to wait.
-- A `hello` for a name that's taken is refused once the holder is seen to be connected, with all its input read, 300 ms after that `hello` and after its own. Several that wait for one name get it in any order. A holder that has only closed its sending side keeps the name until it has been sent what was queued.
+- A `hello` for a name that's taken is refused once the holder is seen to be connected, with all its input read, 300 ms after that `hello` and after its own. A holder that has only closed its sending side keeps the name until it has been sent what was queued.
+
+### Grace
+
 - A grace begins when the broker takes the client off that topic, and has the length that was last offered. Only taking the offer back and losing it again starts another.
-- An `offer` exactly at the end of the grace is in time, and so is a `withdraw`. After that the offer is gone for every command, even if `parted` has yet to be sent.
-- A deadline that falls exactly at the end of the grace is counted, unless the publisher is back and meets it.
+- An `offer` or a `withdraw` exactly at the end of the grace is in time. After that the offer is gone for every command, even if `parted` has yet to be sent. A deadline that falls exactly then is counted, unless the publisher is back and meets it.
 - The `overdue` that a publisher hears when it's back leaves out the deadlines that passed before the loss, even if it never read of them.
 - Taking back an offer counts toward the client's 1,024 topics, so it can get `error too-many-topics`.
+
+### Memory
+
+- Memory is shared, and counts as short at 65% of the limit, less the room for the queues and the list of lost offers to double, and for the tables to grow. That leaves room for every client that may still connect.
+- When no room can be made, every client's `offer`, `request`, `publish` and `backdate` is refused. An offer that only lowers its `history`, or takes back a lost one, is carried out without making room, as `withdraw` and `unsubscribe` are, provided that its notices fit.
+- A command whose replays or notices won't fit is refused too, even if memory isn't short yet. It cuts nobody off, and ends no lost offer, unless memory is short.
+- If a return won't fit and memory is short, other lost offers make way until memory is no longer short. If it's still refused, its offer keeps its turn among them, so a later command that needs room may end it, even that client's own.
+- Some of the memory of offers and requests that have ended is held until only a sixteenth as many are left as there once were.
+- A sample that expires while it's queued for a subscriber isn't history. It holds its memory, and counts as waiting, until its notice is sent.
+- The limit for being cut off is 2,000 messages, whatever their size. So in 64 MB, about five clients that stall on different topics with the largest samples can get commands refused.
+- Any client may be cut off for memory: the one whose command needed the room, one that's still reading a long replay, or one that's already 100,000 behind. In a tie, either may go. Its peers hear `parted` or `lost` within a second, even if it never reads again, and its name is its own until its connection ends.
+- Room is made for reports of misses as it is for a command, so that too can end lost offers early. While memory is short and over 1,000 messages are waiting, the reports wait for 2 s. They only wait longer if messages that aren't being read have taken memory to 73%.
 - Near three quarters of the memory limit nobody can connect, so at 73% lost offers end early even with no command waiting. If none is lost and nobody can be cut off, an offer whose client leaves then ends at once, with `parted` and no `lost`. A `hello` that still finds no room waits until there is some. Even a `withdraw` may then get `error out-of-memory`.
-- A shutdown loses no offer. A subscriber that's still reading may hear `parted`, whatever the grace.
-- `forever` is a billion seconds, and a longer span is refused.
